@@ -1,0 +1,3 @@
+# The Booster That Won't Tip
+
+A web page, written in Stet. SPEC.md says what it's to be.
