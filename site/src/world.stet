@@ -1,0 +1,91 @@
+// Everything that has a place and a speed. It knows nothing of the autopilot, which reaches it
+// only by way of the Engine that `step` is given.
+import ./barge { Cushion }
+import ./body { Body, Load, Pose }
+import ./booster { Side }
+import ./engine { Engine }
+import ./sea { Sea, Weather }
+import ./tank { Baffles, Slosh, Tank }
+import ./vector { Vector, xy }
+
+const landing_gear = Cushion { stiffness: 130.0, damping: 8.0 }
+const air_drag = 0.15
+const air_spin_drag = 0.5
+const buoyancy = 8.0
+const water_drag = 0.9
+
+pub data World { sea: Sea, barge: Body, booster: Body, tank: Tank }
+
+// The booster starts upright and still, with its center this far above the deck.
+pub fn World.new(height: F64, baffles: Baffles, weather: Weather) -> World {
+  waves = Sea(weather)
+  deck = Body { pose: barge.afloat_on(waves) }
+  rocket = Body { pose: Pose { position: deck.pose.position + xy(0.0, height) } }
+  World { sea: waves, barge: deck, booster: rocket, tank: Tank(rocket, baffles) }
+}
+
+pub fn World.step(edit self, engine: Engine) {
+  var load = @thrust_load(engine) + @air_load() + @water_load() + @barge_load()
+  load += @tank.step(@booster)
+  @booster.step(load, booster.dry_mass, booster.inertia)
+  @sea.step()
+  @barge = barge.following(@barge, @sea)
+}
+
+// A fingertip that moves at this velocity strikes this point of the booster. It can only bring
+// that point up to its own speed, so a flurry of pokes can't spin the booster without end.
+pub fn World.poke(edit self, point: Vector, finger: Vector) {
+  struck = @booster.part(point)
+  direction = finger.direction()
+  closing_speed = max(0.0, (finger - struck.velocity).dot(direction))
+  lever = @booster.load_from(direction, struck.position).torque
+  impulse = closing_speed / (1.0 / booster.dry_mass + lever * lever / booster.inertia)
+  @booster.velocity += direction * (impulse / booster.dry_mass)
+  @booster.spin += lever * impulse / booster.inertia
+}
+
+pub fn World.is_foot_down(self, side: Side) -> Bool {
+  barge.is_on_deck(@barge.pose, @booster.pose.to_world(booster.foot(side)))
+}
+
+pub fn World.slosh(self) -> Slosh { @tank.slosh(@booster) }
+
+// The sway is the sideways speed of the nose, the tail or the fuel, whichever is the greatest.
+// It leaves out the lean, since a booster with a weight on one leg has to lean to stay still.
+pub fn World.sway(self) -> F64 {
+  nose_speed = @booster.part(booster.nose).velocity.x.abs()
+  tail_speed = @booster.part(xy(0.0, -booster.leg_drop)).velocity.x.abs()
+  max(max(nose_speed, tail_speed), @slosh().speed.abs())
+}
+
+fn World.thrust_load(self, engine: Engine) -> Load {
+  thrust = xy(0.0, booster.full_thrust * engine.throttle / 100.0)
+  aim = @booster.pose.angle + engine.swivel.to_radians()
+  @booster.load_from(thrust.turned(aim), @booster.pose.to_world(booster.engine_pivot))
+}
+
+fn World.air_load(self) -> Load {
+  Load { force: @booster.velocity * -air_drag, torque: @booster.spin * -air_spin_drag }
+}
+
+fn World.water_load(self) -> Load {
+  var load = Load {}
+  for point in booster.floats {
+    part = @booster.part(point)
+    wetness = (@sea.height_at(part.position.x) - part.position.y).clamp(0.0, 1.0)
+    force = (xy(0.0, buoyancy) - part.velocity * water_drag) * wetness
+    load += @booster.load_from(force, part.position)
+  }
+
+  load
+}
+
+fn World.barge_load(self) -> Load {
+  var load = Load {}
+  for point in booster.corners {
+    part = @booster.part(point)
+    load += @booster.load_from(barge.support(@barge, part, landing_gear), part.position)
+  }
+
+  load
+}
