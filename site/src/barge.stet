@@ -10,6 +10,9 @@ pub const freeboard = 1.0
 const touch_gap = 0.02
 const deepest_dent = 0.5
 
+// Each end of the hull slopes down and out, so a booster that's driven against it slides up.
+const ramp_normal = xy(0.8, 0.6)
+
 const friction = 1.0
 
 // How hard the barge is, for a thing of some size.
@@ -39,7 +42,9 @@ pub fn is_on_deck(barge: Pose, point: Vector) -> Bool {
 // be solid all the way down, so that nothing gets trapped under it.
 pub fn support(barge: Body, thing: Particle, cushion: Cushion) -> Vector {
   spot = barge.pose.to_local(thing.position)
-  (below_deck, inside_hull) = (-spot.y, half_width - spot.x.abs())
+  outward = xy(ramp_normal.x * spot.x.sign(), ramp_normal.y)
+  below_deck = -spot.y
+  inside_hull = xy(half_width - spot.x.abs(), below_deck).dot(ramp_normal)
   if below_deck <= 0.0 or inside_hull <= 0.0 { return Vector {} }
 
   slip = (thing.velocity - barge.particle_at(thing.position).velocity).turned(-barge.pose.angle)
@@ -47,7 +52,7 @@ pub fn support(barge: Body, thing: Particle, cushion: Cushion) -> Vector {
     lift = cushion.push(below_deck, slip.y)
     xy((-slip.x * cushion.damping).clamp(-friction * lift, friction * lift), lift)
   } else {
-    xy(spot.x.sign() * cushion.push(inside_hull, spot.x.sign() * slip.x), 0.0)
+    outward * cushion.push(inside_hull, slip.dot(outward))
   }
 
   force.turned(barge.pose.angle)

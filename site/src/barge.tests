@@ -18,12 +18,12 @@ test "a tilted deck is higher at one end" {
   expect not is_on_deck(tilted, xy(-5.0, 1.0))
 }
 
-test "the deck pushes up and grips, the hull pushes out, and neither pulls" {
+test "the deck pushes up and grips, the ends push up and out, and neither pulls" {
   expect support_at(0.0, 0.75) == xy(0.0, 25.0)
   expect support_at(0.0, 0.75, velocity: xy(9.0, 0.0)) == xy(-25.0, 25.0)
-  expect support_at(-5.75, -2.0) == xy(-25.0, 0.0)
+  expect (support_at(-6.5, 0.0) - xy(-16.0, 12.0)).length() < 1e-9
   expect support_at(0.0, 0.75, velocity: xy(0.0, 9.0)) == Vector {}
-  expect support_at(0.0, 1.1) == Vector {} and support_at(6.1, 0.0) == Vector {}
+  expect support_at(0.0, 1.1) == Vector {} and support_at(6.8, 0.0) == Vector {}
 }
 
 test "the barge rocks in every weather, and never by more than 10 degrees" (weather: Weather) {

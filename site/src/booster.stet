@@ -31,4 +31,4 @@ pub const corners: List<Vector> = [
 ]
 
 // The points by which the sea holds it up.
-pub const floats: List<Vector> = [xy(0.0, -1.2), xy(0.0, 0.4), xy(0.0, 1.6), xy(0.0, 2.8)]
+pub const floats: List<Vector> = [xy(0.0, -0.4), xy(0.0, 1.0), xy(0.0, 2.0), xy(0.0, 3.0)]

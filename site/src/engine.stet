@@ -8,7 +8,7 @@ pub const min_throttle = 30.0
 pub const max_throttle = 100.0
 
 // The hardware takes time to obey. These are the most that it changes in one step.
-const swivel_step = 1.5
+const swivel_step = 2.5
 const throttle_step = 2.5
 
 // All that an autopilot can ask for. A positive swivel swings the nozzle to the booster's right.

@@ -6,7 +6,7 @@ fn after_steps(count: Int, order: Order) -> Engine {
 
 test "the engine reaches what it's asked for, a little at a time" {
   first = after_steps(1, :burn(-9.0, 80.0))
-  expect (first.swivel, first.throttle) == (-1.5, 62.5)
+  expect (first.swivel, first.throttle) == (-2.5, 62.5)
   last = after_steps(10, :burn(-9.0, 80.0))
   expect (last.swivel, last.throttle) == (-9.0, 80.0)
   expect not last.is_pinned()

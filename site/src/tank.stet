@@ -3,7 +3,7 @@ import ./body { Body, Load, Particle, gravity }
 import ./booster { fuel_mass }
 import ./vector { Vector, xy }
 
-pub const max_baffles = 4
+pub const max_baffles = 3
 pub type Baffles = Int where 0 <= it <= max_baffles
 
 // Where the fuel's center is when it's still, and how far it can go before it meets a wall.
@@ -13,9 +13,12 @@ pub const slosh_room = 0.6
 // This is in radians a second. It's near the autopilot's own pace, which is why they fight.
 const slosh_rate = 2.6
 
-const bare_damping = 0.5
-const baffle_damping = 0.6
-const wall_stiffness = 80.0
+// How much the tank drags on its fuel, for each number of baffles.
+const dampings = [0.42, 0.62, 1.0, 2.2]
+
+// A wave that reaches the wall breaks, and loses much of its energy.
+const wall_stiffness = 40.0
+const splash_damping = 5.0
 
 // Along the tank the fuel has nowhere to go, so that spring is a stiff one.
 const floor_stiffness = 700.0
@@ -39,7 +42,7 @@ pub fn Tank.slosh(self, booster: Body) -> Slosh {
 pub fn Tank.step(edit self, booster: Body) -> Load {
   Particle { position, velocity } = @fuel_seen_from(booster)
   past_wall = position.x - position.x.clamp(-slosh_room, slosh_room)
-  damping = bare_damping + baffle_damping * F64(@baffles)
+  damping = dampings[@baffles] + if past_wall == 0.0 { 0.0 } else { splash_damping }
   across = slosh_rate * slosh_rate * position.x + wall_stiffness * past_wall + damping * velocity.x
   along = floor_stiffness * position.y + floor_damping * velocity.y
 

@@ -8,8 +8,12 @@ import ./sea { Sea, Weather }
 import ./tank { Baffles, Slosh, Tank }
 import ./vector { Vector, xy }
 
+// The player's arm is this long, so the booster can't be batted out of sight.
+pub const reach = 17.0
+
 const landing_gear = Cushion { stiffness: 130.0, damping: 8.0 }
 const air_drag = 0.15
+const air_rush_drag = 0.08
 const air_spin_drag = 0.5
 const buoyancy = 8.0
 const water_drag = 0.9
@@ -35,6 +39,7 @@ pub fn World.step(edit self, engine: Engine) {
 // A fingertip that moves at this velocity strikes this point of the booster. It can only bring
 // that point up to its own speed, so a flurry of pokes can't spin the booster without end.
 pub fn World.poke(edit self, point: Vector, finger: Vector) {
+  if not @is_in_reach() { return }
   struck = @booster.part(point)
   direction = finger.direction()
   closing_speed = max(0.0, (finger - struck.velocity).dot(direction))
@@ -43,6 +48,8 @@ pub fn World.poke(edit self, point: Vector, finger: Vector) {
   @booster.velocity += direction * (impulse / booster.dry_mass)
   @booster.spin += lever * impulse / booster.inertia
 }
+
+pub fn World.is_in_reach(self) -> Bool { @booster.pose.position.length() <= reach }
 
 pub fn World.is_foot_down(self, side: Side) -> Bool {
   barge.is_on_deck(@barge.pose, @booster.pose.to_world(booster.foot(side)))
@@ -65,7 +72,8 @@ fn World.thrust_load(self, engine: Engine) -> Load {
 }
 
 fn World.air_load(self) -> Load {
-  Load { force: @booster.velocity * -air_drag, torque: @booster.spin * -air_spin_drag }
+  drag = air_drag + air_rush_drag * @booster.velocity.length()
+  Load { force: @booster.velocity * -drag, torque: @booster.spin * -air_spin_drag }
 }
 
 fn World.water_load(self) -> Load {

@@ -35,11 +35,12 @@ test "one foot can be down without the other" {
   expect world.is_foot_down(:left) and not world.is_foot_down(:right)
 }
 
-test "the booster floats" {
+test "the booster floats with its nose out of the water" {
   var world = World(4.0, 0, :glassy)
   world.booster.pose.position.x = 15.0
   world.tank = Tank(world.booster, 0)
-  expect world.after(2400, cold).booster.pose.position.y.abs() < 1.5
+  afloat = world.after(2400, cold).booster.pose
+  expect afloat.position.y < 0.0 and afloat.to_world(booster.nose).y > 1.0
 }
 
 test "a poke brings the nose up to the finger's speed, and a second adds nothing" {
@@ -63,4 +64,10 @@ test "sloshing fuel counts as sway, though the hull is still" {
   var world = World(8.0, 0, :glassy)
   world.tank.fuel.velocity = xy(-0.5, 0.0)
   expect world.sway() == 0.5
+}
+
+test "a poke misses a booster that's out of reach" {
+  var world = World(17.0, 0, :glassy)
+  world.poke(booster.nose, xy(6.0, 0.0))
+  expect world == World(17.0, 0, :glassy)
 }

@@ -1,0 +1,96 @@
+// The world, the engine and the autopilot, joined into one flight.
+import ./body { gravity }
+import ./booster
+import ./engine { Engine, Order }
+import ./guidance { Trim, hover_altitude }
+import ./plan { Plan, Signs, calm_steps_needed, small_sway }
+import ./readings { Readings }
+import ./sea { Weather }
+import ./tank { Baffles }
+import ./vector { Vector }
+import ./world { World }
+
+// The pad reaches this far to each side of the middle of the deck.
+pub const pad_radius = 2.4
+
+pub type Flight {
+  pub readonly world: World,
+  pub readonly engine: Engine,
+  pub readonly plan: Plan = Plan(),
+  trim: Trim = Trim {},
+  is_launch_asked: Bool = false,
+}
+  // Whatever the player does, the engine is never off unless both feet are on the deck.
+  claim @engine.is_lit or (@world.is_foot_down(:left) and @world.is_foot_down(:right))
+  claim @engine.is_lit == (@plan.phase != :landed)
+
+pub fn Flight.new(baffles: Baffles, weather: Weather) -> Flight {
+  claim result.plan == Plan()
+
+  Flight {
+    world: World(booster.leg_drop + hover_altitude, baffles, weather),
+    engine: Engine.lit(100.0 * booster.full_mass * gravity / booster.full_thrust),
+  }
+}
+
+pub fn Flight.step(edit self) {
+  // The autopilot acts only through the engine: nothing else of its has a say in what moves.
+  claim identical(@world, stepped(old @world, old @engine))
+
+  // The count that a landing waits for is a count of the world's own sway.
+  claim if old @plan.phase == :hovering {
+    @plan.calm_steps
+      == if @world.sway() <= small_sway {
+        min(old @plan.calm_steps + 1, calm_steps_needed)
+      } else {
+        0
+      }
+  }
+
+  claim if old @plan.phase != :landing and @plan.phase == :landing {
+    old @plan.phase == :hovering and @plan.calm_steps == calm_steps_needed
+  }
+
+  before = @world.booster
+  @world = stepped(@world, @engine)
+  now = Readings.of(@world)
+  if not now.is_touching() { @trim = @trim.learning(before, now.booster, @engine) }
+  @plan = @plan.next(signs_in(now, @is_launch_asked))
+  @engine = @engine.obeying(order_for(@plan, now, @trim))
+  if @plan.phase == :landed { @trim = Trim {} }
+  @is_launch_asked = false
+}
+
+fn stepped(world: World, engine: Engine) -> World {
+  var next = world
+  next.step(engine)
+  next
+}
+
+fn signs_in(now: Readings, is_launch_asked: Bool) -> Signs {
+  offset = now.booster.pose.position.x.abs()
+  tilt = (now.booster.pose.angle - now.deck.pose.angle).abs()
+  Signs {
+    sway: now.sway,
+    is_left_foot_down: now.is_left_foot_down,
+    is_right_foot_down: now.is_right_foot_down,
+    is_at_hover_point: offset < 0.8 and (now.altitude() - hover_altitude).abs() < 0.8,
+    is_lined_up: offset < pad_radius and tilt < 0.4,
+    is_launch_asked,
+  }
+}
+
+fn order_for(plan: Plan, now: Readings, trim: Trim) -> Order {
+  match plan.phase {
+    :hovering => guidance.hover(now, trim)
+    :landing => guidance.descend(now, trim)
+    :landed => :shut_down
+  }
+}
+
+// The rest is what the player can do. None of it touches the plan or the engine.
+
+pub fn Flight.ask_for_launch(edit self) { @is_launch_asked = true }
+pub fn Flight.poke(edit self, point: Vector, finger: Vector) { @world.poke(point, finger) }
+pub fn Flight.fit_baffles(edit self, baffles: Baffles) { @world.tank.baffles = baffles }
+pub fn Flight.set_weather(edit self, weather: Weather) { @world.sea.weather = weather }

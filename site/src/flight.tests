@@ -1,0 +1,94 @@
+import ./vector { xy }
+
+// Flies until the booster has landed, and returns the seconds that it took.
+fn Flight.seconds_to_land(edit self) -> F64? {
+  for step in 0..120 * 90 {
+    if @plan.phase == :landed { return F64(step) / 120.0 }
+    @step()
+  }
+
+  none
+}
+
+fn poked(baffles: Baffles, weather: Weather = :rolling, speed: F64 = 7.0) -> Flight {
+  var flight = Flight(baffles, weather)
+  flight.poke(booster.nose, xy(speed, 0.0))
+  flight
+}
+
+test "left alone, the booster hovers for two seconds and then lands gently" (weather: Weather) {
+  var flight = Flight(0, weather)
+  for _ in 0..239 { flight.step() }
+  expect flight.plan.phase == :hovering
+  flight.step()
+  expect flight.plan.phase == :landing
+
+  while not Readings.of(flight.world).is_touching() { flight.step() }
+  expect (flight.world.booster.velocity - flight.world.barge.velocity).length() < 0.8
+  expect flight.seconds_to_land() is some(seconds) and seconds < 2.0
+  expect not flight.engine.is_lit
+}
+
+test "each baffle gets a poked booster down sooner, and three halve the time" {
+  times = [0, 1, 2, 3].map(baffles => {
+    var flight = poked(baffles)
+    flight.seconds_to_land() else panic("it never landed")
+  })
+
+  expect times[0] > times[1] > times[2] > times[3]
+  expect times[0] > 2.0 * times[3]
+}
+
+// Counts how often the booster changes the way it's turning, before it begins to land.
+fn weaves(take flight: Flight) -> Int {
+  var count = 0, way = 0.0
+  while flight.plan.phase == :hovering {
+    flight.step()
+    spin = flight.world.booster.spin
+    if spin.abs() > 0.08 and spin.sign() != way {
+      way = spin.sign()
+      count += 1
+    }
+  }
+
+  count
+}
+
+test "baffles turn weaving into a bob" {
+  expect weaves(poked(0)) >= 20
+  expect weaves(poked(3)) <= 4
+}
+
+test "a poke on the way down waves the landing off" {
+  var flight = Flight(3, :rolling)
+  for _ in 0..360 { flight.step() }
+  flight.poke(booster.nose, xy(7.0, 0.0))
+  flight.step()
+  expect flight.plan == Plan()
+}
+
+test "a landed booster stays put, until it's knocked off a foot and lights its engine" {
+  var flight = Flight(0, :rough)
+  expect flight.seconds_to_land() is not none
+  for _ in 0..7200 {
+    flight.step()
+    expect not flight.engine.is_lit
+  }
+
+  flight.poke(booster.nose, xy(7.0, 0.0))
+  for _ in 0..30 { flight.step() }
+  expect flight.engine.is_lit
+  expect flight.seconds_to_land() is not none
+}
+
+test "a launch that's asked for in the air isn't kept for later" {
+  var flight = Flight(3, :glassy)
+  flight.ask_for_launch()
+  expect flight.seconds_to_land() is not none
+  flight.step()
+  expect flight.plan.phase == :landed
+
+  flight.ask_for_launch()
+  for _ in 0..240 { flight.step() }
+  expect Readings.of(flight.world).altitude() > 2.0
+}

@@ -1,0 +1,108 @@
+// Whatever a player does, the rules hold at every step, and the booster lands once it's left alone.
+import ./booster
+import ./flight { Flight }
+import ./sea { Weather }
+import ./tank { Baffles }
+import ./vector { xy }
+
+type Speed = Int where -12 <= it <= 12
+type Height = Int where -3 <= it <= 3
+
+type Mischief =
+  | poke(height: Height, across: Speed, up: Speed)
+  | fit(Baffles)
+  | blow(Weather)
+  | launch
+
+// This keeps its own count of the calm steps, and finds the feet by its own geometry.
+data Referee { flight: Flight, calm_steps: Int = 0 }
+
+fn Referee.allow(edit self, mischief: Mischief) {
+  match mischief {
+    :poke(height, across, up) => @flight.poke(xy(0.0, F64(height)), xy(F64(across), F64(up)))
+    :fit(baffles) => @flight.fit_baffles(baffles)
+    :blow(weather) => @flight.set_weather(weather)
+    :launch => @flight.ask_for_launch()
+  }
+}
+
+fn Referee.watch_step(edit self) {
+  was_landing = @flight.plan.phase == :landing
+  @flight.step()
+  @calm_steps = if @flight.world.sway() <= 0.35 { @calm_steps + 1 } else { 0 }
+  if @flight.plan.phase == :landing and not was_landing { expect @calm_steps >= 240 }
+
+  expect @flight.engine.swivel.abs() <= 20.0 and @flight.engine.throttle <= 100.0
+  if not @flight.engine.is_lit { expect @is_foot_on_deck(-1.7) and @is_foot_on_deck(1.7) }
+}
+
+fn Referee.is_foot_on_deck(self, across: F64) -> Bool {
+  (rocket, deck) = (@flight.world.booster.pose, @flight.world.barge.pose)
+  x = rocket.position.x + across * rocket.angle.cos() + 3.1 * rocket.angle.sin()
+  y = rocket.position.y + across * rocket.angle.sin() - 3.1 * rocket.angle.cos()
+  x.abs() < 6.1
+    and (y - deck.position.y - x * deck.angle.tan()).abs() < 0.5
+    and y - deck.position.y - x * deck.angle.tan() < 0.03
+}
+
+fn Referee.sees_landing(edit self) -> Bool {
+  for _ in 0..120 * 90 {
+    @watch_step()
+    if @flight.plan.phase == :landed { return true }
+  }
+
+  false
+}
+
+test "a pestered booster keeps the rules, and lands in the end" (script: List<(Mischief, u8)>) {
+  set_time_limit(120s)
+  var referee = Referee { flight: Flight(0, :rolling) }
+  for (mischief, pause) in script {
+    referee.allow(mischief)
+    for _ in 0..Int(pause) { referee.watch_step() }
+  }
+
+  expect referee.sees_landing()
+}
+
+test "a booster that's batted over and over still comes home" {
+  set_time_limit(120s)
+  var referee = Referee { flight: Flight(each(0, 3), :rough) }
+  finger = xy(each(12.0, -7.0), each(0.0, -12.0))
+  for _ in 0..each(3, 10, 40) {
+    referee.flight.poke(booster.nose, finger)
+    for _ in 0..20 { referee.watch_step() }
+  }
+
+  expect referee.sees_landing()
+}
+
+// These three each caught a fault: a runaway, a weave that never died down, and a booster that
+// stayed wedged against the end of the barge.
+
+test "a hard poke up and across doesn't send the booster out to sea" {
+  var referee = Referee { flight: Flight(0, :glassy) }
+  referee.allow(:poke(1, 9, 6))
+  for _ in 0..1200 {
+    referee.watch_step()
+    expect referee.flight.world.is_in_reach()
+  }
+}
+
+test "the weave dies down even when the fuel is hitting the walls" {
+  var referee = Referee { flight: Flight(0, :rolling) }
+  referee.allow(:poke(0, each(4, 7, 9), each(-7, 0, 7)))
+  expect referee.sees_landing()
+}
+
+test "a booster that's knocked into the sea gets past the end of the barge" {
+  var referee = Referee { flight: Flight(each(0, 3), :rolling) }
+  (height, pokes) = each((-3.0, 10), (-1.0, 3))
+  finger = xy(each(7.0, 9.0), each(-7.0, 0.0, 7.0)).limited_to(9.0)
+  for _ in 0..pokes {
+    referee.flight.poke(xy(0.0, height), finger)
+    for _ in 0..70 { referee.watch_step() }
+  }
+
+  expect referee.sees_landing()
+}
