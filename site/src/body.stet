@@ -37,14 +37,20 @@ pub fn Body.load_from(self, force: Vector, position: Vector) -> Load {
 pub fn Body.step(edit self, load: Load, mass: F64, inertia: F64) {
   @velocity += (load.force / mass - xy(0.0, gravity)) * step_seconds
   @spin += load.torque / inertia * step_seconds
-  @pose.position += @velocity * step_seconds
-  @pose.angle = wrapped(@pose.angle + @spin * step_seconds)
+  @coast(step_seconds)
+}
+
+pub fn Body.coast(edit self, seconds: F64) {
+  @pose.position += @velocity * seconds
+  @pose.angle = wrapped(@pose.angle + @spin * seconds)
 }
 
 pub fn Particle.step(edit self, force: Vector, mass: F64) {
   @velocity += (force / mass - xy(0.0, gravity)) * step_seconds
-  @position += @velocity * step_seconds
+  @coast(step_seconds)
 }
+
+pub fn Particle.coast(edit self, seconds: F64) { @position += @velocity * seconds }
 
 // The same direction, as an angle of at most half a turn either way.
 pub fn wrapped(angle: F64) -> F64 { angle - tau * ((angle + pi) / tau).floor() }

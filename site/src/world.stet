@@ -55,6 +55,23 @@ pub fn World.is_foot_down(self, side: Side) -> Bool {
   barge.is_on_deck(@barge.pose, @booster.pose.to_world(booster.foot(side)))
 }
 
+// How far this point is above the deck, or above the sea if it's past the deck's end.
+pub fn World.height_above_surface(self, point: Vector) -> F64 {
+  spot = @barge.pose.to_local(point)
+  if spot.x.abs() <= barge.half_width { spot.y } else { point.y - @sea.height_at(point.x) }
+}
+
+// The world as it will look a fraction of a step from now. Drawing this keeps the motion smooth on
+// a screen whose frames don't line up with the steps.
+pub fn World.glimpse(self, seconds: F64) -> World {
+  var ahead = self
+  ahead.sea.seconds += seconds
+  ahead.barge.coast(seconds)
+  ahead.booster.coast(seconds)
+  ahead.tank.fuel.coast(seconds)
+  ahead
+}
+
 pub fn World.slosh(self) -> Slosh { @tank.slosh(@booster) }
 
 // The sway is the sideways speed of the nose, the tail or the fuel, whichever is the greatest.

@@ -1,0 +1,42 @@
+// Which part of the world is on the screen.
+import ./vector { Vector, xy }
+
+// A box in the world, in meters.
+pub data Frame { left: F64, right: F64, bottom: F64, top: F64 }
+pub Frame is vector
+
+pub const home = Frame { left: -7.5, right: 7.5, bottom: -2.0, top: 13.0 }
+
+// This leaves room around the booster's center for the whole of it, whichever way it points.
+const margin = 4.8
+
+// Widens or narrows the frame a little, toward one that holds both the barge and the booster.
+pub fn Frame.following(self, booster: Vector, seconds: F64) -> Frame {
+  wanted = Frame {
+    left: min(home.left, booster.x - margin),
+    right: max(home.right, booster.x + margin),
+    bottom: min(home.bottom, booster.y - margin / 2.0),
+    top: max(home.top, booster.y + margin),
+  }
+
+  self + (wanted - self) * (1.0 - (-3.0 * seconds).exp())
+}
+
+// A frame that's been fitted to a screen. `origin` is the pixel at which the world's origin falls.
+pub data Camera { origin: Vector, pixels_per_meter: F64, width: F64, height: F64 }
+
+// Room that's left over goes to the sides or to the sky, so the sea stays at the bottom.
+pub fn Camera.new(frame: Frame, width: F64, height: F64) -> Camera {
+  scale = max(1.0, min(width / (frame.right - frame.left), height / (frame.top - frame.bottom)))
+  origin = xy(width / 2.0 - scale * (frame.left + frame.right) / 2.0, height + scale * frame.bottom)
+  Camera { origin, pixels_per_meter: scale, width, height }
+}
+
+pub fn Camera.to_world(self, pixel: Vector) -> Vector {
+  xy(pixel.x - @origin.x, @origin.y - pixel.y) / @pixels_per_meter
+}
+
+pub fn Camera.visible(self) -> Frame {
+  (top_left, bottom_right) = (@to_world(Vector {}), @to_world(xy(@width, @height)))
+  Frame { left: top_left.x, right: bottom_right.x, bottom: bottom_right.y, top: top_left.y }
+}

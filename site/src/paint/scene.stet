@@ -1,0 +1,43 @@
+// One whole picture, from the back to the front.
+import browser
+import ../body { Pose }
+import ../booster { Side }
+import ../camera { Camera }
+import ../flight { Flight }
+import ../vector { xy }
+import ../world { World }
+import ./deck
+import ./face
+import ./flame
+import ./strokes { Pen, within }
+import ./rocket
+import ./scenery
+
+// `world` is the flight's, moved on to the very moment of this frame. `sharpness` is the number of
+// the canvas's pixels in one of the page's.
+pub fn paint(pen: Pen, camera: Camera, sharpness: F64, flight: Flight, world: World) {
+  scale = camera.pixels_per_meter * sharpness
+  pen.set_transform(scale, 0, 0, -scale, camera.origin.x * sharpness, camera.origin.y * sharpness)
+  pen.line_cap = :round
+  pen.line_join = :round
+
+  scenery.sky(pen, camera.visible(), world.sea.seconds)
+  scenery.far_sea(pen, camera.visible(), world.sea)
+  within(pen, world.barge.pose, () => deck.cargo(pen, world.sea.seconds))
+  within(pen, world.booster.pose, () => paint_booster(pen, flight, world))
+  within(pen, world.barge.pose, () => deck.hull(pen, flight.plan.phase != :hovering))
+  scenery.near_sea(pen, camera.visible(), world.sea)
+}
+
+fn paint_booster(pen: Pen, flight: Flight, world: World) {
+  seconds = world.sea.seconds
+  room = world.height_above_surface(world.booster.pose.to_world(booster.engine_pivot))
+  within(pen, Pose { position: booster.engine_pivot }, () => {
+    flame.engine(pen, flight.engine, max(0.0, room - flame.nozzle_length), seconds)
+  })
+
+  for side in Side.all { rocket.leg(pen, side, flight.world.is_foot_down(side)) }
+  rocket.hull(pen)
+  rocket.tank(pen, world.slosh().offset, world.tank.baffles, seconds)
+  within(pen, Pose { position: xy(0.0, 1.78) }, () => face.porthole(pen, flight))
+}

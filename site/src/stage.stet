@@ -1,0 +1,39 @@
+// The canvas, and the loop that keeps it moving.
+import browser
+import ./camera { Camera }
+import ./paint/scene
+import ./toy
+
+// A hidden tab gets no frames, so a longer gap than this counts as this long.
+const longest_frame_ms = 100.0
+
+pub view Stage() {
+  <canvas
+    id="stage"
+    role="img"
+    aria-label="A toy rocket with a glass fuel tank, over a barge at sunset"
+    on.mount={await animate(element)}
+  ></canvas>
+}
+
+fn animate(canvas: HTMLCanvasElement) {
+  pen = canvas.get_context("2d") else return
+  var last_frame = await Window.next_frame()
+  loop {
+    sharpness = min(window.device_pixel_ratio, 2.0)
+    camera = Camera(toy.frame, F64(canvas.client_width), F64(canvas.client_height))
+    resize(canvas, camera.width * sharpness, camera.height * sharpness)
+    scene.paint(pen, camera, sharpness, toy.flight, toy.flight.world.glimpse(toy.spare_seconds))
+
+    now = await Window.next_frame()
+    toy.advance(min(now - last_frame, longest_frame_ms) / 1000.0)
+    last_frame = now
+  }
+}
+
+// Setting a canvas's size is slow, even if it's the size that it had.
+fn resize(canvas: HTMLCanvasElement, width: F64, height: F64) {
+  (across, down) = (width.to_int_clamped(1, 8192), height.to_int_clamped(1, 8192))
+  if canvas.width != across { canvas.width = across }
+  if canvas.height != down { canvas.height = down }
+}
