@@ -19,12 +19,13 @@ body { background: var(--night) }
 
 .toy {
   display: grid;
+  grid-template: "scene panel" minmax(0, 1fr) "dock panel" auto / minmax(0, 1fr) 22.5rem;
   height: 100dvh;
   color: var(--cream);
   background: var(--night);
 }
 
-.scene { position: relative; min-height: 0; overflow: hidden }
+.scene { grid-area: scene; position: relative; min-height: 0; overflow: hidden }
 
 #stage { position: absolute; inset: 0; width: 100%; height: 100%; touch-action: none }
 
@@ -32,3 +33,13 @@ body { background: var(--night) }
 
 h1 { font-size: clamp(1.25rem, 2.5vw, 2.25rem); font-weight: 800; line-height: 1.05 }
 h1 span { display: block; color: var(--gold) }
+
+aside { grid-area: panel; overflow-y: auto; border-left: 1px solid var(--line); background: var(--panel) }
+aside section { display: grid; gap: 0.65rem; padding: 0.9rem 1.15rem }
+aside section + section { border-top: 1px solid var(--line) }
+
+@media (max-width: 56rem) {
+  .toy { grid-template: "scene" max(62svh, 19rem) "dock" auto "panel" auto / minmax(0, 1fr); height: auto }
+  .scene header { top: 0.8rem; left: 1rem }
+  aside { border-left: 0 }
+}

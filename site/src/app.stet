@@ -1,3 +1,4 @@
+import ./panel/instruments { Autopilot, EngineGauges }
 import ./stage { Stage }
 
 view Page() {
@@ -8,5 +9,9 @@ view Page() {
         <h1>"The Booster " <span>"That Won’t Tip"</span></h1>
       </header>
     </div>
+    <aside>
+      <Autopilot/>
+      <EngineGauges/>
+    </aside>
   </main>
 }

@@ -1,9 +1,9 @@
 // The booster's build. Its points are in its own coordinates, from its center of mass.
 import ./vector { Vector, xy }
 
-pub table Side | sign: F64 {
-  left         | -1.0
-  right        | 1.0
+pub table Side | sign: F64 | label: Str {
+  left         | -1.0      | "Left"
+  right        | 1.0       | "Right"
 }
 
 pub const dry_mass = 1.0

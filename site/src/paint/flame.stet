@@ -29,10 +29,10 @@ fn swivel_limits(pen: Pen, engine: Engine) {
   pen.begin_path()
   pen.move_to(0, 0)
   pen.arc(0, 0, fan_radius, -pi / 2.0 - limit, -pi / 2.0 + limit)
-  fill(pen, "rgb(255 255 255 / 0.1)")
+  fill(pen, "rgb(27 24 56 / 0.13)")
   for way in [-1.0, 1.0] {
     is_reached = engine.is_pinned() and engine.swivel.sign() == way
-    (width, color) = if is_reached { (0.11, "#ff3b4e") } else { (0.035, "rgb(255 255 255 / 0.55)") }
+    (width, color) = if is_reached { (0.11, "#e01e3c") } else { (0.035, "rgb(27 24 56 / 0.5)") }
     line(pen, [Vector {}, xy(0.0, -fan_radius).turned(way * limit)], width, color)
   }
 }
@@ -40,7 +40,7 @@ fn swivel_limits(pen: Pen, engine: Engine) {
 fn flame(pen: Pen, length: F64, seconds: F64) {
   flicker = 1.0 + 0.05 * (seconds * 47.0).sin() + 0.04 * (seconds * 71.0).sin()
   glow(pen, xy(0.0, -nozzle_length - 0.3 * length), 1.0 + 0.6 * length, "255 180 90", 0.45)
-  tongue(pen, 0.44, length * flicker, "#ff7a3c")
+  tongue(pen, 0.44, length * flicker, "#ff5f2e")
   tongue(pen, 0.33, 0.76 * length * flicker, "#ffc247")
   tongue(pen, 0.2, 0.48 * length * (2.0 - flicker), "#fffbea")
 }
