@@ -1,6 +1,6 @@
 // The world, the engine and the autopilot, joined into one flight.
 import ./body { gravity }
-import ./booster
+import ./booster { Side }
 import ./engine { Engine, Order }
 import ./guidance { Trim, hover_altitude }
 import ./plan { Plan, Signs, calm_steps_needed, small_sway }
@@ -92,5 +92,8 @@ fn order_for(plan: Plan, now: Readings, trim: Trim) -> Order {
 
 pub fn Flight.ask_for_launch(edit self) { @is_launch_asked = true }
 pub fn Flight.poke(edit self, point: Vector, finger: Vector) { @world.poke(point, finger) }
+pub fn Flight.pull(edit self, point: Vector, hand: Vector) { @world.pull(point, hand) }
+pub fn Flight.let_go(edit self) { @world.tether = none }
+pub fn Flight.hang_weight(edit self, leg: Side?) { @world.hang_weight(leg) }
 pub fn Flight.fit_baffles(edit self, baffles: Baffles) { @world.tank.baffles = baffles }
 pub fn Flight.set_weather(edit self, weather: Weather) { @world.sea.weather = weather }

@@ -92,3 +92,22 @@ test "a launch that's asked for in the air isn't kept for later" {
   for _ in 0..240 { flight.step() }
   expect Readings.of(flight.world).altitude() > 2.0
 }
+
+test "a booster that's held aside leans against the pull, and won't land until it's let go" {
+  var flight = Flight(3, :glassy)
+  flight.pull(xy(0.0, 0.5), xy(6.0, 7.8))
+  for _ in 0..2400 { flight.step() }
+  expect 3.0 < flight.world.booster.pose.position.x < 6.0 and flight.world.booster.pose.angle > 0.1
+  expect (flight.plan.phase, flight.plan.calm_steps) == (:hovering, 240)
+  flight.let_go()
+  expect flight.seconds_to_land() is not none
+}
+
+test "hanging the weight where it already hangs changes nothing" {
+  var flight = Flight(3, :glassy)
+  flight.hang_weight(:left)
+  for _ in 0..100 { flight.step() }
+  before = flight
+  flight.hang_weight(:left)
+  expect flight == before
+}

@@ -1,11 +1,12 @@
 // Whatever a player does, the rules hold at every step, and the booster lands once it's left alone.
-import ./booster
+import ./booster { Side }
 import ./flight { Flight }
 import ./sea { Weather }
 import ./tank { Baffles }
 import ./vector { xy }
 
 type Speed = Int where -12 <= it <= 12
+type Place = Int where -20 <= it <= 20
 type Height = Int where -3 <= it <= 3
 
 type Mischief =
@@ -13,6 +14,9 @@ type Mischief =
   | fit(Baffles)
   | blow(Weather)
   | launch
+  | pull(height: Height, x: Place, y: Place)
+  | let_go
+  | hang(Side?)
 
 // This keeps its own count of the calm steps, and finds the feet by its own geometry.
 data Referee { flight: Flight, calm_steps: Int = 0 }
@@ -23,6 +27,9 @@ fn Referee.allow(edit self, mischief: Mischief) {
     :fit(baffles) => @flight.fit_baffles(baffles)
     :blow(weather) => @flight.set_weather(weather)
     :launch => @flight.ask_for_launch()
+    :pull(height, x, y) => @flight.pull(xy(0.0, F64(height)), xy(F64(x), F64(y)))
+    :let_go => @flight.let_go()
+    :hang(leg) => @flight.hang_weight(leg)
   }
 }
 
@@ -46,6 +53,7 @@ fn Referee.is_foot_on_deck(self, across: F64) -> Bool {
 }
 
 fn Referee.sees_landing(edit self) -> Bool {
+  @flight.let_go()
   for _ in 0..120 * 90 {
     @watch_step()
     if @flight.plan.phase == :landed { return true }
@@ -104,5 +112,12 @@ test "a booster that's knocked into the sea gets past the end of the barge" {
     for _ in 0..70 { referee.watch_step() }
   }
 
+  expect referee.sees_landing()
+}
+
+test "a lopsided booster lands in any weather, with any tank" (baffles: Baffles, weather: Weather) {
+  var referee = Referee { flight: Flight(baffles, weather) }
+  referee.allow(:hang(each(Side.left, Side.right)))
+  referee.allow(:poke(3, each(0, 7), 0))
   expect referee.sees_landing()
 }

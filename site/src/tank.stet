@@ -14,7 +14,7 @@ pub const slosh_room = 0.6
 const slosh_rate = 2.6
 
 // How much the tank drags on its fuel, for each number of baffles.
-const dampings = [0.42, 0.62, 1.0, 2.2]
+const dampings = [0.455, 0.65, 1.0, 2.2]
 
 // A wave that reaches the wall breaks, and loses much of its energy.
 const wall_stiffness = 40.0

@@ -6,7 +6,9 @@ import ./booster { Side }
 import ./engine { Engine }
 import ./sea { Sea, Weather }
 import ./tank { Baffles, Slosh, Tank }
+import ./tether { Tether }
 import ./vector { Vector, xy }
+import ./weight { Weight }
 
 // The player's arm is this long, so the booster can't be batted out of sight.
 pub const reach = 17.0
@@ -18,7 +20,14 @@ const air_spin_drag = 0.5
 const buoyancy = 8.0
 const water_drag = 0.9
 
-pub data World { sea: Sea, barge: Body, booster: Body, tank: Tank }
+pub data World {
+  sea: Sea,
+  barge: Body,
+  booster: Body,
+  tank: Tank,
+  weight: Weight? = none,
+  tether: Tether? = none,
+}
 
 // The booster starts upright and still, with its center this far above the deck.
 pub fn World.new(height: F64, baffles: Baffles, weather: Weather) -> World {
@@ -31,6 +40,8 @@ pub fn World.new(height: F64, baffles: Baffles, weather: Weather) -> World {
 pub fn World.step(edit self, engine: Engine) {
   var load = @thrust_load(engine) + @air_load() + @water_load() + @barge_load()
   load += @tank.step(@booster)
+  if edit @weight is some(hanging) { load += hanging.step(@booster, @barge) }
+  if @tether is some(elastic) { load += elastic.load_on(@booster) }
   @booster.step(load, booster.dry_mass, booster.inertia)
   @sea.step()
   @barge = barge.following(@barge, @sea)
@@ -47,6 +58,17 @@ pub fn World.poke(edit self, point: Vector, finger: Vector) {
   impulse = closing_speed / (1.0 / booster.dry_mass + lever * lever / booster.inertia)
   @booster.velocity += direction * (impulse / booster.dry_mass)
   @booster.spin += lever * impulse / booster.inertia
+}
+
+// There's one weight, so hanging it on a leg takes it off the other.
+pub fn World.hang_weight(edit self, leg: Side?) {
+  if leg != @weighted_leg() { @weight = leg.map(side => Weight(side, @booster)) }
+}
+
+pub fn World.weighted_leg(self) -> Side? { @weight?.side }
+
+pub fn World.pull(edit self, point: Vector, hand: Vector) {
+  @tether = Tether { point, hand: hand.limited_to(reach) }
 }
 
 pub fn World.is_in_reach(self) -> Bool { @booster.pose.position.length() <= reach }
@@ -69,6 +91,7 @@ pub fn World.glimpse(self, seconds: F64) -> World {
   ahead.barge.coast(seconds)
   ahead.booster.coast(seconds)
   ahead.tank.fuel.coast(seconds)
+  if edit ahead.weight is some(hanging) { hanging.bob.coast(seconds) }
   ahead
 }
 
