@@ -1,3 +1,6 @@
+import widgets/tooltips
+import ./panel/controls { Dock, Toolbar }
+import ./panel/landing_card { LandingCard }
 import ./panel/instruments { Autopilot, EngineGauges }
 import ./stage { Stage }
 
@@ -8,10 +11,14 @@ view Page() {
       <header>
         <h1>"The Booster " <span>"That Won’t Tip"</span></h1>
       </header>
+      <Toolbar/>
+      <LandingCard/>
     </div>
+    <Dock/>
     <aside>
       <Autopilot/>
       <EngineGauges/>
     </aside>
+    <tooltips.Tooltips/>
   </main>
 }

@@ -1,12 +1,18 @@
 // The page's state, and the clock that moves it.
 import ./body { step_seconds }
-import ./booster
+import ./booster { Side }
 import ./camera
 import ./flight { Flight }
-import ./vector { xy }
+import ./mischief { Mischief }
+import ./sea { Weather }
+import ./tank { Baffles }
+
+const slow_motion = 0.3
 
 pub var flight = first_flight()
 pub var frame = camera.home
+pub var is_paused = false
+pub var is_slow = false
 
 // The time that has passed since the last whole step.
 pub var spare_seconds = 0.0
@@ -14,11 +20,13 @@ pub var spare_seconds = 0.0
 // The page opens on a booster that's just been poked, so that there's a fight to watch.
 fn first_flight() -> Flight {
   var first = Flight(0, :rolling)
-  first.poke(booster.nose, xy(7.0, 0.0))
+  mischief.nose_poke(:right).inflict_on(edit first)
   first
 }
 
-pub fn advance(seconds: F64) {
+pub fn advance(real_seconds: F64) {
+  if @is_paused { return }
+  seconds = if @is_slow { slow_motion * real_seconds } else { real_seconds }
   @spare_seconds += seconds
   while @spare_seconds >= step_seconds {
     @spare_seconds -= step_seconds
@@ -27,3 +35,29 @@ pub fn advance(seconds: F64) {
 
   @frame = @frame.following(@flight.world.booster.pose.position, seconds)
 }
+
+// Touching a paused booster sets it going, so that the touch is seen to do something.
+pub fn pester(deed: Mischief) {
+  if deed is not :let_go { @is_paused = false }
+  deed.inflict_on(edit @flight)
+}
+
+pub action tug(toward: Side) {
+  restart if running
+
+  pester(mischief.tug(toward, @flight.world.booster.pose.position))
+  end = @flight.world.sea.seconds + 1.5
+  await until @flight.world.sea.seconds >= end
+  pester(:let_go)
+}
+
+pub fn launch() {
+  if @flight.plan.phase != :landed { return }
+  @is_paused = false
+  @flight.ask_for_launch()
+}
+
+pub fn fit_baffles(baffles: Baffles) { @flight.fit_baffles(baffles) }
+pub fn set_weather(weather: Weather) { @flight.set_weather(weather) }
+pub fn toggle_pause() { @is_paused = not @is_paused }
+pub fn toggle_slow() { @is_slow = not @is_slow }

@@ -15,3 +15,17 @@ pub fn reading(tab: BrowserTab, gauge: Str) -> Text { tab.texts(css("#{gauge} .r
 pub fn comes_to(tab: BrowserTab, wanted: Str, within: Duration = 45s) -> Bool {
   becomes_true(within, () => headline(tab) == wanted)
 }
+
+// A toy with a calm tank, which has landed.
+pub fn open_landed_toy() -> BrowserTab {
+  tab = open_toy()
+  tab.click("3 baffles")
+  expect comes_to(tab, "Landed")
+  tab
+}
+
+pub fn chosen(tab: BrowserTab) -> List<Text> { tab.texts(css(".dock [aria-pressed=true]")) }
+
+pub fn calm_steps(tab: BrowserTab) -> Int {
+  reading(tab, "calm").cut(' ').0.to_int() else panic("the gauge doesn't begin with a count")
+}

@@ -10,6 +10,7 @@ import ./deck
 import ./face
 import ./flame
 import ./strokes { Pen, within }
+import ./props
 import ./rocket
 import ./scenery
 
@@ -26,7 +27,9 @@ pub fn paint(pen: Pen, camera: Camera, sharpness: F64, flight: Flight, world: Wo
   within(pen, world.barge.pose, () => deck.cargo(pen, world.sea.seconds))
   within(pen, world.booster.pose, () => paint_booster(pen, flight, world))
   within(pen, world.barge.pose, () => deck.hull(pen, flight.plan.phase != :hovering))
+  if world.weight is some(weight) { props.weight(pen, weight, world.booster.pose) }
   scenery.near_sea(pen, camera.visible(), world.sea)
+  if world.tether is some(tether) { props.tether(pen, tether, world.booster.pose) }
 }
 
 fn paint_booster(pen: Pen, flight: Flight, world: World) {

@@ -1,0 +1,73 @@
+// The buttons. Whatever the pointer can do to the booster, one of these can do too.
+import icons { Icon }
+import ../booster { Side }
+import ../mischief
+import ../sea { Weather }
+import ../tank { max_baffles }
+import ../toy
+
+pub view Dock() {
+  live world = toy.flight.world
+
+  <div class="dock">
+    <Group title="Poke">
+      <Arrows verb="Poke" on.press={toy.pester(mischief.nose_poke(value))}/>
+    </Group>
+    <Group title="Tug"><Arrows verb="Tug" on.press={toy.tug(value)}/></Group>
+    <Group title="Weight">
+      <WeightButton leg={:left}/>
+      <WeightButton leg={none}/>
+      <WeightButton leg={:right}/>
+    </Group>
+    <Group title="Baffles">
+      for count in 0..=max_baffles {
+        <button
+          aria-label={count.with_noun("baffle", "baffles")}
+          aria-pressed={@world.tank.baffles == count}
+          on.click={toy.fit_baffles(count)}
+        >
+          "{count}"
+        </button>
+      }
+    </Group>
+    <Group title="Sea">
+      for weather in Weather.all {
+        <button aria-pressed={@world.sea.weather == weather} on.click={toy.set_weather(weather)}>
+          {weather.label}
+        </button>
+      }
+    </Group>
+  </div>
+}
+
+view Group(title: Str, children: view()) {
+  <fieldset><legend>{title}</legend><div class="keys">children()</div></fieldset>
+}
+
+view Arrows(verb: Str, on.press: Side) {
+  <button aria-label="{verb} left" on.click={on.press(:left)}>
+    <Icon name={icons.arrow_left}/>
+  </button>
+  <button aria-label="{verb} right" on.click={on.press(:right)}>
+    <Icon name={icons.arrow_right}/>
+  </button>
+}
+
+view WeightButton(leg: Side?) {
+  <button aria-pressed={toy.flight.world.weighted_leg() == leg} on.click={toy.pester(:hang(leg))}>
+    {leg?.label else "None"}
+  </button>
+}
+
+pub view Toolbar() {
+  <div class="tools">
+    <Tool label="Slow motion" icon={icons.snail} is_on={toy.is_slow} on.press={toy.toggle_slow()}/>
+    <Tool label="Pause" icon={icons.pause} is_on={toy.is_paused} on.press={toy.toggle_pause()}/>
+  </div>
+}
+
+view Tool(label: Str, icon: icons.Drawing, is_on: Bool?, on.press) {
+  <button aria-label={label} data-tip={label} aria-pressed={is_on} on.click={on.press()}>
+    <Icon name={icon}/>
+  </button>
+}

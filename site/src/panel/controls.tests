@@ -1,0 +1,68 @@
+import test_tabs { css, wait }
+import ../visitor { calm_steps, chosen, comes_to, headline, open_landed_toy, open_toy, reading }
+
+with test_tabs
+
+test "the dock shows what's been chosen" {
+  tab = open_toy()
+  expect chosen(tab) == ["None", "0", "Rolling"]
+  for button in ["Left", "2 baffles", "Rough"] { tab.click(button) }
+  expect chosen(tab) == ["Left", "2", "Rough"]
+  tab.click("Right")
+  expect chosen(tab) == ["Right", "2", "Rough"]
+}
+
+test "baffles bring the booster down while a bare tank is still weaving" {
+  set_time_limit(120s)
+  (bare, baffled) = (open_toy(), open_toy())
+  baffled.click("3 baffles")
+  wait(13s)
+  expect (headline(bare), headline(baffled)) == ("Fighting for balance", "Landed")
+}
+
+test "a landed booster can be launched, and a poke on its way down waves it off" {
+  set_time_limit(120s)
+  tab = open_landed_toy()
+  tab.click("Launch again")
+  wait(500ms)
+  expect reading(tab, "thrust") != "Off" and not tab.is_visible("Launch again")
+  expect comes_to(tab, "Coming down")
+  tab.click("Poke left")
+  wait(200ms)
+  expect (headline(tab), reading(tab, "calm")) == ("Fighting for balance", "0 of 240")
+  expect reading(tab, "swivel") == "20° right"
+}
+
+test "a tug lets go by itself, even if it's pressed twice" {
+  set_time_limit(120s)
+  tab = open_toy()
+  tab.click("3 baffles")
+  tab.click("Tug left")
+  wait(500ms)
+  tab.click("Tug left")
+  expect comes_to(tab, "Landed", within: 20s)
+}
+
+test "Pause holds everything still, until the booster is poked" {
+  tab = open_toy()
+  wait(300ms)
+  tab.click("Pause")
+  before = tab.texts(css(".reading"))
+  wait(1s)
+  expect tab.texts(css(".reading")) == before
+  tab.click("Poke right")
+  wait(300ms)
+  expect tab.texts(css(".reading")) != before
+  expect tab.attribute("Pause", "aria-pressed") == "false"
+}
+
+test "slow motion takes 36 steps a second in place of 120" {
+  set_time_limit(120s)
+  tab = open_toy()
+  tab.click("3 baffles")
+  expect comes_to(tab, "Holding steady")
+  tab.click("Slow motion")
+  before = calm_steps(tab)
+  wait(1s)
+  expect 35 <= calm_steps(tab) - before <= 37
+}
