@@ -28,6 +28,8 @@ body { background: var(--night) }
 .scene { grid-area: scene; position: relative; min-height: 0; overflow: hidden }
 
 #stage { position: absolute; inset: 0; width: 100%; height: 100%; touch-action: none }
+#stage[data-cursor="over"] { cursor: grab }
+#stage[data-cursor="holding"] { cursor: grabbing }
 
 .scene header { position: absolute; top: 1.25rem; left: 1.5rem; pointer-events: none }
 

@@ -19,6 +19,18 @@ pub fn Mischief.inflict_on(self, edit flight: Flight) {
   }
 }
 
+pub type Kind = poke | drag | weight
+
+// It's none for a deed that only ends some mischief.
+pub fn Mischief.kind(self) -> Kind? {
+  match self {
+    :poke(_, _) => :poke
+    :pull(_, _) => :drag
+    :hang(some(_)) => :weight
+    :hang(none) | :let_go => none
+  }
+}
+
 // The speed of an ordinary poke. At the middle it has the whole booster to move, and one as fast
 // as a poke on the nose would bat it away.
 pub fn poke_speed(point: Vector) -> F64 { 3.0 + 4.0 * min(1.0, point.y.abs() / booster.nose.y) }

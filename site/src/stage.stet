@@ -1,7 +1,9 @@
 // The canvas, and the loop that keeps it moving.
 import browser
 import ./camera { Camera }
+import ./paint/hints
 import ./paint/scene
+import ./pointer
 import ./toy
 
 // A hidden tab gets no frames, so a longer gap than this counts as this long.
@@ -12,6 +14,11 @@ pub view Stage() {
     id="stage"
     role="img"
     aria-label="A toy rocket with a glass fuel tank, over a barge at sunset"
+    data-cursor={pointer.cursor}
+    on.pointerdown={pointer.press(event)}
+    on.pointermove={pointer.move(event)}
+    on.pointerup={pointer.release(event)}
+    on.pointercancel={pointer.cancel(event)}
     on.mount={await animate(element)}
   ></canvas>
 }
@@ -20,15 +27,27 @@ fn animate(canvas: HTMLCanvasElement) {
   pen = canvas.get_context("2d") else return
   var last_frame = await Window.next_frame()
   loop {
-    sharpness = min(window.device_pixel_ratio, 2.0)
-    camera = Camera(toy.frame, F64(canvas.client_width), F64(canvas.client_height))
-    resize(canvas, camera.width * sharpness, camera.height * sharpness)
-    scene.paint(pen, camera, sharpness, toy.flight, toy.flight.world.glimpse(toy.spare_seconds))
-
+    paint(canvas, pen)
     now = await Window.next_frame()
     toy.advance(min(now - last_frame, longest_frame_ms) / 1000.0)
     last_frame = now
   }
+}
+
+fn paint(canvas: HTMLCanvasElement, pen: CanvasRenderingContext2D) {
+  sharpness = min(window.device_pixel_ratio, 2.0)
+  camera = Camera(toy.frame, F64(canvas.client_width), F64(canvas.client_height))
+  resize(canvas, camera.width * sharpness, camera.height * sharpness)
+
+  world = toy.flight.world.glimpse(toy.spare_seconds)
+  scene.paint(pen, camera, sharpness, toy.flight, world)
+  hints.paint(
+    pen,
+    toy.untried,
+    world.booster.pose,
+    1.0 / camera.pixels_per_meter,
+    world.sea.seconds,
+  )
 }
 
 // Setting a canvas's size is slow, even if it's the size that it had.

@@ -3,7 +3,7 @@ import ./body { step_seconds }
 import ./booster { Side }
 import ./camera
 import ./flight { Flight }
-import ./mischief { Mischief }
+import ./mischief { Kind, Mischief }
 import ./sea { Weather }
 import ./tank { Baffles }
 
@@ -11,6 +11,7 @@ const slow_motion = 0.3
 
 pub var flight = first_flight()
 pub var frame = camera.home
+pub var untried: List<Kind> = [:poke, :drag, :weight]
 pub var is_paused = false
 pub var is_slow = false
 
@@ -39,6 +40,7 @@ pub fn advance(real_seconds: F64) {
 // Touching a paused booster sets it going, so that the touch is seen to do something.
 pub fn pester(deed: Mischief) {
   if deed is not :let_go { @is_paused = false }
+  @untried.retain(kind => kind != deed.kind())
   deed.inflict_on(edit @flight)
 }
 
@@ -46,9 +48,12 @@ pub action tug(toward: Side) {
   restart if running
 
   pester(mischief.tug(toward, @flight.world.booster.pose.position))
+  elastic = @flight.world.tether
   end = @flight.world.sea.seconds + 1.5
   await until @flight.world.sea.seconds >= end
-  pester(:let_go)
+
+  // If the pointer has taken hold since, the elastic is no longer this tug's to drop.
+  if @flight.world.tether == elastic { pester(:let_go) }
 }
 
 pub fn launch() {

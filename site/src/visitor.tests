@@ -29,3 +29,20 @@ pub fn chosen(tab: BrowserTab) -> List<Text> { tab.texts(css(".dock [aria-presse
 pub fn calm_steps(tab: BrowserTab) -> Int {
   reading(tab, "calm").cut(' ').0.to_int() else panic("the gauge doesn't begin with a count")
 }
+
+// The pixel of the canvas that shows this point of the world, while the camera is at rest. It then
+// shows 15 meters from top to bottom, with sea level 2 meters up.
+pub fn pixel_of(tab: BrowserTab, x: F64, y: F64) -> (F64, F64) {
+  box = tab.bounding_box(css("#stage"))
+  scale = min(box.width, box.height) / 15.0
+  (box.width / 2.0 + scale * x, box.height - scale * (y + 2.0))
+}
+
+// A toy whose booster is hovering still, with its center at (0, 7.3).
+pub fn open_steady_toy() -> BrowserTab {
+  tab = open_toy()
+  tab.click("3 baffles")
+  tab.click("Glassy")
+  expect comes_to(tab, "Coming down")
+  tab
+}

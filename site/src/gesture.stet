@@ -1,0 +1,99 @@
+// Works out what the player means by a press, a move and a release.
+import ./booster { Side }
+import ./mischief { Mischief, poke_speed }
+import ./vector { Vector, xy }
+import ./world { World }
+
+// A press that moves further than this many meters is a drag, and not a tap.
+const tap_slack = 0.3
+
+// A drag that's over within this many seconds is a flick.
+const flick_seconds = 0.25
+
+// Where the pointer was in the world, and when.
+pub data Touch { at: Vector, seconds: F64 }
+
+pub type Part = hull(point: Vector) | leg(Side)
+
+pub type Gesture =
+  | pressing(point: Vector, first: Touch)
+  | dragging(point: Vector, first: Touch)
+  | swiping(last: Touch)
+  | spent
+
+// The targets are a good deal larger than what's drawn, since they move and fingers are blunt.
+pub fn part_at(world: World, at: Vector) -> Part? {
+  if world.weight is some(weight) and (at - weight.bob.position).length() < 0.8 {
+    return :leg(weight.side)
+  }
+
+  spot = world.booster.pose.to_local(at)
+  for side in Side.all {
+    if (spot - booster.foot(side) - xy(0.0, 0.45)).length() < 1.05 { return :leg(side) }
+  }
+
+  if spot.x.abs() > 1.3 or not (-2.6 < spot.y < booster.nose.y + 0.5) { return none }
+  :hull(xy(0.0, spot.y.clamp(-2.0, booster.nose.y)))
+}
+
+pub fn begin(world: World, touch: Touch) -> (Gesture, Mischief?) {
+  match part_at(world, touch.at) {
+    some(:hull(point)) => (:pressing(point, touch), none)
+    some(:leg(side)) => (:spent, :hang(if world.weighted_leg() == side { none } else { side }))
+    none => (:swiping(touch), none)
+  }
+}
+
+pub fn Gesture.moved(self, world: World, touch: Touch) -> (Gesture, Mischief?) {
+  match self {
+    :pressing(_, first) if (touch.at - first.at).length() <= tap_slack => (self, none)
+    :pressing(point, first) | :dragging(point, first) =>
+      (:dragging(point, first), :pull(point, touch.at))
+    :swiping(last) => match first_hull_point(world, last.at, touch.at) {
+      some(point) => (:spent, flick(point, last, touch))
+      none => (:swiping(touch), none)
+    }
+    :spent => (self, none)
+  }
+}
+
+pub fn Gesture.released(self, world: World, touch: Touch) -> List<Mischief> {
+  match self {
+    :pressing(point, first) => [tap(world, point, first)]
+    :dragging(point, first) if touch.seconds - first.seconds < flick_seconds => [
+      :let_go,
+      flick(point, first, touch),
+    ]
+    else => @interrupted()
+  }
+}
+
+// A gesture that's cut short does nothing more, except to let go of what it holds.
+pub fn Gesture.interrupted(self) -> List<Mischief> {
+  if self is :dragging(_, _) { [:let_go] } else { [] }
+}
+
+// A tap pushes the booster away from the side that it lands on.
+fn tap(world: World, point: Vector, touch: Touch) -> Mischief {
+  pose = world.booster.pose
+  way = if pose.to_local(touch.at).x <= 0.0 { 1.0 } else { -1.0 }
+  :poke(point, xy(way * poke_speed(point), 0.0).turned(pose.angle))
+}
+
+// A faster flick is a harder poke, within limits that keep every flick worth watching.
+fn flick(point: Vector, from: Touch, to: Touch) -> Mischief {
+  stroke = to.at - from.at
+  speed = 0.5 * stroke.length() / max(to.seconds - from.seconds, 0.001)
+  :poke(point, stroke.direction() * speed.clamp(0.4 * poke_speed(point), 1.5 * poke_speed(point)))
+}
+
+// A fast pointer can cross the whole booster between two events, so this looks along its path.
+fn first_hull_point(world: World, from: Vector, to: Vector) -> Vector? {
+  for index in 1..=24 {
+    if part_at(world, from + (to - from) * (F64(index) / 24.0)) is some(:hull(point)) {
+      return point
+    }
+  }
+
+  none
+}

@@ -1,0 +1,57 @@
+// The booster's center is at (0, 8), to within the height of a glassy sea.
+fn still() -> World { World(7.0, 0, :glassy) }
+
+fn touch(x: F64, y: F64, seconds: F64 = 0.0) -> Touch { Touch { at: xy(x, y), seconds } }
+
+// All the mischief that comes of pressing at the first touch and releasing at the last.
+fn play(world: World, touches: [Touch]) -> List<Mischief> {
+  var deeds = List<Mischief>()
+  (first, opening) = begin(world, touches[0])
+  var gesture = first
+  if opening is some(deed) { deeds.push(deed) }
+  for next in touches[1..] {
+    (later, outcome) = gesture.moved(world, next)
+    gesture = later
+    if outcome is some(deed) { deeds.push(deed) }
+  }
+
+  deeds + gesture.released(world, touches[touches.size - 1])
+}
+
+test "a tap on the nose pokes it away from the finger, even if the finger slips a little" {
+  expect play(still(), [touch(-0.2, 11.9)]) == [:poke(booster.nose, xy(7.0, 0.0))]
+  expect play(still(), [touch(0.2, 11.9), touch(0.0, 11.9)]) == [:poke(booster.nose, xy(-7.0, 0.0))]
+}
+
+test "a slow drag pulls and lets go, and a quick one ends in a flick" {
+  pull = Mischief.pull(Vector {}, xy(2.0, 8.0))
+  expect play(still(), [touch(0.0, 8.0), touch(2.0, 8.0, seconds: 1.0)]) == [pull, :let_go]
+  expect play(still(), [touch(0.0, 8.0), touch(2.0, 8.0, seconds: 0.1)])
+    == [pull, :let_go, :poke(Vector {}, xy(4.5, 0.0))]
+}
+
+test "a swipe that jumps right over the booster pokes it once" {
+  swipe = [touch(5.0, 8.0), touch(-5.0, 8.0, seconds: 2.0), touch(5.0, 8.0, seconds: 3.0)]
+  expect play(still(), swipe) == [:poke(Vector {}, xy(-2.5, 0.0))]
+}
+
+test "a tap or a swipe that misses does nothing" {
+  expect play(still(), [touch(4.0, 8.0)]).is_empty()
+  expect play(still(), [touch(4.0, 13.0), touch(-4.0, 13.0, seconds: 0.1)]).is_empty()
+}
+
+test "a tap on a leg hangs the weight there, or takes it off" {
+  var world = still()
+  expect play(world, [touch(-1.7, 5.0)]) == [:hang(:left)]
+  world.hang_weight(:left)
+  expect play(world, [touch(-1.7, 5.0)]) == [:hang(none)]
+  expect play(world, [touch(-3.1, 5.3)]) == [:hang(none)]
+  expect play(world, [touch(1.7, 5.0)]) == [:hang(:right)]
+}
+
+test "the targets turn with the booster" {
+  var world = still()
+  world.booster.pose.angle = 1.5
+  expect part_at(world, xy(0.0, 11.5)) is none
+  expect part_at(world, xy(-3.5, 8.0)) is some(:hull(point)) and point.y > 3.4
+}

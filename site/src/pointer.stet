@@ -1,0 +1,67 @@
+// Follows one pointer at a time over the canvas.
+import ./camera { Camera }
+import ./gesture { Gesture, Touch }
+import ./toy
+import ./vector { xy }
+
+data Grip { pointer_id: Int, gesture: Gesture }
+
+var grip: Grip? = none
+var hovered: Touch? = none
+
+pub live cursor = if @grip?.gesture is some(:pressing(_, _) | :dragging(_, _)) {
+  "holding"
+} else if @hovered is some(touch) and gesture.part_at(toy.flight.world, touch.at) is not none {
+  "over"
+} else {
+  "free"
+}
+
+pub fn press(event: PointerEvent) {
+  if event.button != 0 or @grip is some(other) and other.pointer_id != event.id { return }
+  interrupt()
+  (begun, outcome) = gesture.begin(toy.flight.world, touch_of(event))
+  @grip = Grip { pointer_id: event.id, gesture: begun }
+  if outcome is some(deed) { toy.pester(deed) }
+}
+
+pub fn move(event: PointerEvent) {
+  @hovered = touch_of(event)
+  held = gesture_of(event) else return
+  (next, outcome) = held.moved(toy.flight.world, touch_of(event))
+  @grip = Grip { pointer_id: event.id, gesture: next }
+  if outcome is some(deed) { toy.pester(deed) }
+}
+
+pub fn release(event: PointerEvent) {
+  held = gesture_of(event) else return
+  @grip = none
+  for deed in held.released(toy.flight.world, touch_of(event)) { toy.pester(deed) }
+}
+
+pub fn cancel(event: PointerEvent) {
+  if gesture_of(event) is not none { interrupt() }
+}
+
+// A button that's let go while another window has the focus may never be reported.
+task let_go_on_blur {
+  loop {
+    await Window.wait_for(["blur"])
+    interrupt()
+  }
+}
+
+fn interrupt() {
+  held = @grip.take() else return
+  for deed in held.gesture.interrupted() { toy.pester(deed) }
+}
+
+fn gesture_of(event: PointerEvent) -> Gesture? {
+  held = try @grip
+  if held.pointer_id == event.id { held.gesture } else { none }
+}
+
+fn touch_of(event: PointerEvent) -> Touch {
+  camera = Camera(toy.frame, event.width, event.height)
+  Touch { at: camera.to_world(xy(event.x, event.y)), seconds: event.time_stamp / 1000.0 }
+}
