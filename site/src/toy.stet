@@ -6,10 +6,12 @@ import ./flight { Flight }
 import ./mischief { Kind, Mischief }
 import ./sea { Weather }
 import ./tank { Baffles }
+import ./trace { Trace }
 
 const slow_motion = 0.3
 
 pub var flight = first_flight()
+pub var history = Trace()
 pub var frame = camera.home
 pub var untried: List<Kind> = [:poke, :drag, :weight]
 pub var is_paused = false
@@ -32,6 +34,7 @@ pub fn advance(real_seconds: F64) {
   while @spare_seconds >= step_seconds {
     @spare_seconds -= step_seconds
     @flight.step()
+    @history.record(@flight)
   }
 
   @frame = @frame.following(@flight.world.booster.pose.position, seconds)

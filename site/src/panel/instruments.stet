@@ -4,6 +4,7 @@ import ../engine { max_swivel, max_throttle, min_throttle }
 import ../plan { calm_steps_needed, small_sway }
 import ../toy
 import ../words
+import ./chart { Chart }
 
 // The sway's gauge is full at this many meters a second.
 const sway_scale = 2.0
@@ -65,6 +66,7 @@ pub view EngineGauges() {
       mark={min_throttle / max_throttle}
       tone={if @motor.throttle == max_throttle { :alarm } else { :plain }}
     />
+    <Chart/>
   </section>
 }
 

@@ -1,0 +1,13 @@
+figure { margin: 0.2rem 0 0 }
+svg { display: block; width: 100%; height: 5rem; border-radius: 0.5rem; background: var(--night) }
+
+line, polyline { fill: none; vector-effect: non-scaling-stroke }
+line { stroke: var(--line); stroke-dasharray: 3 4 }
+polyline { stroke: currentColor; stroke-width: 2; stroke-linejoin: round }
+
+.swivel { color: var(--gold) }
+.slosh { color: var(--mint) }
+
+figcaption { display: flex; gap: 0.9rem; margin-top: 0.3rem; font-size: 0.72rem; color: var(--dim) }
+figcaption :is(.swivel, .slosh)::before { content: "━ " }
+.span { margin-left: auto }
