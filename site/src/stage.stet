@@ -40,14 +40,10 @@ fn paint(canvas: HTMLCanvasElement, pen: CanvasRenderingContext2D) {
   resize(canvas, camera.width * sharpness, camera.height * sharpness)
 
   world = toy.flight.world.glimpse(toy.spare_seconds)
-  scene.paint(pen, camera, sharpness, toy.flight, world)
-  hints.paint(
-    pen,
-    toy.untried,
-    world.booster.pose,
-    1.0 / camera.pixels_per_meter,
-    world.sea.seconds,
-  )
+  pixel = 1.0 / camera.pixels_per_meter
+  scene.aim(pen, camera, sharpness)
+  scene.paint(pen, camera.visible(), toy.flight, world, toy.air.specks)
+  hints.paint(pen, toy.untried, world.booster.pose, pixel, world.sea.seconds)
 }
 
 // Setting a canvas's size is slow, even if it's the size that it had.

@@ -2,6 +2,7 @@
 import ./body { step_seconds }
 import ./booster { Side }
 import ./camera
+import ./effects { Effects }
 import ./flight { Flight }
 import ./mischief { Kind, Mischief }
 import ./sea { Weather }
@@ -12,6 +13,7 @@ const slow_motion = 0.3
 
 pub var flight = first_flight()
 pub var history = Trace()
+pub var air = Effects()
 pub var frame = camera.home
 pub var untried: List<Kind> = [:poke, :drag, :weight]
 pub var is_paused = false
@@ -33,17 +35,26 @@ pub fn advance(real_seconds: F64) {
   @spare_seconds += seconds
   while @spare_seconds >= step_seconds {
     @spare_seconds -= step_seconds
-    @flight.step()
-    @history.record(@flight)
+    step()
   }
 
   @frame = @frame.following(@flight.world.booster.pose.position, seconds)
 }
 
+fn step() {
+  was_lit = @flight.engine.is_lit
+  @flight.step()
+  @history.record(@flight)
+  @air.step(@flight)
+  if was_lit and not @flight.engine.is_lit { @air.confetti(@flight.world.barge.pose.position) }
+}
+
 // Touching a paused booster sets it going, so that the touch is seen to do something.
 pub fn pester(deed: Mischief) {
   if deed is not :let_go { @is_paused = false }
+  if deed is :poke(_, _) and not @flight.world.is_in_reach() { return }
   @untried.retain(kind => kind != deed.kind())
+  if deed is :poke(point, _) { @air.sparks(@flight.world.booster.pose.to_world(point)) }
   deed.inflict_on(edit @flight)
 }
 

@@ -26,7 +26,7 @@ pub fn paint(pen: Pen, untried: [Kind], rocket: Pose, pixel: F64, seconds: F64) 
 
 // The note begins at `edge`, and runs to the left or the right from there.
 fn note(pen: Pen, text: Str, target: Vector, edge: Vector, way: F64, pixel: F64) {
-  size = xy(8.0 * F64(text.size) + 20.0, 28.0) * pixel
+  size = xy(8.4 * F64(text.size) + 28.0, 28.0) * pixel
   center = edge + xy(way * size.x / 2.0, 0.0)
   line(pen, [target, center], 1.5 * pixel, "rgb(255 244 220 / 0.75)")
   slab(pen, center, size, size.y / 2.0, cream)

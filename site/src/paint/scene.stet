@@ -2,7 +2,8 @@
 import browser
 import ../body { Pose }
 import ../booster { Side }
-import ../camera { Camera }
+import ../camera { Camera, Frame }
+import ../effects { Speck }
 import ../flight { Flight }
 import ../vector { xy }
 import ../world { World }
@@ -13,22 +14,27 @@ import ./strokes { Pen, within }
 import ./props
 import ./rocket
 import ./scenery
+import ./specks
 
-// `world` is the flight's, moved on to the very moment of this frame. `sharpness` is the number of
-// the canvas's pixels in one of the page's.
-pub fn paint(pen: Pen, camera: Camera, sharpness: F64, flight: Flight, world: World) {
+// `sharpness` is the number of the canvas's pixels in one of the page's.
+pub fn aim(pen: Pen, camera: Camera, sharpness: F64) {
   scale = camera.pixels_per_meter * sharpness
   pen.set_transform(scale, 0, 0, -scale, camera.origin.x * sharpness, camera.origin.y * sharpness)
   pen.line_cap = :round
   pen.line_join = :round
+}
 
-  scenery.sky(pen, camera.visible(), world.sea.seconds)
-  scenery.far_sea(pen, camera.visible(), world.sea)
+// `world` is the flight's, moved on to the very moment of this frame.
+pub fn paint(pen: Pen, frame: Frame, flight: Flight, world: World, air: [Speck]) {
+  scenery.sky(pen, frame, world.sea.seconds)
+  scenery.far_sea(pen, frame, world.sea)
   within(pen, world.barge.pose, () => deck.cargo(pen, world.sea.seconds))
+  specks.smoke(pen, air)
   within(pen, world.booster.pose, () => paint_booster(pen, flight, world))
   within(pen, world.barge.pose, () => deck.hull(pen, flight.plan.phase != :hovering))
   if world.weight is some(weight) { props.weight(pen, weight, world.booster.pose) }
-  scenery.near_sea(pen, camera.visible(), world.sea)
+  scenery.near_sea(pen, frame, world.sea)
+  specks.others(pen, air)
   if world.tether is some(tether) { props.tether(pen, tether, world.booster.pose) }
 }
 
