@@ -4,6 +4,7 @@ import ./booster { Side }
 import ./camera
 import ./effects { Effects }
 import ./flight { Flight }
+import ./logbook { Logbook, event_of }
 import ./mischief { Kind, Mischief }
 import ./sea { Weather }
 import ./tank { Baffles }
@@ -13,6 +14,7 @@ const slow_motion = 0.3
 
 pub var flight = first_flight()
 pub var history = Trace()
+pub var log = Logbook {}
 pub var air = Effects()
 pub var frame = camera.home
 pub var untried: List<Kind> = [:poke, :drag, :weight]
@@ -42,11 +44,13 @@ pub fn advance(real_seconds: F64) {
 }
 
 fn step() {
-  was_lit = @flight.engine.is_lit
+  before = @flight.plan.phase
   @flight.step()
+  event = event_of(before, @flight)
+  @log.record(@flight, event)
   @history.record(@flight)
   @air.step(@flight)
-  if was_lit and not @flight.engine.is_lit { @air.confetti(@flight.world.barge.pose.position) }
+  if event == :landed { @air.confetti(@flight.world.barge.pose.position) }
 }
 
 // Touching a paused booster sets it going, so that the touch is seen to do something.

@@ -10,9 +10,9 @@ import ./strokes { Pen, circle, cream, ink, label, line, slab, stroke }
 pub fn paint(pen: Pen, untried: [Kind], rocket: Pose, pixel: F64, seconds: F64) {
   for kind in untried {
     (text, point, place) = match kind {
-      :poke => ("Poke my nose", xy(0.0, 3.0), xy(2.6, 2.9))
+      :poke => ("Poke my nose", xy(0.0, 3.0), xy(1.9, 2.9))
       :drag => ("Drag me", xy(-0.85, 0.3), xy(-2.6, 0.9))
-      :weight => ("Tap a leg", booster.foot(:right) + xy(0.0, 0.5), xy(3.0, -1.6))
+      :weight => ("Tap a leg", booster.foot(:right) + xy(0.0, 0.5), xy(2.7, -1.2))
     }
 
     // A note drifts only a little with the booster, so it can be read while that weaves.

@@ -41,3 +41,9 @@ button[aria-pressed="true"] { border-color: var(--gold); color: var(--night); ba
 
 .tools { position: absolute; top: 0.8rem; right: 0.8rem; display: flex; gap: 0.3rem }
 .tools button { border-radius: 50% }
+
+@media (max-width: 30rem) {
+  .dock { column-gap: 0.7rem; padding-inline: 0.25rem }
+  button { min-width: 2.25rem; padding: 0 0.4rem; font-size: 0.78rem }
+  .tools button { height: 2.25rem }
+}

@@ -24,7 +24,15 @@ pub view Autopilot() {
       reading="{@sway.to_fixed(2)} m/s"
       end={min(@sway / sway_scale, 1.0)}
       mark={small_sway / sway_scale}
-      tone={if @sway <= small_sway { :good } else { :alarm }}
+      tone={
+        if not toy.flight.engine.is_lit {
+          :plain
+        } else if @sway <= small_sway {
+          :good
+        } else {
+          :alarm
+        }
+      }
     />
     <Gauge
       id="calm"

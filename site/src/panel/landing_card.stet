@@ -5,7 +5,15 @@ import ../toy
 pub view LandingCard() {
   if toy.flight.plan.phase == :landed {
     <div class="landing">
-      <p><b>"Touchdown!"</b></p>
+      <hgroup>
+        <h2>"Touchdown!"</h2>
+        if toy.flight.world.tank.baffles == 0 { <p>"Now try it with baffles."</p> }
+      </hgroup>
+      <dl>
+        <div><dt>"In the air"</dt><dd>"{toy.log.seconds().to_fixed(1)} s"</dd></div>
+        <div><dt>"Steepest lean"</dt><dd>"{toy.log.steepest_lean.to_fixed(0)}°"</dd></div>
+        <div><dt>"Landings spoiled"</dt><dd>"{toy.log.wave_offs}"</dd></div>
+      </dl>
       <button class="primary" on.click={toy.launch()}>
         <Icon name={icons.rocket}/>"Launch again"
       </button>
