@@ -1,7 +1,9 @@
+import widgets/toasts
 import widgets/tooltips
 import ./panel/controls { Dock, Toolbar }
 import ./panel/landing_card { LandingCard }
 import ./panel/instruments { Autopilot, EngineGauges }
+import ./panel/stunt_list { StuntList }
 import ./stage { Stage }
 
 view Page() {
@@ -18,7 +20,9 @@ view Page() {
     <aside>
       <Autopilot/>
       <EngineGauges/>
+      <StuntList/>
     </aside>
+    <toasts.ToastList/>
     <tooltips.Tooltips/>
   </main>
 }

@@ -7,8 +7,10 @@ import ./flight { Flight }
 import ./logbook { Logbook, event_of }
 import ./mischief { Kind, Mischief }
 import ./sea { Weather }
+import ./stunts { Stunt }
 import ./tank { Baffles }
 import ./trace { Trace }
+import ./trophies
 
 const slow_motion = 0.3
 
@@ -51,6 +53,9 @@ fn step() {
   @history.record(@flight)
   @air.step(@flight)
   if event == :landed { @air.confetti(@flight.world.barge.pose.position) }
+  for stunt in Stunt.all {
+    if stunt.is_done(@flight, @log, event) { trophies.award(stunt) }
+  }
 }
 
 // Touching a paused booster sets it going, so that the touch is seen to do something.

@@ -77,6 +77,13 @@ pub fn World.is_foot_down(self, side: Side) -> Bool {
   barge.is_on_deck(@barge.pose, @booster.pose.to_world(booster.foot(side)))
 }
 
+pub fn World.has_wet_foot(self) -> Bool {
+  Side.all.any(side => {
+    foot = @booster.pose.to_world(booster.foot(side))
+    foot.y < @sea.height_at(foot.x) and foot.x.abs() > barge.half_width
+  })
+}
+
 // How far this point is above the deck, or above the sea if it's past the deck's end.
 pub fn World.height_above_surface(self, point: Vector) -> F64 {
   spot = @barge.pose.to_local(point)

@@ -1,4 +1,4 @@
-// The buttons. Whatever the pointer can do to the booster, one of these can do too.
+// The buttons, by which the toy can be played without a pointer.
 import icons { Icon }
 import ../booster { Side }
 import ../mischief
