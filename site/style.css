@@ -40,8 +40,9 @@ aside { grid-area: panel; overflow-y: auto; border-left: 1px solid var(--line); 
 aside section { display: grid; gap: 0.65rem; padding: 0.9rem 1.15rem }
 aside section + section { border-top: 1px solid var(--line) }
 
-/* Toasts go under the title, clear of the booster and the buttons. */
-.toasts { --toasts-inset: 6.5rem auto auto 1.5rem; width: min(17rem, 80vw) }
+/* Toasts go under the toolbar, clear of the booster and what it says. */
+.toasts { --toasts-inset: 4rem 23.3rem auto auto; width: 15.5rem }
+.toast { border: 1px solid var(--mint); color: var(--mint); background: var(--night) }
 
 @media (max-width: 56rem) {
   .toy { grid-template: "scene" max(62svh, 19rem) "dock" auto "panel" auto / minmax(0, 1fr); height: auto }

@@ -39,3 +39,20 @@ test "left alone, the booster steadies, comes down and shuts off" {
   expect tab.texts(css(".feet li")) == ["Left foot on deck", "Right foot on deck"]
   expect reading(tab, "thrust") == "Off" and bar_of(tab, "thrust") == (0.0, 0.0)
 }
+
+fn remark(tab: BrowserTab) -> Text? {
+  (_, text) = tab.name_of(css("#stage")).cut_text("It says: ")
+  text.map(words => Text(words))
+}
+
+test "the autopilot remarks on what's done to it, and then falls quiet" {
+  tab = open_toy()
+  expect remark(tab) is none
+  tab.click("Left")
+  expect remark(tab) == "Oof."
+  tab.click("3 baffles")
+  expect remark(tab) == "Ahh, better."
+  wait(2s)
+  expect remark(tab) is none
+  expect comes_to(tab, "Coming down") and remark(tab) == "Easy does it."
+}

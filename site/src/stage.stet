@@ -1,7 +1,7 @@
 // The canvas, and the loop that keeps it moving.
 import browser
 import ./camera { Camera }
-import ./paint/hints
+import ./paint/notes
 import ./paint/scene
 import ./pointer
 import ./toy
@@ -10,10 +10,12 @@ import ./toy
 const longest_frame_ms = 100.0
 
 pub view Stage() {
+  live quote = if toy.remark is some(text) { " It says: {text}" } else { "" }
+
   <canvas
     id="stage"
     role="img"
-    aria-label="A toy rocket with a glass fuel tank, over a barge at sunset"
+    aria-label="A toy rocket with a glass fuel tank, over a barge at sunset.{@quote}"
     data-cursor={pointer.cursor}
     on.pointerdown={pointer.press(event)}
     on.pointermove={pointer.move(event)}
@@ -43,7 +45,8 @@ fn paint(canvas: HTMLCanvasElement, pen: CanvasRenderingContext2D) {
   pixel = 1.0 / camera.pixels_per_meter
   scene.aim(pen, camera, sharpness)
   scene.paint(pen, camera.visible(), toy.flight, world, toy.air.specks)
-  hints.paint(pen, toy.untried, world.booster.pose, pixel, world.sea.seconds)
+  notes.hints(pen, toy.untried, world.booster.pose, pixel, world.sea.seconds)
+  if toy.remark is some(text) { notes.speech(pen, text, world.booster.pose, pixel) }
 }
 
 // Setting a canvas's size is slow, even if it's the size that it had.

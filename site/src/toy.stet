@@ -4,8 +4,9 @@ import ./booster { Side }
 import ./camera
 import ./effects { Effects }
 import ./flight { Flight }
-import ./logbook { Logbook, event_of }
+import ./logbook { Event, Logbook, event_of }
 import ./mischief { Kind, Mischief }
+import ./remarks { Remark }
 import ./sea { Weather }
 import ./stunts { Stunt }
 import ./tank { Baffles }
@@ -18,6 +19,7 @@ pub var flight = first_flight()
 pub var history = Trace()
 pub var log = Logbook {}
 pub var air = Effects()
+var last_remark: Remark? = none
 pub var frame = camera.home
 pub var untried: List<Kind> = [:poke, :drag, :weight]
 pub var is_paused = false
@@ -25,6 +27,11 @@ pub var is_slow = false
 
 // The time that has passed since the last whole step.
 pub var spare_seconds = 0.0
+
+pub live remark: Text? = match @last_remark {
+  some(last) if last.is_fresh(@flight.world.sea.seconds) => last.text
+  else => none
+}
 
 // The page opens on a booster that's just been poked, so that there's a fight to watch.
 fn first_flight() -> Flight {
@@ -52,18 +59,33 @@ fn step() {
   @log.record(@flight, event)
   @history.record(@flight)
   @air.step(@flight)
-  if event == :landed { @air.confetti(@flight.world.barge.pose.position) }
+  if event is some(news) { announce(news) }
+  if @flight.world.has_wet_foot() { say(remarks.on_wet_foot) }
   for stunt in Stunt.all {
     if stunt.is_done(@flight, @log, event) { trophies.award(stunt) }
   }
 }
 
+fn announce(event: Event) {
+  say(remarks.on_event(event))
+  if event == :landed { @air.confetti(@flight.world.barge.pose.position) }
+}
+
+fn say(text: Str) {
+  @last_remark = Remark { text, made_at: @flight.world.sea.seconds }
+}
+
 // Touching a paused booster sets it going, so that the touch is seen to do something.
 pub fn pester(deed: Mischief) {
   if deed is not :let_go { @is_paused = false }
-  if deed is :poke(_, _) and not @flight.world.is_in_reach() { return }
+  match deed {
+    :poke(_, _) if not @flight.world.is_in_reach() => say(remarks.on_miss)
+    :poke(point, _) => @air.sparks(@flight.world.booster.pose.to_world(point))
+    :hang(some(leg)) if @flight.world.weighted_leg() != leg => say(remarks.on_weight)
+    else => {}
+  }
+
   @untried.retain(kind => kind != deed.kind())
-  if deed is :poke(point, _) { @air.sparks(@flight.world.booster.pose.to_world(point)) }
   deed.inflict_on(edit @flight)
 }
 
@@ -85,7 +107,11 @@ pub fn launch() {
   @flight.ask_for_launch()
 }
 
-pub fn fit_baffles(baffles: Baffles) { @flight.fit_baffles(baffles) }
+pub fn fit_baffles(baffles: Baffles) {
+  if remarks.on_baffles(@flight.world.tank.baffles, baffles) is some(text) { say(text) }
+  @flight.fit_baffles(baffles)
+}
+
 pub fn set_weather(weather: Weather) { @flight.set_weather(weather) }
 pub fn toggle_pause() { @is_paused = not @is_paused }
 pub fn toggle_slow() { @is_slow = not @is_slow }
