@@ -1,13 +1,15 @@
 import widgets/toasts
 import widgets/tooltips
+import ./keys
 import ./panel/controls { Dock, Toolbar }
 import ./panel/landing_card { LandingCard }
+import ./panel/help { Help }
 import ./panel/instruments { Autopilot, EngineGauges }
 import ./panel/stunt_list { StuntList }
 import ./stage { Stage }
 
 view Page() {
-  <main class="toy dark">
+  <main class="toy dark" on.keydown={keys.press(event)}>
     <div class="scene">
       <Stage/>
       <header>
@@ -22,6 +24,7 @@ view Page() {
       <EngineGauges/>
       <StuntList/>
     </aside>
+    <Help/>
     <toasts.ToastList/>
     <tooltips.Tooltips/>
   </main>

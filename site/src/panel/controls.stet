@@ -5,6 +5,7 @@ import ../mischief
 import ../sea { Weather }
 import ../tank { max_baffles }
 import ../toy
+import ./help
 
 pub view Dock() {
   live world = toy.flight.world
@@ -63,6 +64,7 @@ pub view Toolbar() {
   <div class="tools">
     <Tool label="Slow motion" icon={icons.snail} is_on={toy.is_slow} on.press={toy.toggle_slow()}/>
     <Tool label="Pause" icon={icons.pause} is_on={toy.is_paused} on.press={toy.toggle_pause()}/>
+    <Tool label="How it works" icon={icons.info} is_on={none} on.press={help.open()}/>
   </div>
 }
 

@@ -1,0 +1,48 @@
+// The keyboard's shortcuts.
+import widgets/shortcuts { Command }
+import ./booster { Side }
+import ./mischief
+import ./panel/help
+import ./tank { max_baffles }
+import ./toy
+
+pub type Shortcut = poke(Side) | tug(Side) | weight | baffles | launch | slow | pause | help
+
+pub const commands: List<Command<Shortcut>> = [
+  Command { id: :poke(:left), label: "Poke left", keys: "left" },
+  Command { id: :poke(:right), label: "Poke right", keys: "right" },
+  Command { id: :tug(:left), label: "Tug left", keys: "shift+left" },
+  Command { id: :tug(:right), label: "Tug right", keys: "shift+right" },
+  Command { id: :weight, label: "Move the weight", keys: "w" },
+  Command { id: :baffles, label: "Change the baffles", keys: "b" },
+  Command { id: :launch, label: "Launch again", keys: "l" },
+  Command { id: :slow, label: "Slow motion", keys: "s" },
+  Command { id: :pause, label: "Pause", keys: "p" },
+  Command { id: :help, label: "How it works", keys: "?" },
+]
+
+var listener = shortcuts.Listener()
+
+// A key that's held down counts once.
+pub fn press(event: KeyEvent) {
+  shortcut = @listener.press(event, commands) else return
+  if event.repeat { return }
+  match shortcut {
+    :poke(toward) => toy.pester(mischief.nose_poke(toward))
+    :tug(toward) => toy.tug(toward)
+    :weight => toy.pester(:hang(next_leg(toy.flight.world.weighted_leg())))
+    :baffles => toy.fit_baffles((toy.flight.world.tank.baffles + 1) % (max_baffles + 1))
+    :launch => toy.launch()
+    :slow => toy.toggle_slow()
+    :pause => toy.toggle_pause()
+    :help => help.open()
+  }
+}
+
+fn next_leg(leg: Side?) -> Side? {
+  match leg {
+    none => :left
+    some(:left) => :right
+    some(:right) => none
+  }
+}

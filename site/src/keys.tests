@@ -1,0 +1,55 @@
+import test_tabs { css, wait }
+import ./visitor { chosen, comes_to, headline, open_landed_toy, open_steady_toy, open_toy, reading }
+
+with test_tabs
+
+test "W and B go round the weights and the baffles, and a held key counts once" {
+  tab = open_toy()
+  for (weight, baffles) in [("Left", "1"), ("Right", "2"), ("None", "3"), ("Left", "0")] {
+    tab.press("w")
+    tab.key_down("b")
+    tab.key_repeat("b")
+    tab.key_up("b")
+    expect (chosen(tab)[0], chosen(tab)[1]) == (weight, baffles)
+  }
+}
+
+test "an arrow pokes the nose that way" {
+  tab = open_steady_toy()
+  (key, swivel) = each(("left", "20° right"), ("right", "20° left"))
+  tab.press(key)
+  wait(200ms)
+  expect reading(tab, "swivel") == swivel
+}
+
+test "L launches a booster that has landed, even from a pause" {
+  tab = open_landed_toy()
+  tab.press("p")
+  expect tab.attribute("Pause", "aria-pressed") == "true"
+  tab.press("l")
+  wait(300ms)
+  expect headline(tab) != "Landed"
+}
+
+test "the help takes the keys while it's open, and gives them back" {
+  tab = open_toy()
+  tab.press("?")
+  expect tab.count(css("dialog li")) == 7
+  tab.press("b")
+  tab.press("escape")
+  expect tab.count(css("dialog li")) == 0
+  tab.press("b")
+  expect chosen(tab)[1] == "1"
+}
+
+test "the help's settling times are the ones that the toy takes" {
+  set_time_limit(120s)
+  tab = open_toy()
+  baffles = each(0, 3)
+  tab.click(baffles.with_noun("baffle", "baffles"))
+  tab.click("How it works")
+  shown = tab.texts(css(".times b"))[baffles].strip_suffix(" s")?.to_float() else panic("no time")
+  wait(Duration.from_float_seconds(shown - 0.3) else panic("not a time"))
+  expect headline(tab) == "Holding steady"
+  expect comes_to(tab, "Coming down", within: 600ms)
+}

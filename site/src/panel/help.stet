@@ -1,0 +1,64 @@
+// The dialog that explains the toy.
+import widgets/dialog
+import widgets/shortcuts
+import ../body { steps_per_second }
+import ../engine { max_swivel, max_throttle, min_throttle }
+import ../keys
+import ../plan { calm_steps_needed, small_sway }
+import ../settling { seconds_to_settle }
+
+var is_open = false
+
+pub fn open() { @is_open = true }
+
+pub view Help() {
+  if @is_open {
+    <dialog.Dialog class="help" aria-label="How it works" on.close={@is_open = false}>
+      <header>
+        <h2>"How it works"</h2>
+        <button autofocus on.click={@is_open = false}>"Close"</button>
+      </header>
+      <p>
+        "Tap or swipe the booster to poke it, drag it to pull it aside, and tap a leg to hang a "
+        "weight there. You never fly it. The autopilot does, by three rules."
+      </p>
+      <Rules/>
+      <h3>"Why baffles help"</h3>
+      <p>
+        "The autopilot steers as if the fuel were solid. Each correction sets the fuel moving, and "
+        "a moment later the fuel shoves back. Baffles are plates that soak up that wave. This is "
+        "how long one poke holds off the landing."
+      </p>
+      <SettlingTimes/>
+      <h3>"Keys"</h3>
+      <shortcuts.Sheet commands={keys.commands}/>
+    </dialog.Dialog>
+  }
+}
+
+view Rules() {
+  <ol>
+    <li>
+      "It acts only through its engine, which swivels up to {max_swivel}° each way and gives "
+      "{min_throttle}% to {max_throttle}% thrust."
+    </li>
+    <li>
+      "It begins to land only after the sway has stayed within {small_sway} m/s for "
+      "{calm_steps_needed} steps in a row, at {steps_per_second} steps a second. The sway is the "
+      "sideways speed of the nose, the tail or the fuel, whichever is greatest."
+    </li>
+    <li>"It shuts down only with both feet on deck, and lights up again if one lifts."</li>
+  </ol>
+}
+
+view SettlingTimes() {
+  <ul class="times">
+    for baffles, seconds in seconds_to_settle key baffles {
+      <li>
+        <span>{baffles.with_noun("baffle", "baffles")}</span>
+        <span class="bar" style.width="{(60.0 * seconds / seconds_to_settle[0]).round()}%"></span>
+        <b>"{seconds.to_fixed(1)} s"</b>
+      </li>
+    }
+  </ul>
+}
