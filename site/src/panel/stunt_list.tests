@@ -17,7 +17,7 @@ test "stunts are ticked off, announced once, and kept after a reload" {
 test "a saved name that isn't a stunt's, or is there twice, isn't counted" {
   tab = open_toy()
   expect tab.texts(css("#stunt-count")) == ["0 of 8"]
-  tab.store(:local, "stunts", `["lopsided", "moon_shot", "lopsided"]`)
+  tab.store(:local, "stunts", `{"names": ["lopsided", "moon_shot", "lopsided"]}`)
   tab.reload()
   expect tab.texts(css("#stunt-count")) == ["1 of 8"]
 }
