@@ -3,10 +3,11 @@ import widgets/shortcuts { Command }
 import ./booster { Side }
 import ./mischief
 import ./panel/help
+import ./sound
 import ./tank { max_baffles }
 import ./toy
 
-pub type Shortcut = poke(Side) | tug(Side) | weight | baffles | launch | slow | pause | help
+pub type Shortcut = poke(Side) | tug(Side) | weight | baffles | launch | slow | pause | sound | help
 
 pub const commands: List<Command<Shortcut>> = [
   Command { id: :poke(:left), label: "Poke left", keys: "left" },
@@ -18,6 +19,7 @@ pub const commands: List<Command<Shortcut>> = [
   Command { id: :launch, label: "Launch again", keys: "l" },
   Command { id: :slow, label: "Slow motion", keys: "s" },
   Command { id: :pause, label: "Pause", keys: "p" },
+  Command { id: :sound, label: "Sound", keys: "m" },
   Command { id: :help, label: "How it works", keys: "?" },
 ]
 
@@ -35,6 +37,7 @@ pub fn press(event: KeyEvent) {
     :launch => toy.launch()
     :slow => toy.toggle_slow()
     :pause => toy.toggle_pause()
+    :sound => sound.toggle()
     :help => help.open()
   }
 }

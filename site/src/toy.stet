@@ -8,6 +8,7 @@ import ./logbook { Event, Logbook, event_of }
 import ./mischief { Kind, Mischief }
 import ./remarks { Remark }
 import ./sea { Weather }
+import ./sound
 import ./stunts { Stunt }
 import ./tank { Baffles }
 import ./trace { Trace }
@@ -49,6 +50,7 @@ pub fn advance(real_seconds: F64) {
     step()
   }
 
+  sound.rumble(@flight.engine.throttle / 100.0)
   @frame = @frame.following(@flight.world.booster.pose.position, seconds)
 }
 
@@ -68,7 +70,10 @@ fn step() {
 
 fn announce(event: Event) {
   say(remarks.on_event(event))
-  if event == :landed { @air.confetti(@flight.world.barge.pose.position) }
+  if event == :landed {
+    @air.confetti(@flight.world.barge.pose.position)
+    sound.fanfare()
+  }
 }
 
 fn say(text: Str) {
@@ -80,8 +85,14 @@ pub fn pester(deed: Mischief) {
   if deed is not :let_go { @is_paused = false }
   match deed {
     :poke(_, _) if not @flight.world.is_in_reach() => say(remarks.on_miss)
-    :poke(point, _) => @air.sparks(@flight.world.booster.pose.to_world(point))
-    :hang(some(leg)) if @flight.world.weighted_leg() != leg => say(remarks.on_weight)
+    :poke(point, _) => {
+      @air.sparks(@flight.world.booster.pose.to_world(point))
+      sound.tink()
+    }
+    :hang(some(leg)) if @flight.world.weighted_leg() != leg => {
+      say(remarks.on_weight)
+      sound.clunk()
+    }
     else => {}
   }
 

@@ -13,7 +13,8 @@ live saved = storage.slot("stunts", Saved {})
 // These are kept here too, in case the browser won't save them.
 var earned_now = List<Stunt>()
 
-pub live earned = Stunt.all.filter(stunt => @earned_now.has(stunt) or @saved.value.names.has(stunt.name))
+pub live earned =
+  Stunt.all.filter(stunt => @earned_now.has(stunt) or @saved.value.names.has(stunt.name))
 
 pub fn award(stunt: Stunt) {
   if @earned.has(stunt) { return }

@@ -3,6 +3,7 @@ import icons { Icon }
 import ../booster { Side }
 import ../mischief
 import ../sea { Weather }
+import ../sound
 import ../tank { max_baffles }
 import ../toy
 import ./help
@@ -64,6 +65,12 @@ pub view Toolbar() {
   <div class="tools">
     <Tool label="Slow motion" icon={icons.snail} is_on={toy.is_slow} on.press={toy.toggle_slow()}/>
     <Tool label="Pause" icon={icons.pause} is_on={toy.is_paused} on.press={toy.toggle_pause()}/>
+    <Tool
+      label="Sound"
+      icon={if sound.is_on { icons.volume_2 } else { icons.volume_x }}
+      is_on={sound.is_on}
+      on.press={sound.toggle()}
+    />
     <Tool label="How it works" icon={icons.info} is_on={none} on.press={help.open()}/>
   </div>
 }
