@@ -56,3 +56,36 @@ test "the autopilot remarks on what's done to it, and then falls quiet" {
   expect remark(tab) is none
   expect comes_to(tab, "Coming down") and remark(tab) == "Easy does it."
 }
+
+test "the page fits a phone, with the booster and all of the buttons on the first screen" {
+  tab = open_toy()
+  tab.resize(each(360, 390), 740)
+  expect not tab.overflows_horizontally(css("html"))
+  dock = tab.bounding_box(css(".dock"))
+  expect dock.y + dock.height <= 740.0
+  (title, tools) = (tab.bounding_box(css("h1")), tab.bounding_box(css(".tools")))
+  expect title.x + title.width <= tools.x
+}
+
+test "someone who asks for less motion gets a toy that waits for them" {
+  tab = open_toy()
+  tab.set_reduced_motion(true)
+  tab.reload()
+  wait(500ms)
+  expect tab.attribute("Pause", "aria-pressed") == "true" and reading(tab, "swivel") == "0°"
+}
+
+test "a tab that's been hidden carries on from where it was" {
+  tab = open_toy()
+  tab.click("3 baffles")
+  tab.hide()
+  wait(10m)
+  tab.show()
+  wait(200ms)
+  expect headline(tab) == "Fighting for balance"
+}
+
+test "random clicks and keys break nothing" {
+  set_time_limit(120s)
+  open_toy().run_random_steps(40)
+}

@@ -23,7 +23,7 @@ pub var air = Effects()
 var last_remark: Remark? = none
 pub var frame = camera.home
 pub var untried: List<Kind> = [:poke, :drag, :weight]
-pub var is_paused = false
+pub var is_paused = Window.matches_media("(prefers-reduced-motion: reduce)")
 pub var is_slow = false
 
 // The time that has passed since the last whole step.

@@ -1,0 +1,78 @@
+// These read the canvas back, to see that it shows what the flight is doing.
+import test_tabs { BrowserTab, TestColor, css, wait }
+import ./body { Pose }
+import ./flight { Flight }
+import ./mischief
+import ./vector { Vector, xy }
+import ./visitor { comes_to, open_steady_toy, open_toy, pixel_of }
+
+with test_tabs
+
+const fuel = TestColor { r: 62, g: 230, b: 193, a: 255 }
+const empty_tank = TestColor { r: 32, g: 31, b: 74, a: 255 }
+const iron = TestColor { r: 75, g: 72, b: 112, a: 255 }
+
+fn color_of(tab: BrowserTab, point: Vector) -> TestColor {
+  (x, y) = pixel_of(tab, point.x, point.y)
+  tab.color_at(css("#stage"), x, y)
+}
+
+// The colors along a level line, every 4 centimeters.
+fn colors_across(tab: BrowserTab, from: Vector, meters: F64) -> List<TestColor> {
+  List.filled_by(
+    (meters / 0.04).to_int_clamped(0, 500),
+    i => color_of(tab, from + xy(0.04 * F64(i), 0.0)),
+  )
+}
+
+fn is_gold(color: TestColor) -> Bool { color.r > 220 and 160 < color.g < 210 and color.b < 110 }
+fn is_flame(color: TestColor) -> Bool { color.r == 255 and color.b < 80 }
+
+fn opening_pose(steps: Int) -> Pose {
+  var flight = Flight(0, :rolling)
+  mischief.nose_poke(:right).inflict_on(edit flight)
+  for _ in 0..steps { flight.step() }
+  flight.world.booster.pose
+}
+
+test "just after a poke to the right, the fuel is heaped on the left and the flame points left" {
+  tab = open_toy()
+  wait(400ms)
+  pose = opening_pose(steps_taken(tab))
+  expect color_of(tab, pose.to_world(xy(-0.35, 0.3))) == fuel
+  expect color_of(tab, pose.to_world(xy(0.4, -0.1))) == empty_tank
+  expect is_flame(color_of(tab, pose.to_world(xy(-0.65, -4.5))))
+  expect not is_flame(color_of(tab, pose.to_world(xy(0.65, -4.5))))
+}
+
+// The chart gains a point every six steps.
+fn steps_taken(tab: BrowserTab) -> Int {
+  points = tab.attribute(css("polyline.swivel"), "points") else panic("the chart has no points")
+  6 * points.split(' ').list().size
+}
+
+test "the tank shows as many plates as were asked for" {
+  tab = open_steady_toy()
+  tab.click("Pause")
+  for count in 0..=3 {
+    tab.click(count.with_noun("baffle", "baffles"))
+    wait(100ms)
+    row = colors_across(tab, xy(-0.7, 6.75), 1.4).map(is_gold)
+    expect List.filled_by(row.size - 1, i => row[i + 1] and not row[i]).count(it => it) == count
+  }
+}
+
+test "once it's down, the flame is gone, the feet are lit and the weight is on its own side" {
+  set_time_limit(120s)
+  tab = open_steady_toy()
+  expect colors_across(tab, xy(-0.6, 3.3), 1.2).any(is_flame)
+  expect comes_to(tab, "Landed")
+  wait(3s)
+  expect not colors_across(tab, xy(-0.6, 1.2), 1.2).any(is_flame)
+  expect color_of(tab, xy(-1.7, 1.12)) == fuel and color_of(tab, xy(1.7, 1.12)) == fuel
+
+  tab.click("Right")
+  wait(2s)
+  expect colors_across(tab, xy(2.0, 1.15), 1.0).has(iron)
+  expect not colors_across(tab, xy(-3.0, 1.15), 1.0).has(iron)
+}
