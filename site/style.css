@@ -35,6 +35,7 @@ body { background: var(--night) }
 
 h1 { font-size: clamp(1.25rem, 2.5vw, 2.25rem); font-weight: 800; line-height: 1.05 }
 h1 span { display: block; color: var(--gold) }
+h1 + p { margin-top: 0.4rem; font-size: 0.95rem }
 
 aside { grid-area: panel; overflow-y: auto; border-left: 1px solid var(--line); background: var(--panel) }
 aside section { display: grid; gap: 0.65rem; padding: 0.9rem 1.15rem }
@@ -48,5 +49,6 @@ aside section + section { border-top: 1px solid var(--line) }
   .toy { grid-template: "scene" max(62svh, 19rem) "dock" auto "panel" auto / minmax(0, 1fr); height: auto }
   .scene header { top: 0.8rem; left: 1rem }
   .toasts { --toasts-inset: auto auto 0.75rem 0.75rem }
+  h1 + p { display: none }
   aside { border-left: 0 }
 }

@@ -1,3 +1,4 @@
+// A toy rocket that the player pesters while its autopilot tries to land it.
 import widgets/toasts
 import widgets/tooltips
 import ./keys
@@ -14,6 +15,7 @@ view Page() {
       <Stage/>
       <header>
         <h1>"The Booster " <span>"That Won’t Tip"</span></h1>
+        <p>"You pester. It flies."</p>
       </header>
       <Toolbar/>
       <LandingCard/>

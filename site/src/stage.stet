@@ -42,11 +42,10 @@ fn paint(canvas: HTMLCanvasElement, pen: CanvasRenderingContext2D) {
   resize(canvas, camera.width * sharpness, camera.height * sharpness)
 
   world = toy.flight.world.glimpse(toy.spare_seconds)
-  pixel = 1.0 / camera.pixels_per_meter
   scene.aim(pen, camera, sharpness)
   scene.paint(pen, camera.visible(), toy.flight, world, toy.air.specks)
-  notes.hints(pen, toy.untried, world.booster.pose, pixel, world.sea.seconds)
-  if toy.remark is some(text) { notes.speech(pen, text, world.booster.pose, pixel) }
+  notes.hints(pen, camera, toy.untried, world.booster.pose, world.sea.seconds)
+  if toy.remark is some(text) { notes.speech(pen, camera, text, world.booster.pose) }
 }
 
 // Setting a canvas's size is slow, even if it's the size that it had.

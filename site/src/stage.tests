@@ -67,12 +67,14 @@ test "once it's down, the flame is gone, the feet are lit and the weight is on i
   tab = open_steady_toy()
   expect colors_across(tab, xy(-0.6, 3.3), 1.2).any(is_flame)
   expect comes_to(tab, "Landed")
-  wait(3s)
-  expect not colors_across(tab, xy(-0.6, 1.2), 1.2).any(is_flame)
-  expect color_of(tab, xy(-1.7, 1.12)) == fuel and color_of(tab, xy(1.7, 1.12)) == fuel
-
   tab.click("Right")
-  wait(2s)
+  wait(3s)
   expect colors_across(tab, xy(2.0, 1.15), 1.0).has(iron)
   expect not colors_across(tab, xy(-3.0, 1.15), 1.0).has(iron)
+
+  // The weight's cord would hide a foot, and until it's been hung, so does its hint.
+  tab.click("None")
+  wait(200ms)
+  expect not colors_across(tab, xy(-0.6, 1.2), 1.2).any(is_flame)
+  expect color_of(tab, xy(-1.7, 1.12)) == fuel and color_of(tab, xy(1.7, 1.12)) == fuel
 }

@@ -44,6 +44,6 @@ button[aria-pressed="true"] { border-color: var(--gold); color: var(--night); ba
 
 @media (max-width: 30rem) {
   .dock { column-gap: 0.7rem; padding-inline: 0.25rem }
-  button { min-width: 2.25rem; padding: 0 0.4rem; font-size: 0.78rem }
-  .tools button { height: 2.25rem }
+  button { min-width: 2.1rem; padding: 0 0.4rem; font-size: 0.78rem }
+  .tools button { height: 2.1rem }
 }
