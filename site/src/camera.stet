@@ -1,4 +1,5 @@
 // Which part of the world is on the screen.
+import ./body { Particle }
 import ./vector { Vector, xy }
 
 // A box in the world, in meters.
@@ -11,12 +12,14 @@ pub const home = Frame { left: -7.5, right: 7.5, bottom: -2.0, top: 13.0 }
 const margin = 4.8
 
 // Widens or narrows the frame a little, toward one that holds both the barge and the booster.
-pub fn Frame.following(self, booster: Vector, seconds: F64) -> Frame {
+pub fn Frame.following(self, booster: Particle, seconds: F64) -> Frame {
+  // The frame takes a moment to catch up, so it aims at where the booster is going.
+  ahead = booster.position + booster.velocity * 0.33
   wanted = Frame {
-    left: min(home.left, booster.x - margin),
-    right: max(home.right, booster.x + margin),
-    bottom: min(home.bottom, booster.y - margin / 2.0),
-    top: max(home.top, booster.y + margin),
+    left: min(home.left, ahead.x - margin),
+    right: max(home.right, ahead.x + margin),
+    bottom: min(home.bottom, ahead.y - margin / 2.0),
+    top: max(home.top, ahead.y + margin),
   }
 
   self + (wanted - self) * (1.0 - (-3.0 * seconds).exp())

@@ -4,7 +4,16 @@ test "a wide screen shows more sea, and a tall one more sky" {
 }
 
 test "the frame grows to keep a straying booster in sight, and then comes home" {
-  away = home.following(xy(20.0, 15.0), 10.0)
+  away = home.following(Particle { position: xy(20.0, 15.0) }, 10.0)
   expect away.left == home.left and away.right > 24.0 and away.top > 19.0
-  expect away.following(xy(0.0, 7.0), 10.0).right.is_near(home.right, 1e-6)
+  expect away.following(Particle { position: xy(0.0, 7.0) }, 10.0).right.is_near(home.right, 1e-6)
+}
+
+test "the frame keeps up with a booster that's moving fast" {
+  var frame = home, rocket = Particle { position: xy(0.0, 7.0), velocity: xy(12.0, 0.0) }
+  for _ in 0..120 {
+    rocket.coast(1.0 / 60.0)
+    frame = frame.following(rocket, 1.0 / 60.0)
+    expect frame.right > rocket.position.x + 3.7
+  }
 }

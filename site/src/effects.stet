@@ -42,10 +42,9 @@ pub fn Effects.confetti(edit self, deck: Vector) {
 }
 
 fn Effects.exhaust(edit self, flight: Flight) {
-  rocket = flight.world.booster
-  backward = xy(0.0, -1.0).turned(rocket.pose.angle + flight.engine.swivel.to_radians())
-  pivot = rocket.pose.to_world(booster.engine_pivot)
-  distance = flight.world.height_above_surface(pivot).clamp(0.6, 2.6)
+  backward = -flight.world.thrust_direction(flight.engine)
+  pivot = flight.world.booster.pose.to_world(booster.engine_pivot)
+  distance = flight.world.exhaust_room(flight.engine).clamp(0.6, 2.6)
   @add(:smoke, pivot + backward * distance, backward * 8.0 + @scatter(1.3))
 }
 

@@ -13,6 +13,7 @@ import ./stunts { Stunt }
 import ./tank { Baffles }
 import ./trace { Trace }
 import ./trophies
+import ./vector { Vector }
 
 const slow_motion = 0.3
 
@@ -51,7 +52,7 @@ pub fn advance(real_seconds: F64) {
   }
 
   sound.rumble(@flight.engine.throttle / 100.0)
-  @frame = @frame.following(@flight.world.booster.pose.position, seconds)
+  @frame = @frame.following(@flight.world.booster.part(Vector {}), seconds)
 }
 
 fn step() {

@@ -90,6 +90,16 @@ pub fn World.height_above_surface(self, point: Vector) -> F64 {
   if spot.x.abs() <= barge.half_width { spot.y } else { point.y - @sea.height_at(point.x) }
 }
 
+// About how far the exhaust can go from the engine's pivot before it meets the deck or the sea.
+pub fn World.exhaust_room(self, engine: Engine) -> F64 {
+  height = @height_above_surface(@booster.pose.to_world(booster.engine_pivot))
+  max(0.0, height) / max(0.05, @thrust_direction(engine).y)
+}
+
+pub fn World.thrust_direction(self, engine: Engine) -> Vector {
+  xy(0.0, 1.0).turned(@booster.pose.angle + engine.swivel.to_radians())
+}
+
 // The world as it will look a fraction of a step from now. Drawing this keeps the motion smooth on
 // a screen whose frames don't line up with the steps.
 pub fn World.glimpse(self, seconds: F64) -> World {
@@ -113,9 +123,8 @@ pub fn World.sway(self) -> F64 {
 }
 
 fn World.thrust_load(self, engine: Engine) -> Load {
-  thrust = xy(0.0, booster.full_thrust * engine.throttle / 100.0)
-  aim = @booster.pose.angle + engine.swivel.to_radians()
-  @booster.load_from(thrust.turned(aim), @booster.pose.to_world(booster.engine_pivot))
+  thrust = @thrust_direction(engine) * (booster.full_thrust * engine.throttle / 100.0)
+  @booster.load_from(thrust, @booster.pose.to_world(booster.engine_pivot))
 }
 
 fn World.air_load(self) -> Load {

@@ -40,7 +40,7 @@ pub fn paint(pen: Pen, frame: Frame, flight: Flight, world: World, air: [Speck])
 
 fn paint_booster(pen: Pen, flight: Flight, world: World) {
   seconds = world.sea.seconds
-  room = world.height_above_surface(world.booster.pose.to_world(booster.engine_pivot))
+  room = world.exhaust_room(flight.engine)
   within(pen, Pose { position: booster.engine_pivot }, () => {
     flame.engine(pen, flight.engine, max(0.0, room - flame.nozzle_length), seconds)
   })
