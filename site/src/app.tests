@@ -1,5 +1,5 @@
-import test_tabs { BrowserTab, css, wait }
-import ./visitor { comes_to, headline, open_toy, reading }
+import test_tabs { BrowserTab, becomes_true, css, wait }
+import ./visitor { comes_to, headline, open_steady_toy, open_toy, reading }
 
 with test_tabs
 
@@ -23,6 +23,24 @@ test "the page opens on a fight for balance, and shows the limits" {
   // The nose was poked to the right, so the nozzle is hard over to the left.
   expect reading(tab, "swivel") == "20° left" and bar_of(tab, "swivel") == (0.0, 50.0)
   expect bar_of(tab, "sway") == (0.0, 100.0)
+}
+
+test "each gauge's mark is at the value that it stands for" {
+  tab = open_toy()
+  for (gauge, share) in [("sway", 0.35 / 2.0), ("swivel", 0.5), ("thrust", 0.3)] {
+    track = tab.bounding_box(css("#{gauge} .track"))
+    mark = tab.bounding_box(css("#{gauge} .mark"))
+    expect (mark.x + mark.width / 2.0).is_near(track.x + share * track.width, 0.5)
+  }
+}
+
+test "a poke that lifts one foot off the deck lights the engine" {
+  // On a rolling deck, a poke that goes against the roll may not be enough to lift one.
+  tab = open_steady_toy()
+  expect comes_to(tab, "Landed")
+  tab.click("Poke right")
+  expect becomes_true(300ms, () => reading(tab, "thrust") != "Off")
+  expect tab.texts(css(".feet li")) == ["Left foot up", "Right foot on deck"]
 }
 
 test "left alone, the booster steadies, comes down and shuts off" {

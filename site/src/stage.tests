@@ -10,6 +10,7 @@ with test_tabs
 
 const fuel = TestColor { r: 62, g: 230, b: 193, a: 255 }
 const empty_tank = TestColor { r: 32, g: 31, b: 74, a: 255 }
+const cream = TestColor { r: 255, g: 244, b: 220, a: 255 }
 const iron = TestColor { r: 75, g: 72, b: 112, a: 255 }
 
 fn color_of(tab: BrowserTab, point: Vector) -> TestColor {
@@ -77,4 +78,14 @@ test "once it's down, the flame is gone, the feet are lit and the weight is on i
   wait(200ms)
   expect not colors_across(tab, xy(-0.6, 1.2), 1.2).any(is_flame)
   expect color_of(tab, xy(-1.7, 1.12)) == fuel and color_of(tab, xy(1.7, 1.12)) == fuel
+}
+
+test "a tug draws its elastic on its own side, and clears the hint about dragging" {
+  tab = open_steady_toy()
+  (in_hint, way) = (xy(-2.51, 7.8), each(-1.0, 1.0))
+  expect color_of(tab, in_hint) == cream
+  tab.press(if way < 0.0 { "shift+left" } else { "shift+right" })
+  wait(100ms)
+  expect color_of(tab, xy(4.0 * way, 7.8)) == cream and color_of(tab, xy(-4.0 * way, 7.8)) != cream
+  expect color_of(tab, in_hint) != cream
 }
