@@ -34,6 +34,8 @@ pub fn Flight.new(baffles: Baffles, weather: Weather) -> Flight {
 }
 
 pub fn Flight.step(edit self) {
+  claim never panics
+
   // The autopilot acts only through the engine: nothing else of its has a say in what moves.
   claim identical(@world, stepped(old @world, old @engine))
 
@@ -52,7 +54,7 @@ pub fn Flight.step(edit self) {
   }
 
   before = @world.booster
-  @world = stepped(@world, @engine)
+  @world.step(@engine)
   now = Readings.of(@world)
   if not now.is_touching() { @trim = @trim.learning(before, now.booster, @engine) }
   @plan = @plan.next(signs_in(now, @is_launch_asked))
@@ -61,6 +63,7 @@ pub fn Flight.step(edit self) {
   @is_launch_asked = false
 }
 
+// What the physics alone makes of a world, with no autopilot in it.
 fn stepped(world: World, engine: Engine) -> World {
   var next = world
   next.step(engine)
