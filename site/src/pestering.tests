@@ -47,9 +47,9 @@ fn Referee.is_foot_on_deck(self, across: F64) -> Bool {
   (rocket, deck) = (@flight.world.booster.pose, @flight.world.barge.pose)
   x = rocket.position.x + across * rocket.angle.cos() + 3.1 * rocket.angle.sin()
   y = rocket.position.y + across * rocket.angle.sin() - 3.1 * rocket.angle.cos()
-  x.abs() < 6.1
-    and (y - deck.position.y - x * deck.angle.tan()).abs() < 0.5
-    and y - deck.position.y - x * deck.angle.tan() < 0.03
+  along = x * deck.angle.cos() + (y - deck.position.y) * deck.angle.sin()
+  above = (y - deck.position.y) * deck.angle.cos() - x * deck.angle.sin()
+  along.abs() < 6.001 and -0.501 < above < 0.021
 }
 
 fn Referee.sees_landing(edit self) -> Bool {
@@ -119,5 +119,17 @@ test "a lopsided booster lands in any weather, with any tank" (baffles: Baffles,
   var referee = Referee { flight: Flight(baffles, weather) }
   referee.allow(:hang(each(Side.left, Side.right)))
   referee.allow(:poke(3, each(0, 7), 0))
+  expect referee.sees_landing()
+}
+
+test "a booster that's stamped into a tilted deck keeps the rules" {
+  var referee = Referee { flight: Flight(0, :rolling) }
+  for (mischief, pause) in [(Mischief.let_go, 441), (:blow(:rough), 146), (:pull(-2, 0, 0), 419)] {
+    referee.allow(mischief)
+    for _ in 0..pause { referee.watch_step() }
+  }
+
+  referee.allow(:poke(1, 3, -12))
+  for _ in 0..30 { referee.watch_step() }
   expect referee.sees_landing()
 }
