@@ -38,6 +38,9 @@ pub fn World.new(height: F64, baffles: Baffles, weather: Weather) -> World {
 }
 
 pub fn World.step(edit self, engine: Engine) {
+  // The hull is moved by gravity and by the loads that are listed there, and by nothing else.
+  claim identical(@booster, hull_after(old self, engine))
+
   var load = @thrust_load(engine) + @air_load() + @water_load() + @barge_load()
   load += @tank.step(@booster)
   if edit @weight is some(hanging) { load += hanging.step(@booster, @barge) }
@@ -45,6 +48,23 @@ pub fn World.step(edit self, engine: Engine) {
   @booster.step(load, booster.dry_mass, booster.inertia)
   @sea.step()
   @barge = barge.following(@barge, @sea)
+}
+
+// This is kept apart from `step`, so that a load can't be added to one without the other.
+spec fn hull_after(world: World, engine: Engine) -> Body {
+  var hull = world.booster, fuel_tank = world.tank
+  var load = world.thrust_load(engine) + world.air_load() + world.water_load() + world.barge_load()
+  slosh = fuel_tank.step(hull)
+  load = load + slosh
+  if world.weight is some(hanging) {
+    var weight = hanging
+    tug = weight.step(hull, world.barge)
+    load = load + tug
+  }
+
+  if world.tether is some(elastic) { load = load + elastic.load_on(hull) }
+  hull.step(load, 1.0, 2.6)
+  hull
 }
 
 // A fingertip that moves at this velocity strikes this point of the booster. It can only bring
@@ -128,16 +148,45 @@ fn World.thrust_load(self, engine: Engine) -> Load {
 }
 
 fn World.air_load(self) -> Load {
+  // The air only ever slows a turn. It can't start one, or keep one going.
+  claim if @booster.spin >= 0.0 { result.torque <= 0.0 }
+  claim if @booster.spin <= 0.0 { result.torque >= 0.0 }
+
   drag = air_drag + air_rush_drag * @booster.velocity.length()
   Load { force: @booster.velocity * -drag, torque: @booster.spin * -air_spin_drag }
 }
 
+// The air can't right the booster or carry it home, since it doesn't know how it leans or where it
+// is. It goes by the booster's speed and spin alone.
+pub proof fn air_is_blind(one: World, other: World) {
+  require identical(one.booster.velocity, other.booster.velocity)
+  require identical(one.booster.spin, other.booster.spin)
+  claim identical(one.air_load(), other.air_load())
+}
+
+// It's put this way round because a world that had lost its numbers would give NaN.
+spec fn is_nothing(load: Load) -> Bool {
+  not (load.force.x.abs() > 0.0 or load.force.y.abs() > 0.0 or load.torque.abs() > 0.0)
+}
+
+spec fn is_above_sea(sea: Sea, point: Vector) -> Bool { sea.height_at(point.x) - point.y < 0.0 }
+
 fn World.water_load(self) -> Load {
+  // The sea does nothing to a booster that's out of it.
+  spec is_dry = every point in booster.floats { is_above_sea(@sea, @booster.part(point).position) }
+  claim if is_dry { is_nothing(result) }
+
   var load = Load {}
   for point in booster.floats {
+    invariant if is_dry { is_nothing(load) }
+
     part = @booster.part(point)
     wetness = (@sea.height_at(part.position.x) - part.position.y).clamp(0.0, 1.0)
+    prove if is_dry { is_above_sea(@sea, part.position) }
+    prove if is_above_sea(@sea, part.position) { wetness == 0.0 }
     force = (xy(0.0, buoyancy) - part.velocity * water_drag) * wetness
+    prove if is_dry { is_nothing(Load { force }) }
+    prove if is_dry { is_nothing(@booster.load_from(force, part.position)) }
     load += @booster.load_from(force, part.position)
   }
 
@@ -145,8 +194,17 @@ fn World.water_load(self) -> Load {
 }
 
 fn World.barge_load(self) -> Load {
+  // Nor does the barge to one that's above its deck.
+  spec is_clear = every point in booster.corners {
+    @barge.pose.to_local(@booster.pose.to_world(point)).y >= 0.0
+  }
+
+  claim if is_clear { is_nothing(result) }
+
   var load = Load {}
   for point in booster.corners {
+    invariant if is_clear { is_nothing(load) }
+
     part = @booster.part(point)
     load += @booster.load_from(barge.support(@barge, part, landing_gear), part.position)
   }
