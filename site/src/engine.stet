@@ -18,6 +18,12 @@ pub type Engine { pub readonly is_lit: Bool, pub readonly swivel: F64, pub reado
   claim -max_swivel <= @swivel <= max_swivel
   claim if @is_lit { min_throttle <= @throttle <= max_throttle } else { @throttle == 0.0 }
 
+// The gauges show the limits above. These are the figures that README.md gives for them.
+pub proof fn keeps_its_limits(engine: Engine) {
+  claim engine.swivel.abs() <= 20.0
+  claim if engine.is_lit { 30.0 <= engine.throttle <= 100.0 }
+}
+
 pub fn Engine.lit(throttle: F64) -> Engine {
   claim result.is_lit
 

@@ -134,6 +134,23 @@ test "in open air the booster can't tell which way is up, so its fuel can't righ
   }
 }
 
+// The engine's force in the booster's own coordinates, as measured by the difference that it makes.
+fn measured_thrust(world: World, engine: Engine) -> Vector {
+  cold = engine.obeying(:shut_down)
+  gain = world.then(engine).booster.velocity - world.then(cold).booster.velocity
+  rotated(gain * 120.0, -world.booster.pose.angle)
+}
+
+test "the force is what the gauges say, and within the limits that they show" (seed: u32) {
+  for scene in scenes_from(seed) {
+    if not scene.engine.is_lit { continue }
+    force = measured_thrust(scene.world, scene.engine)
+    (degrees, percent) = ((-force.x).atan2(force.y).to_degrees(), size_of(force) / 0.28)
+    expect degrees.is_near(scene.engine.swivel, 1e-8) and degrees.abs() < 20.0 + 1e-8
+    expect percent.is_near(scene.engine.throttle, 1e-8) and 30.0 - 1e-8 < percent < 100.0 + 1e-8
+  }
+}
+
 test "with its nozzle held straight, a booster that's been poked tips over" (baffles: Baffles) {
   var world = World(0.0, baffles, :glassy).aloft(0.0), steepest = 0.0
   world.poke(booster.nose, xy(each(-7.0, 7.0), 0.0))
@@ -146,6 +163,7 @@ test "with its nozzle held straight, a booster that's been poked tips over" (baf
 }
 
 test "the scenes include each thing that can push the booster" {
+  expect scenes_from(1).count(scene => scene.engine.is_pinned()) >= 10
   worlds = scenes_from(1).map(scene => scene.world)
   expect worlds.count(world => not sea_pushes(world).is_empty()) >= 10
   expect worlds.count(world => barge_pushes(world).any(push => push.force != Vector {})) >= 10

@@ -4,7 +4,7 @@ import ./body { Pose }
 import ./flight { Flight }
 import ./mischief
 import ./vector { Vector, xy }
-import ./visitor { comes_to, open_steady_toy, open_toy, pixel_of }
+import ./visitor { comes_to, open_steady_toy, open_toy, pixel_of, reading }
 
 with test_tabs
 
@@ -44,6 +44,22 @@ test "just after a poke to the right, the fuel is heaped on the left and the fla
   expect color_of(tab, pose.to_world(xy(0.4, -0.1))) == empty_tank
   expect is_flame(color_of(tab, pose.to_world(xy(-0.65, -4.5))))
   expect not is_flame(color_of(tab, pose.to_world(xy(0.65, -4.5))))
+}
+
+test "the flame is drawn at the angle that the gauge gives" {
+  set_time_limit(120s)
+  tab = open_toy()
+  wait(200ms)
+  pose = opening_pose(steps_taken(tab))
+  expect reading(tab, "swivel") == "20° left"
+
+  // The flame's middle is halfway between its edges, on an arc around the engine's pivot.
+  angles = List.filled_by(31, i => F64(i - 35)).filter(degrees => {
+    on_arc = xy(0.0, -2.2) + xy(0.0, -2.2).turned(degrees.to_radians())
+    is_flame(color_of(tab, pose.to_world(on_arc)))
+  })
+
+  expect angles is [first, .., last] and ((first + last) / 2.0).is_near(-20.0, 1.0)
 }
 
 // The chart gains a point every six steps.

@@ -143,6 +143,13 @@ pub fn World.sway(self) -> F64 {
 }
 
 fn World.thrust_load(self, engine: Engine) -> Load {
+  // The force is the gauge's percentage of 28 newtons. It's off the hull's axis by just the swivel
+  // that the gauge shows, and it acts at the nozzle's pivot.
+  spec heading = xy(0.0, 1.0).turned(@booster.pose.angle + engine.swivel.to_radians())
+  spec pivot = @booster.pose.to_world(xy(0.0, -2.2))
+  claim identical(result.force, heading * (28.0 * engine.throttle / 100.0))
+  claim identical(result.torque, (pivot - @booster.pose.position).cross(result.force))
+
   thrust = @thrust_direction(engine) * (booster.full_thrust * engine.throttle / 100.0)
   @booster.load_from(thrust, @booster.pose.to_world(booster.engine_pivot))
 }
