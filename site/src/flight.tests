@@ -1,3 +1,4 @@
+import ./barge
 import ./vector { xy }
 
 // Flies until the booster has landed, and returns the seconds that it took.
@@ -110,4 +111,35 @@ test "hanging the weight where it already hangs changes nothing" {
   before = flight
   flight.hang_weight(:left)
   expect flight == before
+}
+
+// Counts the landings that a booster with the weight on spoils by itself, on a rough sea.
+fn wave_offs(baffles: Baffles, leg: Side, sea_seconds: F64) -> Int {
+  var flight = Flight(baffles, :rough), count = 0
+  flight.world.sea.seconds = sea_seconds
+  flight.world.barge.pose = barge.afloat_on(flight.world.sea)
+  flight.hang_weight(leg)
+  while flight.plan.phase != :landed {
+    was_landing = flight.plan.phase == :landing
+    flight.step()
+    if was_landing and flight.plan.phase == :hovering { count += 1 }
+    expect flight.world.sea.seconds < sea_seconds + 60.0
+  }
+
+  count
+}
+
+test "wherever the swell has got to, a lopsided booster seldom needs a second try" {
+  set_time_limit(120s)
+  var counts = List<Int>()
+
+  // The sea repeats itself every 63 seconds.
+  for seconds in 0..63 {
+    for baffles in 0..=3 {
+      for leg in Side.all { counts.push(wave_offs(baffles, leg, F64(seconds))) }
+    }
+  }
+
+  expect counts.all(count => count <= 2)
+  expect counts.sum() <= counts.size / 20
 }

@@ -24,7 +24,15 @@ const steered_point = xy(0.0, 1.0)
 // from the gap between how the booster moves and how the engine alone would have moved it.
 pub data Trim { torque: F64 = 0.0, weight: F64 = 0.0 }
 
-pub fn Trim.learning(self, before: Body, after: Body, engine: Engine) -> Trim {
+// How fast each is learned, in shares of the gap a second. On the way down a weight meets the deck
+// before the feet do, and its load has to be forgotten in time. But if the torque is learned much
+// faster than this, more landings are spoiled and not fewer.
+pub table Pace | torque: F64 | weight: F64 {
+  hovering     | 0.7         | 1.0
+  descending   | 0.9         | 4.0
+}
+
+pub fn Trim.learning(self, before: Body, after: Body, engine: Engine, pace: Pace) -> Trim {
   thrust = full_thrust * engine.throttle / 100.0
   swivel = engine.swivel.to_radians()
   spin_up = (after.spin - before.spin) / step_seconds
@@ -34,8 +42,8 @@ pub fn Trim.learning(self, before: Body, after: Body, engine: Engine) -> Trim {
 
   // A knock is far larger than any steady load, and shouldn't be learned as one.
   Trim {
-    torque: @torque + (torque.clamp(-8.0, 8.0) - @torque) * 0.7 * step_seconds,
-    weight: @weight + (weight.clamp(-8.0, 8.0) - @weight) * step_seconds,
+    torque: @torque + (torque.clamp(-8.0, 8.0) - @torque) * pace.torque * step_seconds,
+    weight: @weight + (weight.clamp(-8.0, 8.0) - @weight) * pace.weight * step_seconds,
   }
 }
 

@@ -133,3 +133,52 @@ test "a booster that's stamped into a tilted deck keeps the rules" {
   for _ in 0..30 { referee.watch_step() }
   expect referee.sees_landing()
 }
+
+// A long search found this script. The weight met the heaving deck before the feet did, and the
+// autopilot went on leaning against it. So it spoiled its own landing five times, in step with the
+// swell.
+const long_struggle: List<(Mischief, Int)> = [
+  (:let_go, 45),
+  (:poke(0, 2, 0), 27),
+  (:pull(0, 0, 0), 13),
+  (:let_go, 9),
+  (:poke(0, 3, 2), 9),
+  (:poke(2, 4, 3), 65),
+  (:poke(1, 0, 3), 8),
+  (:poke(0, 5, 0), 259),
+  (:poke(0, 8, 5), 20),
+  (:pull(1, 0, 0), 0),
+  (:poke(1, 3, 5), 7),
+  (:poke(0, 1, 5), 5),
+  (:let_go, 6),
+  (:poke(2, 3, 4), 13),
+  (:poke(0, 4, 0), 11),
+  (:pull(2, -18, 19), 255),
+  (:let_go, 12),
+  (:poke(2, 5, 1), 4),
+  (:pull(0, 3, 0), 4),
+  (:poke(2, 3, 4), 2),
+  (:hang(:right), 246),
+  (:hang(none), 0),
+  (:let_go, 4),
+  (:fit(1), 0),
+  (:pull(1, 0, 0), 10),
+  (:hang(:right), 5),
+  (:let_go, 246),
+  (:pull(0, 0, 0), 7),
+  (:hang(none), 0),
+  (:let_go, 52),
+  (:blow(:rough), 18),
+  (:pull(3, 0, 0), 17),
+  (:hang(:right), 0),
+]
+
+test "a lopsided booster on a rough sea doesn't keep waving itself off" {
+  var referee = Referee { flight: Flight(0, :rolling) }
+  for (mischief, pause) in long_struggle {
+    referee.allow(mischief)
+    for _ in 0..pause { referee.watch_step() }
+  }
+
+  expect referee.sees_landing()
+}
