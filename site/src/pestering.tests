@@ -1,6 +1,7 @@
 // Whatever a player does, the rules hold at every step, and the booster lands once it's left alone.
 import ./booster { Side }
 import ./flight { Flight }
+import ./ruler { footing, sway_of }
 import ./sea { Weather }
 import ./tank { Baffles }
 import ./vector { xy }
@@ -18,7 +19,10 @@ type Mischief =
   | let_go
   | hang(Side?)
 
-// This keeps its own count of the calm steps, and finds the feet by its own geometry.
+// The referee's measurements may differ from the program's by this much.
+const rounding = 1e-9
+
+// This keeps its own count of the calm steps, and finds the sway and the feet by its own geometry.
 data Referee { flight: Flight, calm_steps: Int = 0 }
 
 fn Referee.allow(edit self, mischief: Mischief) {
@@ -36,20 +40,13 @@ fn Referee.allow(edit self, mischief: Mischief) {
 fn Referee.watch_step(edit self) {
   was_landing = @flight.plan.phase == :landing
   @flight.step()
-  @calm_steps = if @flight.world.sway() <= 0.35 { @calm_steps + 1 } else { 0 }
+  @calm_steps = if sway_of(@flight.world) <= 0.35 + rounding { @calm_steps + 1 } else { 0 }
   if @flight.plan.phase == :landing and not was_landing { expect @calm_steps >= 240 }
 
   expect @flight.engine.swivel.abs() <= 20.0 and @flight.engine.throttle <= 100.0
-  if not @flight.engine.is_lit { expect @is_foot_on_deck(-1.7) and @is_foot_on_deck(1.7) }
-}
-
-fn Referee.is_foot_on_deck(self, across: F64) -> Bool {
-  (rocket, deck) = (@flight.world.booster.pose, @flight.world.barge.pose)
-  x = rocket.position.x + across * rocket.angle.cos() + 3.1 * rocket.angle.sin()
-  y = rocket.position.y + across * rocket.angle.sin() - 3.1 * rocket.angle.cos()
-  along = x * deck.angle.cos() + (y - deck.position.y) * deck.angle.sin()
-  above = (y - deck.position.y) * deck.angle.cos() - x * deck.angle.sin()
-  along.abs() < 6.001 and -0.501 < above < 0.021
+  if not @flight.engine.is_lit {
+    expect Side.all.all(side => footing(@flight.world, side) > -rounding)
+  }
 }
 
 fn Referee.sees_landing(edit self) -> Bool {

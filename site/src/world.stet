@@ -94,6 +94,11 @@ pub fn World.pull(edit self, point: Vector, hand: Vector) {
 pub fn World.is_in_reach(self) -> Bool { @booster.pose.position.length() <= reach }
 
 pub fn World.is_foot_down(self, side: Side) -> Bool {
+  // It's within the deck's ends, and from 2 centimeters above it to 50 into it.
+  spec foot = @booster.pose.to_world(xy(1.7 * side.sign, -3.1))
+  spec spot = @barge.pose.to_local(foot)
+  claim result == (spot.x.abs() <= 6.0 and -0.5 <= spot.y <= 0.02)
+
   barge.is_on_deck(@barge.pose, @booster.pose.to_world(booster.foot(side)))
 }
 
@@ -137,6 +142,15 @@ pub fn World.slosh(self) -> Slosh { @tank.slosh(@booster) }
 // The sway is the sideways speed of the nose, the tail or the fuel, whichever is the greatest.
 // It leaves out the lean, since a booster with a weight on one leg has to lean to stay still.
 pub fn World.sway(self) -> F64 {
+  spec nose = @booster.part(xy(0.0, 3.7)).velocity.x.abs()
+  spec tail = @booster.part(xy(0.0, -3.1)).velocity.x.abs()
+  spec fuel = @slosh().speed.abs()
+
+  // It's small only if all three are, and then it always is.
+  claim every limit: F64 {
+    (result <= limit) == (nose <= limit and tail <= limit and fuel <= limit)
+  }
+
   nose_speed = @booster.part(booster.nose).velocity.x.abs()
   tail_speed = @booster.part(xy(0.0, -booster.leg_drop)).velocity.x.abs()
   max(max(nose_speed, tail_speed), @slosh().speed.abs())

@@ -1,3 +1,6 @@
+import ./ruler { footing, sway_of }
+import ./scenes { scenes_from }
+
 const cold = Engine.lit(30.0).obeying(:shut_down)
 
 // This throttle holds up 1.6 kg.
@@ -64,6 +67,24 @@ test "sloshing fuel counts as sway, though the hull is still" {
   var world = World(8.0, 0, :glassy)
   world.tank.fuel.velocity = xy(-0.5, 0.0)
   expect world.sway() == 0.5
+}
+
+test "a swinging tail counts as sway, though the nose and the fuel are still" {
+  var world = World(8.0, 0, :glassy)
+  world.booster.spin = each(0.1, -0.1)
+  world.booster.velocity.x = 3.7 * world.booster.spin
+  world.tank.fuel = world.booster.particle_at(world.tank.fuel.position)
+  expect world.sway().is_near(0.68, 1e-9)
+}
+
+test "the sway and the feet are as a ruler finds them" (seed: u32) {
+  for scene in scenes_from(seed) {
+    expect scene.world.sway().is_near(sway_of(scene.world), 1e-9)
+    for side in Side.all {
+      margin = footing(scene.world, side)
+      if margin.abs() > 1e-9 { expect scene.world.is_foot_down(side) == (margin > 0.0) }
+    }
+  }
 }
 
 test "a poke misses a booster that's out of reach" {
