@@ -53,6 +53,24 @@ pub fn Flight.step(edit self) {
     old @plan.phase == :hovering and @plan.calm_steps == calm_steps_needed
   }
 
+  // Once that count is full, a landing begins exactly when the booster is hovering over the pad.
+  claim if old @plan.phase == :hovering {
+    (@plan.phase == :landing) == (@plan.calm_steps == 240 and is_on_its_mark(@world))
+  }
+
+  // It goes on for just as long as it's safe to.
+  claim if old @plan.phase == :landing { (@plan.phase != :hovering) == is_safe_to_land(@world) }
+
+  // The engine is never shut down beside the pad or at a tilt, or straight from a hover.
+  claim if old @engine.is_lit and not @engine.is_lit {
+    old @plan.phase == :landing and is_square_on_pad(@world)
+  }
+
+  // A booster that's standing on both feet stays off, unless the player launches it.
+  claim if not old @engine.is_lit and @world.is_foot_down(:left) and @world.is_foot_down(:right) {
+    @engine.is_lit == old @is_launch_asked
+  }
+
   before = @world.booster
   @world.step(@engine)
   now = Readings.of(@world)
@@ -69,6 +87,23 @@ fn stepped(world: World, engine: Engine) -> World {
   var next = world
   next.step(engine)
   next
+}
+
+// These three have README.md's figures written out, apart from those that `signs_in` goes by.
+
+spec fn is_on_its_mark(world: World) -> Bool {
+  feet_above_deck = world.booster.pose.position.y - 3.1 - world.barge.pose.position.y
+  world.booster.pose.position.x.abs() < 0.8 and (feet_above_deck - 3.2).abs() < 0.8
+}
+
+spec fn is_square_on_pad(world: World) -> Bool {
+  tilt = world.booster.pose.angle - world.barge.pose.angle
+  world.booster.pose.position.x.abs() < 2.4 and tilt.abs() < 0.4
+}
+
+spec fn is_safe_to_land(world: World) -> Bool {
+  is_touching = world.is_foot_down(:left) or world.is_foot_down(:right)
+  is_square_on_pad(world) and (is_touching or world.sway() <= 1.5)
 }
 
 fn signs_in(now: Readings, is_launch_asked: Bool) -> Signs {

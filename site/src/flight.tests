@@ -1,4 +1,6 @@
 import ./barge
+import ./plan { Phase }
+import ./tank { Tank }
 import ./vector { xy }
 
 // Flies until the booster has landed, and returns the seconds that it took.
@@ -66,6 +68,26 @@ test "a poke on the way down waves the landing off" {
   flight.poke(booster.nose, xy(7.0, 0.0))
   flight.step()
   expect flight.plan == Plan()
+}
+
+// A booster that has just begun to land, and is then put somewhere else with its fuel at rest.
+fn landing_from(across: F64, tilt: F64) -> Flight {
+  var flight = Flight(3, :glassy)
+  while flight.plan.phase != :landing { flight.step() }
+  flight.world.booster.pose.position.x = across
+  flight.world.booster.pose.angle = flight.world.barge.pose.angle + tilt
+  flight.world.tank = Tank(flight.world.booster, 3)
+  flight
+}
+
+test "a landing is called off at the edge of the pad or at a tilt of 23 degrees, however calm" {
+  way = each(-1.0, 1.0)
+  (across, degrees, phase) =
+    each((2.39, 22.8, Phase.landing), (2.41, 0.0, :hovering), (0.0, 23.0, :hovering))
+
+  var flight = landing_from(way * across, way * degrees.to_radians())
+  flight.step()
+  expect flight.world.sway() < 0.35 and flight.plan.phase == phase
 }
 
 test "a landed booster stays put, until it's knocked off a foot and lights its engine" {

@@ -42,6 +42,11 @@ fn Referee.watch_step(edit self) {
   @flight.step()
   @calm_steps = if sway_of(@flight.world) <= 0.35 + rounding { @calm_steps + 1 } else { 0 }
   if @flight.plan.phase == :landing and not was_landing { expect @calm_steps >= 240 }
+  if @flight.plan.phase == :landing {
+    (rocket, deck) = (@flight.world.booster.pose, @flight.world.barge.pose)
+    expect (rocket.position.x - deck.position.x).abs() < 2.4
+    expect (rocket.angle - deck.angle).cos() > 23.0.to_radians().cos()
+  }
 
   expect @flight.engine.swivel.abs() <= 20.0 and @flight.engine.throttle <= 100.0
   if not @flight.engine.is_lit {

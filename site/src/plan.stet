@@ -53,6 +53,13 @@ pub fn Plan.next(self, signs: Signs) -> Plan {
         and signs.is_at_hover_point)
   }
 
+  // It's called off exactly when the booster isn't lined up, or sways widely with no foot down.
+  claim if @phase == :landing {
+    (result.phase != :hovering)
+      == (signs.is_lined_up
+        and (signs.sway <= wave_off_sway or signs.is_left_foot_down or signs.is_right_foot_down))
+  }
+
   // Only a landing ends on the deck, and the booster never counts as landed with a foot off it.
   claim if result.phase == :landed {
     @phase != :hovering and signs.is_left_foot_down and signs.is_right_foot_down
