@@ -23,6 +23,17 @@ pub type Flight {
   // Whatever the player does, the engine is never off unless both feet are on the deck.
   claim @engine.is_lit or (@world.is_foot_down(:left) and @world.is_foot_down(:right))
   claim @engine.is_lit == (@plan.phase != :landed)
+  // The player can't touch the autopilot or its engine, and can't pick anything up and move it.
+  claim every method except [step] {
+    identical(@plan, old @plan)
+      and identical(@engine, old @engine)
+      and identical(@trim, old @trim)
+      and identical(@world.booster.pose, old @world.booster.pose)
+      and identical(@world.tank.fuel, old @world.tank.fuel)
+      and identical(@world.barge, old @world.barge)
+  }
+  // Between steps, nothing but a poke changes the booster's speed or its spin.
+  claim every method except [step, poke] { identical(@world.booster, old @world.booster) }
 
 pub fn Flight.new(baffles: Baffles, weather: Weather) -> Flight {
   claim result.plan == Plan()
@@ -127,7 +138,7 @@ fn order_for(plan: Plan, now: Readings, trim: Trim) -> Order {
   }
 }
 
-// The rest is what the player can do. None of it touches the plan or the engine.
+// The rest is what the player can do.
 
 pub fn Flight.ask_for_launch(edit self) { @is_launch_asked = true }
 pub fn Flight.poke(edit self, point: Vector, finger: Vector) { @world.poke(point, finger) }

@@ -70,6 +70,8 @@ spec fn hull_after(world: World, engine: Engine) -> Body {
 // A fingertip that moves at this velocity strikes this point of the booster. It can only bring
 // that point up to its own speed, so a flurry of pokes can't spin the booster without end.
 pub fn World.poke(edit self, point: Vector, finger: Vector) {
+  claim if old @booster.pose.position.length() > 17.0 { identical(self, old self) }
+
   if not @is_in_reach() { return }
   struck = @booster.part(point)
   direction = finger.direction()
