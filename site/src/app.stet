@@ -1,6 +1,8 @@
 // A toy rocket that the player pesters while its autopilot tries to land it.
 import widgets/toasts
 import widgets/tooltips
+import ./current
+import ./flight { Flight }
 import ./keys
 import ./panel/controls { Dock, Toolbar }
 import ./panel/landing_card { LandingCard }
@@ -8,6 +10,11 @@ import ./panel/help { Help }
 import ./panel/instruments { Autopilot, EngineGauges }
 import ./panel/stunt_list { StuntList }
 import ./stage { Stage }
+import ./toy
+
+// The page never starts a second flight, and only its clock takes steps.
+claim never uses Flight.new except [current.opening]
+claim never uses current.step except [toy.advance]
 
 view Page() {
   <main class="toy dark" on.keydown={keys.press(event)}>

@@ -94,7 +94,7 @@ pub fn Flight.step(edit self) {
 }
 
 // What the physics alone makes of a world, with no autopilot in it.
-fn stepped(world: World, engine: Engine) -> World {
+pub fn stepped(world: World, engine: Engine) -> World {
   var next = world
   next.step(engine)
   next

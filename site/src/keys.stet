@@ -1,6 +1,7 @@
 // The keyboard's shortcuts.
 import widgets/shortcuts { Command }
 import ./booster { Side }
+import ./current
 import ./mischief
 import ./panel/help
 import ./sound
@@ -32,8 +33,8 @@ pub fn press(event: KeyEvent) {
   match shortcut {
     :poke(toward) => toy.pester(mischief.nose_poke(toward))
     :tug(toward) => toy.tug(toward)
-    :weight => toy.pester(:hang(next_leg(toy.flight.world.weighted_leg())))
-    :baffles => toy.fit_baffles((toy.flight.world.tank.baffles + 1) % (max_baffles + 1))
+    :weight => toy.pester(:hang(next_leg(current.flight.world.weighted_leg())))
+    :baffles => toy.fit_baffles((current.flight.world.tank.baffles + 1) % (max_baffles + 1))
     :launch => toy.launch()
     :slow => toy.toggle_slow()
     :pause => toy.toggle_pause()

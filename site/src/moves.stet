@@ -1,5 +1,5 @@
 // All that can happen to a flight, and the landing rule for any run of it.
-import ./flight { Flight }
+import ./flight { Flight, stepped }
 import ./mischief { Mischief }
 import ./sea { Weather }
 import ./tank { Baffles }
@@ -9,7 +9,9 @@ pub type Move = step | pester(Mischief) | fit_baffles(Baffles) | set_weather(Wea
 
 pub fn Move.make(self, edit flight: Flight) {
   claim never panics
-  claim if self is not :step {
+  claim if self is :step {
+    identical(flight.world, stepped(old flight.world, old flight.engine))
+  } else {
     identical(flight.plan, old flight.plan) and identical(flight.engine, old flight.engine)
   }
 

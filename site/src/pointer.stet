@@ -1,5 +1,6 @@
 // Follows one pointer at a time over the canvas.
 import ./camera { Camera }
+import ./current
 import ./gesture { Gesture, Touch }
 import ./toy
 import ./vector { xy }
@@ -11,7 +12,7 @@ var hovered: Touch? = none
 
 pub live cursor = if @grip?.gesture is some(:pressing(_, _) | :dragging(_, _)) {
   "holding"
-} else if @hovered is some(touch) and gesture.part_at(toy.flight.world, touch.at) is not none {
+} else if @hovered is some(touch) and gesture.part_at(current.flight.world, touch.at) is not none {
   "over"
 } else {
   "free"
@@ -20,7 +21,7 @@ pub live cursor = if @grip?.gesture is some(:pressing(_, _) | :dragging(_, _)) {
 pub fn press(event: PointerEvent) {
   if event.button != 0 or @grip is some(other) and other.pointer_id != event.id { return }
   interrupt()
-  (begun, outcome) = gesture.begin(toy.flight.world, touch_of(event))
+  (begun, outcome) = gesture.begin(current.flight.world, touch_of(event))
   @grip = Grip { pointer_id: event.id, gesture: begun }
   if outcome is some(deed) { toy.pester(deed) }
 }
@@ -28,7 +29,7 @@ pub fn press(event: PointerEvent) {
 pub fn move(event: PointerEvent) {
   @hovered = touch_of(event)
   held = gesture_of(event) else return
-  (next, outcome) = held.moved(toy.flight.world, touch_of(event))
+  (next, outcome) = held.moved(current.flight.world, touch_of(event))
   @grip = Grip { pointer_id: event.id, gesture: next }
   if outcome is some(deed) { toy.pester(deed) }
 }
@@ -36,7 +37,7 @@ pub fn move(event: PointerEvent) {
 pub fn release(event: PointerEvent) {
   held = gesture_of(event) else return
   @grip = none
-  for deed in held.released(toy.flight.world, touch_of(event)) { toy.pester(deed) }
+  for deed in held.released(current.flight.world, touch_of(event)) { toy.pester(deed) }
 }
 
 pub fn cancel(event: PointerEvent) {

@@ -1,6 +1,7 @@
 // The canvas, and the loop that keeps it moving.
 import browser
 import ./camera { Camera }
+import ./current
 import ./paint/notes
 import ./paint/scene
 import ./pointer
@@ -26,6 +27,9 @@ pub view Stage() {
 }
 
 fn animate(canvas: HTMLCanvasElement) {
+  // The clock only takes steps. It never lends the autopilot a hand by playing the player's part.
+  claim never uses current.allow
+
   pen = canvas.get_context("2d") else return
   var last_frame = await Window.next_frame()
   loop {
@@ -41,9 +45,9 @@ fn paint(canvas: HTMLCanvasElement, pen: CanvasRenderingContext2D) {
   camera = Camera(toy.frame, F64(canvas.client_width), F64(canvas.client_height))
   resize(canvas, camera.width * sharpness, camera.height * sharpness)
 
-  world = toy.flight.world.glimpse(toy.spare_seconds)
+  world = current.flight.world.glimpse(toy.spare_seconds)
   scene.aim(pen, camera, sharpness)
-  scene.paint(pen, camera.visible(), toy.flight, world, toy.air.specks)
+  scene.paint(pen, camera.visible(), current.flight, world, toy.air.specks)
   notes.hints(pen, camera, toy.untried, world.booster.pose, world.sea.seconds)
   if toy.remark is some(text) { notes.speech(pen, camera, text, world.booster.pose) }
 }

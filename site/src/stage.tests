@@ -4,7 +4,7 @@ import ./body { Pose }
 import ./flight { Flight }
 import ./mischief
 import ./vector { Vector, xy }
-import ./visitor { comes_to, open_steady_toy, open_toy, pixel_of, reading }
+import ./visitor { comes_to, open_steady_toy, open_toy, pixel_of, reading, steps_taken }
 
 with test_tabs
 
@@ -60,12 +60,6 @@ test "the flame is drawn at the angle that the gauge gives" {
   })
 
   expect angles is [first, .., last] and ((first + last) / 2.0).is_near(-20.0, 1.0)
-}
-
-// The chart gains a point every six steps.
-fn steps_taken(tab: BrowserTab) -> Int {
-  points = tab.attribute(css("polyline.swivel"), "points") else panic("the chart has no points")
-  6 * points.split(' ').list().size
 }
 
 test "the tank shows as many plates as were asked for" {

@@ -1,9 +1,9 @@
-// The page's state, and the clock that moves it.
+// The page's state around the flight, and the clock that moves it.
 import ./body { step_seconds }
 import ./booster { Side }
 import ./camera
+import ./current
 import ./effects { Effects }
-import ./flight { Flight }
 import ./logbook { Event, Logbook, event_of }
 import ./mischief { Kind, Mischief }
 import ./remarks { Remark }
@@ -17,7 +17,6 @@ import ./vector { Vector }
 
 const slow_motion = 0.3
 
-pub var flight = first_flight()
 pub var history = Trace()
 pub var log = Logbook {}
 pub var air = Effects()
@@ -31,15 +30,8 @@ pub var is_slow = false
 pub var spare_seconds = 0.0
 
 pub live remark: Text? = match @last_remark {
-  some(last) if last.is_fresh(@flight.world.sea.seconds) => last.text
+  some(last) if last.is_fresh(current.flight.world.sea.seconds) => last.text
   else => none
-}
-
-// The page opens on a booster that's just been poked, so that there's a fight to watch.
-fn first_flight() -> Flight {
-  var first = Flight(0, :rolling)
-  mischief.nose_poke(:right).inflict_on(edit first)
-  first
 }
 
 pub fn advance(real_seconds: F64) {
@@ -51,46 +43,46 @@ pub fn advance(real_seconds: F64) {
     step()
   }
 
-  sound.rumble(@flight.engine.throttle / 100.0)
-  @frame = @frame.following(@flight.world.booster.part(Vector {}), seconds)
+  sound.rumble(current.flight.engine.throttle / 100.0)
+  @frame = @frame.following(current.flight.world.booster.part(Vector {}), seconds)
 }
 
 fn step() {
-  before = @flight.plan.phase
-  @flight.step()
-  event = event_of(before, @flight)
-  @log.record(@flight, event)
-  @history.record(@flight)
-  @air.step(@flight)
+  before = current.flight.plan.phase
+  current.step()
+  event = event_of(before, current.flight)
+  @log.record(current.flight, event)
+  @history.record(current.flight)
+  @air.step(current.flight)
   if event is some(news) { announce(news) }
-  if @flight.world.has_wet_foot() { say(remarks.on_wet_foot) }
+  if current.flight.world.has_wet_foot() { say(remarks.on_wet_foot) }
   for stunt in Stunt.all {
-    if stunt.is_done(@flight, @log, event) { trophies.award(stunt) }
+    if stunt.is_done(current.flight, @log, event) { trophies.award(stunt) }
   }
 }
 
 fn announce(event: Event) {
   say(remarks.on_event(event))
   if event == :landed {
-    @air.confetti(@flight.world.barge.pose.position)
+    @air.confetti(current.flight.world.barge.pose.position)
     sound.fanfare()
   }
 }
 
 fn say(text: Str) {
-  @last_remark = Remark { text, made_at: @flight.world.sea.seconds }
+  @last_remark = Remark { text, made_at: current.flight.world.sea.seconds }
 }
 
 // Touching a paused booster sets it going, so that the touch is seen to do something.
 pub fn pester(deed: Mischief) {
   if deed is not :let_go { @is_paused = false }
   match deed {
-    :poke(_, _) if not @flight.world.is_in_reach() => say(remarks.on_miss)
+    :poke(_, _) if not current.flight.world.is_in_reach() => say(remarks.on_miss)
     :poke(point, _) => {
-      @air.sparks(@flight.world.booster.pose.to_world(point))
+      @air.sparks(current.flight.world.booster.pose.to_world(point))
       sound.tink()
     }
-    :hang(some(leg)) if @flight.world.weighted_leg() != leg => {
+    :hang(some(leg)) if current.flight.world.weighted_leg() != leg => {
       say(remarks.on_weight)
       sound.clunk()
     }
@@ -98,32 +90,32 @@ pub fn pester(deed: Mischief) {
   }
 
   @untried.retain(kind => kind != deed.kind())
-  deed.inflict_on(edit @flight)
+  current.allow(:pester(deed))
 }
 
 pub action tug(toward: Side) {
   restart if running
 
-  pester(mischief.tug(toward, @flight.world.booster.pose.position))
-  elastic = @flight.world.tether
-  end = @flight.world.sea.seconds + 1.5
-  await until @flight.world.sea.seconds >= end
+  pester(mischief.tug(toward, current.flight.world.booster.pose.position))
+  elastic = current.flight.world.tether
+  end = current.flight.world.sea.seconds + 1.5
+  await until current.flight.world.sea.seconds >= end
 
   // If the pointer has taken hold since, the elastic is no longer this tug's to drop.
-  if @flight.world.tether == elastic { pester(:let_go) }
+  if current.flight.world.tether == elastic { pester(:let_go) }
 }
 
 pub fn launch() {
-  if @flight.plan.phase != :landed { return }
+  if current.flight.plan.phase != :landed { return }
   @is_paused = false
-  @flight.ask_for_launch()
+  current.allow(:launch)
 }
 
 pub fn fit_baffles(baffles: Baffles) {
-  if remarks.on_baffles(@flight.world.tank.baffles, baffles) is some(text) { say(text) }
-  @flight.fit_baffles(baffles)
+  if remarks.on_baffles(current.flight.world.tank.baffles, baffles) is some(text) { say(text) }
+  current.allow(:fit_baffles(baffles))
 }
 
-pub fn set_weather(weather: Weather) { @flight.set_weather(weather) }
+pub fn set_weather(weather: Weather) { current.allow(:set_weather(weather)) }
 pub fn toggle_pause() { @is_paused = not @is_paused }
 pub fn toggle_slow() { @is_slow = not @is_slow }

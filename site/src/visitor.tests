@@ -46,3 +46,9 @@ pub fn open_steady_toy() -> BrowserTab {
   expect comes_to(tab, "Coming down")
   tab
 }
+
+// The chart gains a point every six steps, for the first six seconds.
+pub fn steps_taken(tab: BrowserTab) -> Int {
+  points = tab.attribute(css("polyline.swivel"), "points") else panic("the chart has no points")
+  6 * points.split(' ').list().size
+}

@@ -1,6 +1,7 @@
 // The buttons, by which the toy can be played without a pointer.
 import icons { Icon }
 import ../booster { Side }
+import ../current
 import ../mischief
 import ../sea { Weather }
 import ../sound
@@ -9,7 +10,7 @@ import ../toy
 import ./help
 
 pub view Dock() {
-  live world = toy.flight.world
+  live world = current.flight.world
 
   <div class="dock">
     <Group title="Poke">
@@ -56,7 +57,10 @@ view Arrows(verb: Str, on.press: Side) {
 }
 
 view WeightButton(leg: Side?) {
-  <button aria-pressed={toy.flight.world.weighted_leg() == leg} on.click={toy.pester(:hang(leg))}>
+  <button
+    aria-pressed={current.flight.world.weighted_leg() == leg}
+    on.click={toy.pester(:hang(leg))}
+  >
     {leg?.label else "None"}
   </button>
 }

@@ -1,8 +1,8 @@
 // The gauges, which show the autopilot's rules and limits as it works within them.
 import ../booster { Side }
+import ../current
 import ../engine { max_swivel, max_throttle, min_throttle }
 import ../plan { calm_steps_needed, small_sway }
-import ../toy
 import ../words
 import ./chart { Chart }
 
@@ -10,12 +10,14 @@ import ./chart { Chart }
 const sway_scale = 2.0
 
 pub view Autopilot() {
-  live status = words.status_of(toy.flight.plan)
-  live sway = toy.flight.world.sway()
-  live calm_steps = toy.flight.plan.calm_steps
+  live status = words.status_of(current.flight.plan)
+  live sway = current.flight.world.sway()
+  live calm_steps = current.flight.plan.calm_steps
 
   <section aria-label="Autopilot">
-    <h2 id="headline" role="status" data-phase={toy.flight.plan.phase.name}>{@status.headline}</h2>
+    <h2 id="headline" role="status" data-phase={current.flight.plan.phase.name}>
+      {@status.headline}
+    </h2>
     <p class="detail">{@status.detail}</p>
     <Gauge
       id="sway"
@@ -25,7 +27,7 @@ pub view Autopilot() {
       end={min(@sway / sway_scale, 1.0)}
       mark={small_sway / sway_scale}
       tone={
-        if not toy.flight.engine.is_lit {
+        if not current.flight.engine.is_lit {
           :plain
         } else if @sway <= small_sway {
           :good
@@ -44,7 +46,7 @@ pub view Autopilot() {
     />
     <ul class="feet">
       for side in Side.all {
-        is_down = toy.flight.world.is_foot_down(side)
+        is_down = current.flight.world.is_foot_down(side)
         <li class.down={is_down}>"{side.label} foot {if is_down { "on deck" } else { "up" }}"</li>
       }
     </ul>
@@ -52,7 +54,7 @@ pub view Autopilot() {
 }
 
 pub view EngineGauges() {
-  live motor = toy.flight.engine
+  live motor = current.flight.engine
 
   <section aria-label="Engine">
     <Gauge

@@ -1,13 +1,14 @@
 // The card that appears once the booster is down.
 import icons { Icon }
+import ../current
 import ../toy
 
 pub view LandingCard() {
-  if toy.flight.plan.phase == :landed {
+  if current.flight.plan.phase == :landed {
     <div class="landing">
       <hgroup>
         <h2>"Touchdown!"</h2>
-        if toy.flight.world.tank.baffles == 0 { <p>"Now try it with baffles."</p> }
+        if current.flight.world.tank.baffles == 0 { <p>"Now try it with baffles."</p> }
       </hgroup>
       <dl>
         <div><dt>"In the air"</dt><dd>"{toy.log.seconds().to_fixed(1)} s"</dd></div>
