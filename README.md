@@ -7,7 +7,8 @@ balances on one swiveling flame, and the fuel in its glass tank sloshes against 
 - **Drag it** aside on an elastic. Shift and an arrow give it a tug.
 - **Hang a weight** by tapping a leg, or press W.
 - **Add baffles** to calm the tank, or press B. With none, one poke holds off the landing for about
-  19 seconds, and with three for about 7.
+  19 seconds, and with three for about 7. That's with no weight on. Hang the weight and poke it,
+  and the wait is about 12 to 16 seconds with any tank, and a third baffle can even lengthen it.
 
 There are also three seas, slow motion, sound, and eight stunts, which the browser remembers. The
 ⓘ button explains the rules and lists the keys.

@@ -27,7 +27,7 @@ pub view Help() {
       <p>
         "The autopilot steers as if the fuel were solid. Each correction sets the fuel moving, and "
         "a moment later the fuel shoves back. Baffles are plates that soak up that wave. This is "
-        "how long one poke holds off the landing."
+        "how long one poke holds off the landing. With the weight on, baffles help far less."
       </p>
       <SettlingTimes/>
       <h3>"Keys"</h3>
