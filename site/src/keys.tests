@@ -42,6 +42,14 @@ test "the help takes the keys while it's open, and gives them back" {
   expect chosen(tab)[1] == "1"
 }
 
+test "the help gives the rules with the figures that are proved" {
+  tab = open_toy()
+  tab.press("?")
+  [engine, calm, _] = tab.texts(css("dialog ol li")) else panic("there should be three rules")
+  expect engine.contains("up to 20° each way and gives 30% to 100% thrust")
+  expect calm.contains("within 0.35 m/s for 240 steps in a row, at 120 steps a second")
+}
+
 test "the help's settling times are the ones that the toy takes" {
   set_time_limit(120s)
   tab = open_toy()

@@ -113,6 +113,14 @@ test "the hull goes only where its speed and spin take it" (seed: u32) {
   }
 }
 
+test "the picture between two steps shows the hull just where it's heading" (seed: u32) {
+  for scene in scenes_from(seed) {
+    (hull, drawn) = (scene.world.booster, scene.world.glimpse(0.005).booster)
+    expect size_of(drawn.pose.position - hull.pose.position - hull.velocity * 0.005) < 1e-12
+    expect (drawn.pose.angle - hull.pose.angle - hull.spin * 0.005).cos() > 1.0 - 1e-12
+  }
+}
+
 // The same booster and fuel with nothing attached, high in the air, and turned by this much.
 fn World.aloft(self, radians: F64) -> World {
   var world = World { ..self, weight: none, tether: none }
