@@ -22,32 +22,73 @@ It's written in Stet, whose pages are experimental. It has been tried only in Ch
 
 ## The rules, and what's proved
 
-1. **The autopilot acts only through its engine, within the limits shown.** It's proved that a step
-   changes the world just as the physics would, given the engine's setting and nothing else of the
-   autopilot's (flight.stet). It's proved that the nozzle is never more than 20° to either side,
-   and that the thrust is from 30% to 100% when it's lit and 0 when it isn't, whatever it's ordered
-   to do (engine.stet). That the physics turns that setting into the right force is only tested.
-2. **It begins to land only after the sway has stayed small for 240 steps in a row,** which is two
-   seconds. That's proved for every history of readings (plan.stet), and each step is proved to
-   count the world's own sway (flight.stet). The sway is the sideways speed of the nose, the tail or
-   the fuel, whichever is greatest, and it's small up to 0.35 m/s. Measuring it is only tested.
-3. **It shuts down only with both feet on deck.** It's proved that the engine is never off unless
-   both feet are found to be on deck, whatever the player does, so it lights again in the very step
-   that one lifts (flight.stet). A foot counts from 2 cm above the deck to 50 cm into it, since the
-   deck gives. Finding where the feet are is only tested.
+**1. The autopilot acts only through its engine, within the limits shown.**
 
-It's also proved that a step of the flight never panics.
+- *Proved:* a step changes the world just as the physics would, given the engine's setting and
+  nothing else of the autopilot's (flight.stet). The nozzle is never more than 20° to either side,
+  and the thrust is from 30% to 100% when it's lit and 0 when it isn't, whatever it's ordered to do
+  (engine.stet). The engine's force has just that angle and that strength, at the nozzle's pivot.
+  A step puts no load on the hull but those of the engine, the air, the sea, the barge, the fuel,
+  the weight and the elastic. The air can't tell how the booster leans or where it is, and only
+  ever slows a turn. The sea does nothing while the hull's four floats are
+  out of it, and nor does the barge while the hull's corners are above its deck (world.stet).
+- *Only tested:* how hard each of those but the engine pushes, and how a load and gravity become
+  motion. So it's tests that rule out a hidden hand in the fuel, the weight, the elastic, or the sea
+  or the deck on contact. In generated worlds, they account for every change in the hull's speed and
+  spin, and see that the fuel can't tell which way is up (laws.tests).
 
-**Only tested:** that the booster recovers and lands once it's left alone, which is tried on
-generated pestering; that baffles shorten the weaving; that each stunt can be done; and the
-gestures, keys, gauges and drawing, which the page's tests read back. Nobody has listened to the
-sound. A test only shows that the browser accepts it.
+**2. It begins to land only after the sway has stayed small for 240 steps in a row,** which is two
+seconds. The sway is the greatest of the nose's sideways speed, the tail's, and the fuel's speed
+across its tank. It's small up to 0.35 m/s.
+
+- *Proved:* that holds for any run of steps and of the player's deeds, in any order (moves.stet),
+  and the sway is small exactly when all three speeds are (world.stet). Once the count is full, the
+  landing begins exactly when the booster is within 0.8 m of its hover point, both across and up.
+  It's called off exactly when the booster's center is 2.4 m or more from the middle of the pad, or
+  it tilts 0.4 radians (23°) or more from the deck, or the sway passes 1.5 m/s while neither foot
+  is down (flight.stet).
+- *Only tested:* working out the speed of a point of the hull, and of the fuel.
+
+**3. It shuts down only with both feet on deck.** A foot counts from 2 cm above the deck to 50 cm
+into it, since the deck gives, and only between the deck's ends.
+
+- *Proved:* the engine is never off unless both feet are in that strip, whatever the player does, so
+  it lights again in the very step that one lifts. It shuts down only during a landing, and only
+  within the pad and that tilt. It then stays off until a foot lifts or the player launches it
+  (flight.stet, world.stet).
+- *Only tested:* working out where a foot is from the booster's and the barge's poses, and that the
+  engine does shut down once the booster is standing.
+
+**The player and the page can't get around these.**
+
+- *Proved:* no deed of the player's changes the plan or the engine, or puts the hull, the fuel or
+  the barge anywhere else. None but a poke changes the hull's speed or spin, and a poke misses a
+  booster that's more than 17 m away (flight.stet, world.stet). No step or deed of the flight ever
+  panics (moves.stet). Each of the two functions that change the page's flight makes exactly one
+  step or one deed (current.stet).
+- *Checked by the compiler:* no other file can change that flight, the page never starts a second
+  one, only its clock takes steps, and the clock does no deeds (app.stet, stage.stet).
+- *Where that stops:* no claim would stop a third function in current.stet from putting back an
+  earlier flight, so keep that file as it is. That the page does just the deeds that the player asks
+  for is only tested, in part by flying a twin beside it (current.tests).
+
+The claims share the code's geometry: turning a vector, and finding a point of a body and its speed.
+The prover can't follow sines and cosines, so those are tested against geometry of the tests' own
+(ruler.tests). The claims about the page's state rest on Stet's experimental model of a page. No
+rule is left to a check at run time.
+
+**Also only tested:** that the booster recovers and lands within 90 seconds once it's left alone,
+which is tried on generated pestering; what baffles are worth after one press of a Poke button; that
+each stunt can be done; and the gestures, keys, gauges and drawing, including the flame's angle,
+which the page's tests read back. Nobody has listened to the sound. A test only shows that the
+browser accepts it.
 
 ## Choices that the brief left open
 
 - A landing also waits until the booster is hovering over the pad, so you can hold it off by
-  keeping it aside. It's called off if the sway passes 1.5 m/s before a foot is down, or if the
-  booster leaves the pad or tilts too far from the deck.
+  keeping it aside, and it can be called off. Rule 2 has the figures.
+- With the weight on, the booster sometimes spoils its own landing and goes around, since the weight
+  meets the deck before the feet do. On a rough sea that's about one landing in thirty.
 - Nothing can destroy the booster. Hard flicks can tumble it into the sea, where it floats, rights
   itself and flies back.
 - A poke misses once the booster is 17 m away, so that it can't be batted out of sight.
@@ -59,13 +100,14 @@ It's all in site/src. These files have no vars or views:
 
 | Files | What they hold |
 |-|-|
-| engine, plan, flight | The three rules, and their claims |
+| engine, plan, flight, moves | The three rules, and their claims |
 | readings, guidance | What the autopilot knows, and how it steers |
-| world, body, vector, booster, tank, weight, tether, barge, sea | The physics |
+| world, body, vector, booster, tank, weight, tether, barge, sea | The physics, with its claims in world |
 | gesture, mischief, camera, effects, trace, logbook, stunts, settling, remarks, words | The rest of the toy's logic |
 
-toy.stet has the page's state and clock, and pointer, keys, sound and trophies each have a little
-more. stage.stet and paint/ draw the canvas, and panel/ has the gauges and buttons.
+current.stet holds the page's flight. toy.stet has the clock and most of the other state, and
+pointer, keys, sound and trophies each have a little more. stage.stet and paint/ draw the canvas,
+and panel/ has the gauges and buttons.
 
 The page uses Stet's look, icons, dialog, toasts, tooltips and shortcuts. It leaves out
 extra/gestures, which is for panning and pinching a picture: here a press means a poke, a drag or a
