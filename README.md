@@ -30,8 +30,8 @@ It's written in Stet, whose pages are experimental. It has been tried only in Ch
   (engine.stet). The engine's force has just that angle and that strength, at the nozzle's pivot.
   A step puts no load on the hull but those of the engine, the air, the sea, the barge, the fuel,
   the weight and the elastic. The air can't tell how the booster leans or where it is, and only
-  ever slows a turn. The sea does nothing while the hull's four floats are
-  out of it, and nor does the barge while the hull's corners are above its deck (world.stet).
+  ever slows a turn. The sea does nothing while the hull's four floats are out of it, and nor does
+  the barge while the hull's corners are above its deck (world.stet).
 - *Only tested:* how hard each of those but the engine pushes, and how a load and gravity become
   motion. So it's tests that rule out a hidden hand in the fuel, the weight, the elastic, or the sea
   or the deck on contact. In generated worlds, they account for every change in the hull's speed and
@@ -47,7 +47,8 @@ across its tank. It's small up to 0.35 m/s.
   It's called off exactly when the booster's center is 2.4 m or more from the middle of the pad, or
   it tilts 0.4 radians (23°) or more from the deck, or the sway passes 1.5 m/s while neither foot
   is down (flight.stet).
-- *Only tested:* working out the speed of a point of the hull, and of the fuel.
+- *Only tested:* working out the speed of a point of the hull, and of the fuel; and that the
+  steering keeps the booster up until the landing begins, and then brings it down.
 
 **3. It shuts down only with both feet on deck.** A foot counts from 2 cm above the deck to 50 cm
 into it, since the deck gives, and only between the deck's ends.

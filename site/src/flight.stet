@@ -34,6 +34,10 @@ pub type Flight {
   }
   // Between steps, nothing but a poke changes the booster's speed or its spin.
   claim every method except [step, poke] { identical(@world.booster, old @world.booster) }
+  // Nothing asks for a launch in the player's name.
+  claim every method except [ask_for_launch] {
+    if @is_launch_asked { old @is_launch_asked }
+  }
 
 pub fn Flight.new(baffles: Baffles, weather: Weather) -> Flight {
   claim result.plan == Plan()

@@ -62,6 +62,19 @@ test "baffles turn weaving into a bob" {
   expect weaves(poked(3)) <= 4
 }
 
+test "the booster keeps its height until the landing begins" (baffles: Baffles, weather: Weather) {
+  var flight = poked(baffles, weather, speed: each(0.0, -3.0, 7.0))
+
+  // It hovers at 3.2 meters, and sags under a weight until it has learned the load.
+  (leg, lowest) = each((none, 2.4), (some(Side.left), 2.0))
+  flight.hang_weight(leg)
+  while flight.plan.phase == :hovering {
+    feet = flight.world.booster.pose.position.y - 3.1
+    expect feet - flight.world.barge.pose.position.y > lowest
+    flight.step()
+  }
+}
+
 test "a poke on the way down waves the landing off" {
   var flight = Flight(3, :rolling)
   for _ in 0..360 { flight.step() }

@@ -15,6 +15,10 @@ pub fn Move.make(self, edit flight: Flight) {
     identical(flight.plan, old flight.plan) and identical(flight.engine, old flight.engine)
   }
 
+  claim if self is not (:step | :pester(:poke(_, _))) {
+    identical(flight.world.booster, old flight.world.booster)
+  }
+
   match self {
     :step => flight.step()
     :pester(deed) => deed.inflict_on(edit flight)
