@@ -117,6 +117,16 @@ test "a landed booster stays put, until it's knocked off a foot and lights its e
   expect flight.seconds_to_land() is not none
 }
 
+test "a landed booster that's left for 40 minutes on a rough sea is still standing" {
+  set_time_limit(120s)
+  var flight = Flight(0, :rough)
+  expect flight.seconds_to_land() is not none
+  for _ in 0..120 * 60 * 40 {
+    flight.step()
+    expect not flight.engine.is_lit
+  }
+}
+
 test "a launch that's asked for in the air isn't kept for later" {
   var flight = Flight(3, :glassy)
   flight.ask_for_launch()
