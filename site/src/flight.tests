@@ -127,6 +127,33 @@ test "a landed booster that's left for 40 minutes on a rough sea is still standi
   }
 }
 
+// The sea repeats itself after this many steps.
+const swell_steps = 7540
+
+test "wherever it stands, each round of the swell leaves a booster where it was" (
+  baffles: Baffles,
+  weather: Weather,
+  leg: Side?,
+  dragged_to: i8,
+) {
+  set_time_limit(120s)
+  var flight = Flight(baffles, weather)
+  flight.hang_weight(leg)
+  expect flight.seconds_to_land() is not none
+  flight.pull(xy(0.0, 0.0), xy(F64(dragged_to).clamp(-3.0, 3.0), 4.0))
+  for _ in 0..1200 { flight.step() }
+  flight.let_go()
+  expect flight.seconds_to_land() is not none
+
+  // The first round lets it settle.
+  places = List.filled_by(3, _ => {
+    for _ in 0..swell_steps { flight.step() }
+    flight.world.booster.pose.position.x
+  })
+
+  expect not flight.engine.is_lit and places[2].is_near(places[1], 0.002)
+}
+
 test "a launch that's asked for in the air isn't kept for later" {
   var flight = Flight(3, :glassy)
   flight.ask_for_launch()
