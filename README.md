@@ -31,7 +31,8 @@ It's written in Stet, whose pages are experimental. It has been tried only in Ch
   A step puts no load on the hull but those of the engine, the air, the sea, the barge, the fuel,
   the weight and the elastic. The air can't tell how the booster leans or where it is, and only
   ever slows a turn. The sea does nothing while the hull's four floats are out of it, and nor does
-  the barge while the hull's corners are above its deck (world.stet).
+  the barge while the hull's corners are above its deck, apart from a light grip that it has only
+  while both feet are down (world.stet).
 - *Only tested:* how hard each of those but the engine pushes, and how a load and gravity become
   motion. So it's tests that rule out a hidden hand in the fuel, the weight, the elastic, or the sea
   or the deck on contact. In generated worlds, they account for every change in the hull's speed and
@@ -90,6 +91,7 @@ browser accepts it.
   keeping it aside, and it can be called off. Rule 2 has the figures.
 - With the weight on, the booster sometimes spoils its own landing and goes around, since the weight
   meets the deck before the feet do. On a rough sea that's about one landing in thirty.
+- A landed booster slides a little as the deck rocks, but keeps its place unless it's pushed.
 - Nothing can destroy the booster. Hard flicks can tumble it into the sea, where it floats, rights
   itself and flies back.
 - A poke misses once the booster is 17 m away, so that it can't be batted out of sight.

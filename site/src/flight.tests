@@ -154,6 +154,16 @@ test "wherever it stands, each round of the swell leaves a booster where it was"
   expect not flight.engine.is_lit and places[2].is_near(places[1], 0.002)
 }
 
+test "the elastic can still drag a landed booster off the deck" (weather: Weather) {
+  var flight = Flight(3, weather)
+  expect flight.seconds_to_land() is not none
+  flight.pull(xy(0.0, 0.0), xy(each(-12.0, 12.0), 4.0))
+  while not flight.engine.is_lit {
+    flight.step()
+    expect flight.world.sea.seconds < 20.0
+  }
+}
+
 test "a launch that's asked for in the air isn't kept for later" {
   var flight = Flight(3, :glassy)
   flight.ask_for_launch()

@@ -4,7 +4,7 @@ import ./barge { Cushion }
 import ./body { Particle, Pose }
 import ./booster
 import ./engine { Engine }
-import ./ruler { place_of, rotated, size_of, velocity_at }
+import ./ruler { footing, place_of, rotated, size_of, velocity_at }
 import ./scenes { Scene, scenes_from }
 import ./tank { Baffles }
 import ./vector { Vector, xy }
@@ -63,6 +63,16 @@ fn barge_pushes(world: World) -> List<Push> {
   })
 }
 
+// The deck holds a booster that has both feet down and no elastic to its place.
+fn grip_push(world: World) -> Push? {
+  if footing(world, :left) < 0.0 or footing(world, :right) < 0.0 { return none }
+  if world.tether is not none { return none }
+  place = place_of(world.booster, xy(0.0, -3.1))
+  spot = rotated(place - world.barge.pose.position, -world.barge.pose.angle)
+  hold = (2.0 * (world.foothold - spot.x)).clamp(-1.2, 1.2)
+  Push { force: rotated(xy(hold, 0.0), world.barge.pose.angle), place }
+}
+
 fn cord_push(world: World) -> Push? {
   weight = try world.weight
   place = place_of(world.booster, xy(if weight.side == :left { -1.7 } else { 1.7 }, -3.1))
@@ -89,7 +99,9 @@ test "every change in the hull's speed and spin is accounted for" (seed: u32) {
     var pushes = sea_pushes(world) + barge_pushes(world)
     pushes.extend([engine_push(world, engine), air_push(world)])
     pushes.push(fuel_push(world.tank.fuel, next.tank.fuel))
-    pushes.extend([cord_push(world), elastic_push(world)].filter_map(push => push))
+    pushes.extend(
+      [grip_push(world), cord_push(world), elastic_push(world)].filter_map(push => push)
+    )
 
     (before, after) = (world.booster, next.booster)
     var force = gravity, torque = -0.5 * before.spin
@@ -175,6 +187,7 @@ test "the scenes include each thing that can push the booster" {
   worlds = scenes_from(1).map(scene => scene.world)
   expect worlds.count(world => not sea_pushes(world).is_empty()) >= 10
   expect worlds.count(world => barge_pushes(world).any(push => push.force != Vector {})) >= 10
+  expect worlds.count(world => grip_push(world) is some(push) and push.force.x != 0.0) >= 10
   expect worlds.count(world => cord_push(world) is some(push) and push.force.y != 0.0) >= 10
   expect worlds.count(world => elastic_push(world) is not none) >= 10
 }

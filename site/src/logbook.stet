@@ -7,9 +7,8 @@ pub type Event = launched | knocked_off_deck | cleared_to_land | waved_off | lan
 
 // What has happened in the step that took the flight out of the phase `before`.
 pub fn event_of(before: Phase, flight: Flight) -> Event? {
-  is_standing = flight.world.is_foot_down(:left) and flight.world.is_foot_down(:right)
   match (before, flight.plan.phase) {
-    (:landed, :hovering) => if is_standing { :launched } else { :knocked_off_deck }
+    (:landed, :hovering) => if flight.world.is_standing() { :launched } else { :knocked_off_deck }
     (:hovering, :landing) => :cleared_to_land
     (:landing, :hovering) => :waved_off
     (:landing, :landed) => :landed

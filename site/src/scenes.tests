@@ -17,7 +17,8 @@ pub data Scene { world: World, engine: Engine }
 // The booster may be in the air, on the deck or in the sea, at any angle and at any pace.
 pub fn scenes_from(seed: u32) -> List<Scene> {
   var dice = Dice { numbers: random.new(seed) }
-  List.filled_by(200, _ => Scene { world: dice.world(), engine: dice.engine() })
+  anywhere = List.filled_by(200, _ => Scene { world: dice.world(), engine: dice.engine() })
+  anywhere + List.filled_by(40, _ => Scene { world: dice.standing(), engine: dice.engine() })
 }
 
 data Dice { numbers: random.Rng }
@@ -53,6 +54,20 @@ fn Dice.world(edit self) -> World {
     world.tether = Tether { point: xy(0.0, @up_to(3.0)), hand: hull.pose.position + @arrow(4.0) }
   }
 
+  world
+}
+
+// Chance alone would hardly ever put both feet on the deck.
+fn Dice.standing(edit self) -> World {
+  var world = World { ..@world(), weight: none }
+  along = @up_to(4.0)
+  world.booster.pose = Pose {
+    position: place_of(world.barge, xy(along, 3.0 + @up_to(0.1))),
+    angle: world.barge.pose.angle + @up_to(0.01),
+  }
+
+  world.tank.fuel = @particle_near(world.booster, xy(0.0, 0.25), 0.2)
+  world.foothold = along + @up_to(1.0)
   world
 }
 

@@ -20,6 +20,12 @@ const air_spin_drag = 0.5
 const buoyancy = 8.0
 const water_drag = 0.9
 
+// The deck's grip is a soft spring, which slips once it's stretched this far. A firm one would stop
+// the sliding that damps the booster's rocking, and a rough sea would then lift a foot.
+const grip_stiffness = 2.0
+const grip_give = 0.6
+const between_feet = xy(0.0, -booster.leg_drop)
+
 pub data World {
   sea: Sea,
   barge: Body,
@@ -27,6 +33,7 @@ pub data World {
   tank: Tank,
   weight: Weight? = none,
   tether: Tether? = none,
+  foothold: F64 = 0.0,  // The place along the deck to which a standing booster is held.
 }
 
 // The booster starts upright and still, with its center this far above the deck.
@@ -42,6 +49,8 @@ pub fn World.step(edit self, engine: Engine) {
   claim identical(@booster, hull_after(old self, engine))
 
   var load = @thrust_load(engine) + @air_load() + @water_load() + @barge_load()
+  load += @grip_load()
+  @foothold = @slipped_foothold()
   load += @tank.step(@booster)
   if edit @weight is some(hanging) { load += hanging.step(@booster, @barge) }
   if @tether is some(elastic) { load += elastic.load_on(@booster) }
@@ -54,6 +63,7 @@ pub fn World.step(edit self, engine: Engine) {
 spec fn hull_after(world: World, engine: Engine) -> Body {
   var hull = world.booster, fuel_tank = world.tank
   var load = world.thrust_load(engine) + world.air_load() + world.water_load() + world.barge_load()
+  load = load + world.grip_load()
   slosh = fuel_tank.step(hull)
   load = load + slosh
   if world.weight is some(hanging) {
@@ -103,6 +113,8 @@ pub fn World.is_foot_down(self, side: Side) -> Bool {
 
   barge.is_on_deck(@barge.pose, @booster.pose.to_world(booster.foot(side)))
 }
+
+pub fn World.is_standing(self) -> Bool { @is_foot_down(:left) and @is_foot_down(:right) }
 
 pub fn World.has_wet_foot(self) -> Bool {
   Side.all.any(side => {
@@ -233,4 +245,24 @@ fn World.barge_load(self) -> Load {
   }
 
   load
+}
+
+// The barge's friction only slows a slide, so by itself it would let a standing booster creep off a
+// rocking deck. This is the part that keeps it in its place.
+fn World.grip_load(self) -> Load {
+  claim if not (@is_foot_down(:left) and @is_foot_down(:right)) { is_nothing(result) }
+
+  if not @is_gripped() { return Load {} }
+  base = @booster.pose.to_world(between_feet)
+  stretch = @slipped_foothold() - @barge.pose.to_local(base).x
+  force = xy(grip_stiffness * stretch, 0.0).turned(@barge.pose.angle)
+  @booster.load_from(force, base)
+}
+
+// A booster that's dragged along the deck stays where it's put.
+fn World.is_gripped(self) -> Bool { @is_standing() and @tether is none }
+
+fn World.slipped_foothold(self) -> F64 {
+  along = @barge.pose.to_local(@booster.pose.to_world(between_feet)).x
+  if @is_gripped() { @foothold.clamp(along - grip_give, along + grip_give) } else { along }
 }
