@@ -225,3 +225,5 @@ test "wherever the swell has got to, a lopsided booster seldom needs a second tr
   expect counts.all(count => count <= 2)
   expect counts.sum() <= counts.size / 20
 }
+
+expect wave_offs(0, :left, 33.0) == 0
