@@ -1,4 +1,6 @@
+import random
 import ./barge
+import ./logbook { Event, event_of }
 import ./plan { Phase }
 import ./tank { Tank }
 import ./vector { xy }
@@ -227,3 +229,26 @@ test "wherever the swell has got to, a lopsided booster seldom needs a second tr
 }
 
 expect wave_offs(0, :left, 33.0) == 0
+
+test "a booster that's left alone lands at its first try, and stays down" (seed: u32) {
+  set_time_limit(120s)
+  var dice = random.new(seed)
+  for weather in Weather.all {
+    for leg in [none, some(Side.left), some(Side.right)] {
+      var flight = Flight(dice.below(4), weather), events = List<Event>(), steps_down = 0
+      flight.world.sea.seconds = 63.0 * dice.float()
+      flight.world.barge.pose = barge.afloat_on(flight.world.sea)
+      flight.hang_weight(leg)
+      flight.poke(xy(0.0, 5.7 * dice.float() - 2.0), xy(14.0 * dice.float() - 7.0, 0.0))
+      while steps_down < 360 {
+        before = flight.plan.phase
+        flight.step()
+        if event_of(before, flight) is some(event) { events.push(event) }
+        if flight.plan.phase == :landed { steps_down += 1 }
+        expect flight.world.sea.seconds < 63.0 + 90.0
+      }
+
+      expect events == [:cleared_to_land, :landed]
+    }
+  }
+}
