@@ -80,7 +80,8 @@ The prover can't follow sines and cosines, so those are tested against geometry 
 rule is left to a check at run time.
 
 **Also only tested:** that the booster recovers and lands within 90 seconds once it's left alone,
-which is tried on generated pestering; what baffles are worth after one press of a Poke button; that
+which is tried on generated pestering; that after one poke it lands at its first try, with or
+without the weight, and then keeps its place; what baffles are worth after one press of a Poke button; that
 each stunt can be done; and the gestures, keys, gauges and drawing, including the flame's angle,
 which the page's tests read back. Nobody has listened to the sound. A test only shows that the
 browser accepts it.
@@ -89,8 +90,6 @@ browser accepts it.
 
 - A landing also waits until the booster is hovering over the pad, so you can hold it off by
   keeping it aside, and it can be called off. Rule 2 has the figures.
-- With the weight on, the booster sometimes spoils its own landing and goes around, since the weight
-  meets the deck before the feet do. On a rough sea that's about one landing in thirty.
 - A landed booster slides a little as the deck rocks, but keeps its place unless it's pushed.
 - Nothing can destroy the booster. Hard flicks can tumble it into the sea, where it floats, rights
   itself and flies back.

@@ -2,7 +2,7 @@
 import ./body { gravity }
 import ./booster { Side }
 import ./engine { Engine, Order }
-import ./guidance { Pace, Trim, hover_altitude }
+import ./guidance { Trim, hover_altitude }
 import ./plan { Plan, Signs, calm_steps_needed, small_sway }
 import ./readings { Readings }
 import ./sea { Weather }
@@ -89,8 +89,7 @@ pub fn Flight.step(edit self) {
   before = @world.booster
   @world.step(@engine)
   now = Readings.of(@world)
-  pace = if @plan.phase == :landing { Pace.descending } else { :hovering }
-  if not now.is_touching() { @trim = @trim.learning(before, now.booster, @engine, pace) }
+  if not now.is_touching() { @trim = @trim.learning(before, now.booster, @engine) }
   @plan = @plan.next(signs_in(now, @is_launch_asked))
   @engine = @engine.obeying(order_for(@plan, now, @trim))
   if @plan.phase == :landed { @trim = Trim {} }

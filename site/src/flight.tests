@@ -148,12 +148,13 @@ test "wherever it stands, each round of the swell leaves a booster where it was"
   expect flight.seconds_to_land() is not none
 
   // The first round lets it settle.
-  places = List.filled_by(3, _ => {
-    for _ in 0..swell_steps { flight.step() }
-    flight.world.booster.pose.position.x
-  })
+  for _ in 0..swell_steps { flight.step() }
+  settled = flight.world.booster.pose.position.x
 
-  expect not flight.engine.is_lit and places[2].is_near(places[1], 0.002)
+  // A weight can slide until its cord is taut, and then tugs the booster a little way after it.
+  (rounds, slack) = if leg is none { (1, 0.002) } else { (10, 0.1) }
+  for _ in 0..rounds * swell_steps { flight.step() }
+  expect not flight.engine.is_lit and flight.world.booster.pose.position.x.is_near(settled, slack)
 }
 
 test "the elastic can still drag a landed booster off the deck" (weather: Weather) {
@@ -213,22 +214,16 @@ fn wave_offs(baffles: Baffles, leg: Side, sea_seconds: F64) -> Int {
   count
 }
 
-test "wherever the swell has got to, a lopsided booster seldom needs a second try" {
+test "wherever the swell has got to, a lopsided booster needs no second try" {
   set_time_limit(120s)
-  var counts = List<Int>()
 
   // The sea repeats itself every 63 seconds.
   for seconds in 0..63 {
     for baffles in 0..=3 {
-      for leg in Side.all { counts.push(wave_offs(baffles, leg, F64(seconds))) }
+      for leg in Side.all { expect wave_offs(baffles, leg, F64(seconds)) == 0 }
     }
   }
-
-  expect counts.all(count => count <= 2)
-  expect counts.sum() <= counts.size / 20
 }
-
-expect wave_offs(0, :left, 33.0) == 0
 
 test "a booster that's left alone lands at its first try, and stays down" (seed: u32) {
   set_time_limit(120s)

@@ -24,15 +24,14 @@ const steered_point = xy(0.0, 1.0)
 // from the gap between how the booster moves and how the engine alone would have moved it.
 pub data Trim { torque: F64 = 0.0, weight: F64 = 0.0 }
 
-// How fast each is learned, in shares of the gap a second. On the way down a weight meets the deck
-// before the feet do, and its load has to be forgotten in time. But if the torque is learned much
-// faster than this, more landings are spoiled and not fewer.
-pub table Pace | torque: F64 | weight: F64 {
-  hovering     | 0.7         | 1.0
-  descending   | 0.9         | 4.0
-}
+// How fast each is learned, in shares of the gap a second.
+const torque_pace = 0.7
+const weight_pace = 1.0
 
-pub fn Trim.learning(self, before: Body, after: Body, engine: Engine, pace: Pace) -> Trim {
+// A weight meets the deck while the feet are still about this high.
+const weight_altitude = 1.5
+
+pub fn Trim.learning(self, before: Body, after: Body, engine: Engine) -> Trim {
   thrust = full_thrust * engine.throttle / 100.0
   swivel = engine.swivel.to_radians()
   spin_up = (after.spin - before.spin) / step_seconds
@@ -42,8 +41,8 @@ pub fn Trim.learning(self, before: Body, after: Body, engine: Engine, pace: Pace
 
   // A knock is far larger than any steady load, and shouldn't be learned as one.
   Trim {
-    torque: @torque + (torque.clamp(-8.0, 8.0) - @torque) * pace.torque * step_seconds,
-    weight: @weight + (weight.clamp(-8.0, 8.0) - @weight) * pace.weight * step_seconds,
+    torque: @torque + (torque.clamp(-8.0, 8.0) - @torque) * torque_pace * step_seconds,
+    weight: @weight + (weight.clamp(-8.0, 8.0) - @weight) * weight_pace * step_seconds,
   }
 }
 
@@ -59,7 +58,12 @@ pub fn descend(readings: Readings, trim: Trim) -> Order {
 
   // Once a foot is down, the booster's own weight brings down the other.
   if readings.is_touching() { return :burn(0.0, settling_throttle) }
-  fly(readings, trim, -touchdown_speed - 0.25 * max(0.0, readings.altitude()))
+
+  // The deck takes a weight's load faster than the trim can learn of it, so the autopilot stops
+  // leaning against that load just beforehand.
+  hanging = ((readings.altitude() - weight_altitude) / 0.4).clamp(0.0, 1.0)
+  eased = Trim { ..trim, torque: trim.torque * hanging }
+  fly(readings, eased, -touchdown_speed - 0.25 * max(0.0, readings.altitude()))
 }
 
 // Heads for the middle of the pad, while climbing at this speed from the deck.

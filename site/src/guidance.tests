@@ -7,7 +7,7 @@ test "the booster leans away from a weight, with its flame still pointing down" 
   for _ in 0..120 * 30 {
     before = world.booster
     world.step(motor)
-    trim = trim.learning(before, world.booster, motor, :hovering)
+    trim = trim.learning(before, world.booster, motor)
     motor = motor.obeying(hover(Readings.of(world), trim))
   }
 
