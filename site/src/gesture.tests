@@ -49,6 +49,11 @@ test "a tap on a leg hangs the weight there, or takes it off" {
   expect play(world, [touch(1.7, 5.0)]) == [:hang(:right)]
 }
 
+test "a tap halfway up a leg hangs the weight too" {
+  expect play(still(), [touch(-1.4, 6.7)]) == [:hang(:left)]
+  expect play(still(), [touch(1.2, 6.7)]) == [:hang(:right)]
+}
+
 test "the targets turn with the booster" {
   var world = still()
   world.booster.pose.angle = 1.5
