@@ -1,16 +1,21 @@
 // These read the canvas back, to see that it shows what the flight is doing.
 import test_tabs { BrowserTab, TestColor, css, wait }
 import ./body { Pose }
+import ./booster { Side }
 import ./flight { Flight }
+import ./gesture { part_at }
 import ./mischief
 import ./vector { Vector, xy }
 import ./visitor { comes_to, open_steady_toy, open_toy, pixel_of, reading, steps_taken }
+import ./world { World }
 
 with test_tabs
 
 const fuel = TestColor { r: 62, g: 230, b: 193, a: 255 }
 const empty_tank = TestColor { r: 32, g: 31, b: 74, a: 255 }
 const cream = TestColor { r: 255, g: 244, b: 220, a: 255 }
+const left_fin = TestColor { r: 232, g: 72, b: 63, a: 255 }
+const right_fin = TestColor { r: 201, g: 55, b: 64, a: 255 }
 const iron = TestColor { r: 75, g: 72, b: 112, a: 255 }
 
 fn color_of(tab: BrowserTab, point: Vector) -> TestColor {
@@ -98,4 +103,29 @@ test "a tug draws its elastic on its own side, and clears the hint about draggin
   wait(100ms)
   expect color_of(tab, xy(4.0 * way, 7.8)) == cream and color_of(tab, xy(-4.0 * way, 7.8)) != cream
   expect color_of(tab, in_hint) != cream
+}
+
+test "wherever a leg is drawn it's a leg to the pointer, and wherever the tank is, the hull" {
+  set_time_limit(120s)
+  tab = open_steady_toy()
+  tab.click("Pause")
+  (world, side) = (World(6.3, 3, :glassy), each(Side.left, Side.right))
+  fin = if side == :left { left_fin } else { right_fin }
+  var leg_points = 0, tank_points = 0
+  for row in 0..28 {
+    points = List.filled_by(14, i => xy(0.15 * F64(i) * side.sign, 4.2 + 0.15 * F64(row)))
+    colors = points.map(point => color_of(tab, point))
+    for i in 1..14 {
+      // The very edge of a leg, where it meets the hull, may count as either.
+      if colors[i] == fin and colors[i - 1] == fin {
+        expect part_at(world, points[i]) == :leg(side)
+        leg_points += 1
+      } else if colors[i] == fuel or colors[i] == empty_tank {
+        expect part_at(world, points[i]) is some(:hull(_))
+        tank_points += 1
+      }
+    }
+  }
+
+  expect leg_points >= 20 and tank_points >= 20
 }
