@@ -29,7 +29,9 @@ pub fn part_at(world: World, at: Vector) -> Part? {
 
   spot = world.booster.pose.to_local(at)
   for side in Side.all {
-    if (spot - booster.foot(side) - xy(0.0, 0.45)).length() < 1.05 { return :leg(side) }
+    is_near_foot = (spot - booster.foot(side) - xy(0.0, 0.45)).length() < 1.05
+    is_on_fin = booster.hull_radius < side.sign * spot.x < 2.2 and -2.6 < spot.y < -0.5
+    if is_near_foot or is_on_fin { return :leg(side) }
   }
 
   if spot.x.abs() > 1.3 or not (-2.6 < spot.y < booster.nose.y + 0.5) { return none }
