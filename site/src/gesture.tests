@@ -23,6 +23,14 @@ test "a tap on the nose pokes it away from the finger, even if the finger slips 
   expect play(still(), [touch(0.2, 11.9), touch(0.0, 11.9)]) == [:poke(booster.nose, xy(-7.0, 0.0))]
 }
 
+test "a tap on the nose's left pokes it right, though the nose swings past before the finger lifts" {
+  var world = still()
+  (gesture, _) = begin(world, touch(-0.2, 11.9))
+  world.booster.pose.position.x = -0.3
+  expect gesture.released(world, touch(-0.2, 11.9, seconds: 0.12))
+    == [:poke(booster.nose, xy(7.0, 0.0))]
+}
+
 test "a slow drag pulls and lets go, and a quick one ends in a flick" {
   pull = Mischief.pull(Vector {}, xy(2.0, 8.0))
   expect play(still(), [touch(0.0, 8.0), touch(2.0, 8.0, seconds: 1.0)]) == [pull, :let_go]
