@@ -1,3 +1,6 @@
+import ./ruler { place_of, rotated }
+import ./scenes { scenes_from }
+
 // The booster's center is at (0, 8), to within the height of a glassy sea.
 fn still() -> World { World(7.0, 0, :glassy) }
 
@@ -29,6 +32,23 @@ test "a tap on the nose's left pokes it right, though the nose swings past befor
   world.booster.pose.position.x = -0.3
   expect gesture.released(world, touch(-0.2, 11.9, seconds: 0.12))
     == [:poke(booster.nose, xy(7.0, 0.0))]
+}
+
+test "a tap pushes the place that was pressed away from the finger, wherever it's gone since" (
+  seed: u32,
+  side: Side,
+) {
+  worlds = scenes_from(seed).map(scene => World { ..scene.world, weight: none })
+  for index in 1..worlds.size {
+    (pressed, lifted, height) = (worlds[index - 1], worlds[index], F64(index % 6) - 2.0)
+    at = place_of(pressed.booster, xy(0.3 * side.sign, height))
+    (gesture, _) = begin(pressed, touch(at.x, at.y))
+    [:poke(point, finger)] = gesture.released(lifted, touch(at.x, at.y, seconds: 0.1))
+      else panic("a tap should be one poke")
+
+    expect point.y.is_near(height, 1e-9)
+    expect rotated(finger.direction(), -lifted.booster.pose.angle).x.is_near(-side.sign, 1e-9)
+  }
 }
 
 test "a slow drag pulls and lets go, and a quick one ends in a flick" {
