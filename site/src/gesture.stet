@@ -16,7 +16,7 @@ pub data Touch { at: Vector, seconds: F64 }
 pub type Part = hull(point: Vector) | leg(Side)
 
 pub type Gesture =
-  | pressing(point: Vector, first: Touch)
+  | pressing(point: Vector, first: Touch, side: Side)
   | dragging(point: Vector, first: Touch)
   | swiping(last: Touch)
   | spent
@@ -40,7 +40,10 @@ pub fn part_at(world: World, at: Vector) -> Part? {
 
 pub fn begin(world: World, touch: Touch) -> (Gesture, Mischief?) {
   match part_at(world, touch.at) {
-    some(:hull(point)) => (:pressing(point, touch), none)
+    some(:hull(point)) => {
+      side = if world.booster.pose.to_local(touch.at).x <= 0.0 { Side.left } else { :right }
+      (:pressing(point, touch, side), none)
+    }
     some(:leg(side)) => (:spent, :hang(if world.weighted_leg() == side { none } else { side }))
     none => (:swiping(touch), none)
   }
@@ -48,8 +51,8 @@ pub fn begin(world: World, touch: Touch) -> (Gesture, Mischief?) {
 
 pub fn Gesture.moved(self, world: World, touch: Touch) -> (Gesture, Mischief?) {
   match self {
-    :pressing(_, first) if (touch.at - first.at).length() <= tap_slack => (self, none)
-    :pressing(point, first) | :dragging(point, first) =>
+    :pressing(_, first, _) if (touch.at - first.at).length() <= tap_slack => (self, none)
+    :pressing(point, first, _) | :dragging(point, first) =>
       (:dragging(point, first), :pull(point, touch.at))
     :swiping(last) => match first_hull_point(world, last.at, touch.at) {
       some(point) => (:spent, flick(point, last, touch))
@@ -61,7 +64,7 @@ pub fn Gesture.moved(self, world: World, touch: Touch) -> (Gesture, Mischief?) {
 
 pub fn Gesture.released(self, world: World, touch: Touch) -> List<Mischief> {
   match self {
-    :pressing(point, first) => [tap(world, point, first)]
+    :pressing(point, _, side) => [tap(world, point, side)]
     :dragging(point, first) if touch.seconds - first.seconds < flick_seconds => [
       :let_go,
       flick(point, first, touch),
@@ -76,10 +79,8 @@ pub fn Gesture.interrupted(self) -> List<Mischief> {
 }
 
 // A tap pushes the booster away from the side that it lands on.
-fn tap(world: World, point: Vector, touch: Touch) -> Mischief {
-  pose = world.booster.pose
-  way = if pose.to_local(touch.at).x <= 0.0 { 1.0 } else { -1.0 }
-  :poke(point, xy(way * poke_speed(point), 0.0).turned(pose.angle))
+fn tap(world: World, point: Vector, side: Side) -> Mischief {
+  :poke(point, xy(-side.sign * poke_speed(point), 0.0).turned(world.booster.pose.angle))
 }
 
 // A faster flick is a harder poke, within limits that keep every flick worth watching.

@@ -10,7 +10,7 @@ data Grip { pointer_id: Int, gesture: Gesture }
 var grip: Grip? = none
 var hovered: Touch? = none
 
-pub live cursor = if @grip?.gesture is some(:pressing(_, _) | :dragging(_, _)) {
+pub live cursor = if @grip?.gesture is some(:pressing(_, _, _) | :dragging(_, _)) {
   "holding"
 } else if @hovered is some(touch) and gesture.part_at(current.flight.world, touch.at) is not none {
   "over"
