@@ -1,7 +1,9 @@
-import test_tabs { BrowserTab, css, wait }
+import test_tabs { BrowserTab, TestColor, css, wait }
 import ./visitor { chosen, comes_to, headline, open_steady_toy, pixel_of, reading }
 
 with test_tabs
+
+const elastic_knob = TestColor { r: 255, g: 244, b: 220, a: 255 }
 
 fn point(tab: BrowserTab, x: F64, y: F64) {
   (across, down) = pixel_of(tab, x, y)
@@ -82,4 +84,22 @@ test "a second finger doesn't take over a drag, or end it" {
   expect comes_to(tab, "Steady, but off its mark", within: 15s)
   tab.finger_up()
   expect comes_to(tab, "Landed", within: 20s)
+}
+
+test "a press isn't taken for a drag because the view has moved under it" {
+  set_time_limit(120s)
+  tab = open_steady_toy()
+  (x, y) = pixel_of(tab, 0.0, 7.5)
+  tab.point_at(css("#stage"), x, y)
+  tab.pointer_down()
+  for _ in 0..4 {
+    tab.press("shift+right")
+    wait(1s)
+  }
+
+  for (slip, is_drag) in [(1.0, false), (-60.0, true)] {
+    tab.point_at(css("#stage"), x + slip, y)
+    wait(100ms)
+    expect (tab.color_at(css("#stage"), x + slip, y) == elastic_knob) == is_drag
+  }
 }
