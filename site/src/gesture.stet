@@ -1,5 +1,6 @@
 // Works out what the player means by a press, a move and a release.
 import ./booster { Side }
+import ./camera { Camera }
 import ./mischief { Mischief, poke_speed }
 import ./vector { Vector, xy }
 import ./world { World }
@@ -10,8 +11,10 @@ const tap_slack = 0.3
 // A drag that's over within this many seconds is a flick.
 const flick_seconds = 0.25
 
-// Where the pointer was in the world, and when.
-pub data Touch { at: Vector, seconds: F64 }
+// Where the pointer was on the screen, what the screen showed, and when.
+pub data Touch { pixel: Vector, camera: Camera, seconds: F64 }
+
+pub fn Touch.place(self) -> Vector { @camera.to_world(@pixel) }
 
 pub type Part = hull(point: Vector) | leg(Side)
 
@@ -39,9 +42,9 @@ pub fn part_at(world: World, at: Vector) -> Part? {
 }
 
 pub fn begin(world: World, touch: Touch) -> (Gesture, Mischief?) {
-  match part_at(world, touch.at) {
+  match part_at(world, touch.place()) {
     some(:hull(point)) => {
-      side = if world.booster.pose.to_local(touch.at).x <= 0.0 { Side.left } else { :right }
+      side = if world.booster.pose.to_local(touch.place()).x <= 0.0 { Side.left } else { :right }
       (:pressing(point, touch, side), none)
     }
     some(:leg(side)) => (:spent, :hang(if world.weighted_leg() == side { none } else { side }))
@@ -51,10 +54,10 @@ pub fn begin(world: World, touch: Touch) -> (Gesture, Mischief?) {
 
 pub fn Gesture.moved(self, world: World, touch: Touch) -> (Gesture, Mischief?) {
   match self {
-    :pressing(_, first, _) if (touch.at - first.at).length() <= tap_slack => (self, none)
+    :pressing(_, first, _) if (touch.place() - first.place()).length() <= tap_slack => (self, none)
     :pressing(point, first, _) | :dragging(point, first) =>
-      (:dragging(point, first), :pull(point, touch.at))
-    :swiping(last) => match first_hull_point(world, last.at, touch.at) {
+      (:dragging(point, first), :pull(point, touch.place()))
+    :swiping(last) => match first_hull_point(world, last.place(), touch.place()) {
       some(point) => (:spent, flick(point, last, touch))
       none => (:swiping(touch), none)
     }
@@ -85,7 +88,7 @@ fn tap(world: World, point: Vector, side: Side) -> Mischief {
 
 // A faster flick is a harder poke, within limits that keep every flick worth watching.
 fn flick(point: Vector, from: Touch, to: Touch) -> Mischief {
-  stroke = to.at - from.at
+  stroke = to.place() - from.place()
   speed = 0.5 * stroke.length() / max(to.seconds - from.seconds, 0.001)
   :poke(point, stroke.direction() * speed.clamp(0.4 * poke_speed(point), 1.5 * poke_speed(point)))
 }

@@ -4,7 +4,12 @@ import ./scenes { scenes_from }
 // The booster's center is at (0, 8), to within the height of a glassy sea.
 fn still() -> World { World(7.0, 0, :glassy) }
 
-fn touch(x: F64, y: F64, seconds: F64 = 0.0) -> Touch { Touch { at: xy(x, y), seconds } }
+// This view shows a meter as one pixel.
+const fixed_view = Camera { origin: Vector {}, pixels_per_meter: 1.0, width: 15.0, height: 15.0 }
+
+fn touch(x: F64, y: F64, seconds: F64 = 0.0) -> Touch {
+  Touch { pixel: xy(x, -y), camera: fixed_view, seconds }
+}
 
 // All the mischief that comes of pressing at the first touch and releasing at the last.
 fn play(world: World, touches: [Touch]) -> List<Mischief> {
@@ -87,4 +92,22 @@ test "the targets turn with the booster" {
   world.booster.pose.angle = 1.5
   expect part_at(world, xy(0.0, 11.5)) is none
   expect part_at(world, xy(-3.5, 8.0)) is some(:hull(point)) and point.y > 3.4
+}
+
+test "a tap, a flick and a miss mean the same however the view moves meanwhile" (
+  across: i8,
+  up: i8,
+) {
+  (first, last) = each(
+    (touch(-0.25, 9.0), touch(-0.125, 9.0, seconds: 0.1)),
+    (touch(0.0, 9.0), touch(0.5, 9.25, seconds: 0.1)),
+    (touch(-3.0, 9.0), touch(-3.125, 9.0, seconds: 0.1)),
+  )
+
+  panned = Touch { ..last, camera: Camera { ..fixed_view, origin: xy(F64(across), F64(up)) } }
+  pokes = [last, panned].map(end => play(still(), [first, end]).filter(deed => deed is :poke(_, _)))
+
+  // A view that slides the booster right under a swiping finger does make a hit.
+  if part_at(still(), first.place()) is none and panned.place().x.abs() < 1.5 { return }
+  expect pokes[1] == pokes[0]
 }

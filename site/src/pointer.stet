@@ -12,7 +12,7 @@ var hovered: Touch? = none
 
 pub live cursor = if @grip?.gesture is some(:pressing(_, _, _) | :dragging(_, _)) {
   "holding"
-} else if @hovered is some(touch) and gesture.part_at(current.flight.world, touch.at) is not none {
+} else if @hovered is some(touch) and gesture.part_at(current.flight.world, touch.place()) is not none {
   "over"
 } else {
   "free"
@@ -64,5 +64,5 @@ fn gesture_of(event: PointerEvent) -> Gesture? {
 
 fn touch_of(event: PointerEvent) -> Touch {
   camera = Camera(toy.frame, event.width, event.height)
-  Touch { at: camera.to_world(xy(event.x, event.y)), seconds: event.time_stamp / 1000.0 }
+  Touch { pixel: xy(event.x, event.y), camera, seconds: event.time_stamp / 1000.0 }
 }
