@@ -16,6 +16,10 @@ pub data Touch { pixel: Vector, camera: Camera, seconds: F64 }
 
 pub fn Touch.place(self) -> Vector { @camera.to_world(@pixel) }
 
+// How far the pointer itself has moved, in meters. Both ends are seen through one camera, since the
+// view may have moved between them.
+fn Touch.stroke_from(self, earlier: Touch) -> Vector { @place() - @camera.to_world(earlier.pixel) }
+
 pub type Part = hull(point: Vector) | leg(Side)
 
 pub type Gesture =
@@ -54,10 +58,10 @@ pub fn begin(world: World, touch: Touch) -> (Gesture, Mischief?) {
 
 pub fn Gesture.moved(self, world: World, touch: Touch) -> (Gesture, Mischief?) {
   match self {
-    :pressing(_, first, _) if (touch.place() - first.place()).length() <= tap_slack => (self, none)
+    :pressing(_, first, _) if touch.stroke_from(first).length() <= tap_slack => (self, none)
     :pressing(point, first, _) | :dragging(point, first) =>
       (:dragging(point, first), :pull(point, touch.place()))
-    :swiping(last) => match first_hull_point(world, last.place(), touch.place()) {
+    :swiping(last) => match first_hull_point(world, last, touch) {
       some(point) => (:spent, flick(point, last, touch))
       none => (:swiping(touch), none)
     }
@@ -88,17 +92,16 @@ fn tap(world: World, point: Vector, side: Side) -> Mischief {
 
 // A faster flick is a harder poke, within limits that keep every flick worth watching.
 fn flick(point: Vector, from: Touch, to: Touch) -> Mischief {
-  stroke = to.place() - from.place()
+  stroke = to.stroke_from(from)
   speed = 0.5 * stroke.length() / max(to.seconds - from.seconds, 0.001)
   :poke(point, stroke.direction() * speed.clamp(0.4 * poke_speed(point), 1.5 * poke_speed(point)))
 }
 
 // A fast pointer can cross the whole booster between two events, so this looks along its path.
-fn first_hull_point(world: World, from: Vector, to: Vector) -> Vector? {
-  for index in 1..=24 {
-    if part_at(world, from + (to - from) * (F64(index) / 24.0)) is some(:hull(point)) {
-      return point
-    }
+fn first_hull_point(world: World, from: Touch, to: Touch) -> Vector? {
+  for index in reverse 0..24 {
+    place = to.place() - to.stroke_from(from) * (F64(index) / 24.0)
+    if part_at(world, place) is some(:hull(point)) { return point }
   }
 
   none

@@ -12,7 +12,8 @@ var hovered: Touch? = none
 
 pub live cursor = if @grip?.gesture is some(:pressing(_, _, _) | :dragging(_, _)) {
   "holding"
-} else if @hovered is some(touch) and gesture.part_at(current.flight.world, touch.place()) is not none {
+} else if @hovered is some(touch)
+    and gesture.part_at(current.flight.world, touch.place()) is not none {
   "over"
 } else {
   "free"
