@@ -103,3 +103,19 @@ test "a press isn't taken for a drag because the view has moved under it" {
     expect (tab.color_at(css("#stage"), x + slip, y) == elastic_knob) == is_drag
   }
 }
+
+// A toy whose booster is being held aside by a pointer that then keeps still.
+fn open_held_toy() -> BrowserTab {
+  tab = open_steady_toy()
+  point(tab, 0.0, 7.5)
+  tab.pointer_down()
+  point(tab, 5.0, 7.5)
+  tab
+}
+
+test "a tug during a drag doesn't drop the elastic that the pointer is holding" {
+  set_time_limit(120s)
+  tab = open_held_toy()
+  tab.press("shift+right")
+  expect comes_to(tab, "Steady, but off its mark", within: 15s)
+}
