@@ -1,4 +1,5 @@
 import test_tabs { BrowserTab, TestColor, css, wait }
+import ./keys { commands }
 import ./visitor { chosen, comes_to, headline, open_steady_toy, pixel_of, reading }
 
 with test_tabs
@@ -118,4 +119,19 @@ test "a tug during a drag doesn't drop the elastic that the pointer is holding" 
   tab = open_held_toy()
   tab.press("shift+right")
   expect comes_to(tab, "Steady, but off its mark", within: 15s)
+}
+
+test "no key ends a drag" {
+  set_time_limit(120s)
+  tab = open_held_toy()
+
+  // Twelve presses bring each switch, the weight and the baffles back to where they began.
+  for command in commands {
+    for _ in 0..12 { tab.press(command.keys) }
+  }
+
+  tab.press("escape")
+  expect comes_to(tab, "Steady, but off its mark", within: 20s)
+  tab.pointer_up()
+  expect comes_to(tab, "Landed", within: 20s)
 }
