@@ -10,6 +10,8 @@ data Grip { pointer_id: Int, gesture: Gesture }
 var grip: Grip? = none
 var hovered: Touch? = none
 
+pub live is_dragging = @grip?.gesture is some(:dragging(_, _))
+
 pub live cursor = if @grip?.gesture is some(:pressing(_, _, _) | :dragging(_, _)) {
   "holding"
 } else if @hovered is some(touch)

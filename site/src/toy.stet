@@ -6,6 +6,7 @@ import ./current
 import ./effects { Effects }
 import ./logbook { Event, Logbook, event_of }
 import ./mischief { Kind, Mischief }
+import ./pointer
 import ./remarks { Remark }
 import ./sea { Weather }
 import ./sound
@@ -96,6 +97,8 @@ pub fn pester(deed: Mischief) {
 pub action tug(toward: Side) {
   restart if running
 
+  // There's one elastic, and a pointer that has it keeps it.
+  if pointer.is_dragging { return }
   pester(mischief.tug(toward, current.flight.world.booster.pose.position))
   elastic = current.flight.world.tether
   end = current.flight.world.sea.seconds + 1.5
