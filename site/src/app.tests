@@ -85,6 +85,12 @@ test "the page fits a phone, with the booster and all of the buttons on the firs
   expect title.x + title.width <= tools.x
 }
 
+test "the tools don't cover the title" {
+  tab = open_toy()
+  tab.resize(320, 568)
+  expect not tab.bounding_box(css("h1")).overlaps(tab.bounding_box(css(".tools")))
+}
+
 test "someone who asks for less motion gets a toy that waits for them" {
   tab = open_toy()
   tab.set_reduced_motion(true)
