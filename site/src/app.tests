@@ -85,10 +85,15 @@ test "the page fits a phone, with the booster and all of the buttons on the firs
   expect title.x + title.width <= tools.x
 }
 
-test "the tools don't cover the title" {
+test "from 320 pixels up, nothing sticks out and the tools don't cover the title" {
+  set_time_limit(120s)
   tab = open_toy()
-  tab.resize(320, 568)
-  expect not tab.bounding_box(css("h1")).overlaps(tab.bounding_box(css(".tools")))
+  tab.click("Pause")
+  for width in 320..=1000 by 20 {
+    tab.resize(width, 568)
+    expect not tab.overflows_horizontally(css("html"))
+    expect not tab.bounding_box(css("h1")).overlaps(tab.bounding_box(css(".tools")))
+  }
 }
 
 test "someone who asks for less motion gets a toy that waits for them" {
