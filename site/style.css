@@ -52,3 +52,7 @@ aside section + section { border-top: 1px solid var(--line) }
   h1 + p { display: none }
   aside { border-left: 0 }
 }
+
+@media (max-width: 22rem) {
+  h1 { font-size: 1rem }
+}
