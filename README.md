@@ -32,7 +32,10 @@ It's written in Stet, whose pages are experimental. It has been tried only in Ch
   the weight and the elastic. The air can't tell how the booster leans or where it is, and only
   ever slows a turn. The sea does nothing while the hull's four floats are out of it, and nor does
   the barge while the hull's corners are above its deck, apart from a light grip that it has only
-  while both feet are down (world.stet).
+  while both feet are down (world.stet). Within a step, the engine has no say in anything but the
+  hull. The sea and the barge move the same whatever the booster does, and the barge stays at its
+  anchor. No step drops the elastic or the weight, or changes the baffles or the weather
+  (flight.stet, world.stet).
 - *Only tested:* how hard each of those but the engine pushes, and how a load and gravity become
   motion. So it's tests that rule out a hidden hand in the fuel, the weight, the elastic, or the sea
   or the deck on contact. In generated worlds, they account for every change in the hull's speed and
@@ -63,8 +66,8 @@ into it, since the deck gives, and only between the deck's ends.
 
 **The player and the page can't get around these.**
 
-- *Proved:* no deed of the player's changes the plan or the engine, or puts the hull, the fuel or
-  the barge anywhere else. None but a poke changes the hull's speed or spin, and a poke misses a
+- *Proved:* no deed of the player's changes the plan or the engine, or puts the hull, the fuel, the
+  barge or the waves anywhere else. None but a poke changes the hull's speed or spin, and a poke misses a
   booster that's more than 17 m away (flight.stet, world.stet). No step or deed of the flight ever
   panics (moves.stet). Each of the two functions that change the page's flight makes exactly one
   step or one deed (current.stet).

@@ -31,6 +31,8 @@ pub type Flight {
       and identical(@world.booster.pose, old @world.booster.pose)
       and identical(@world.tank.fuel, old @world.tank.fuel)
       and identical(@world.barge, old @world.barge)
+      and identical(@world.sea.swell, old @world.sea.swell)
+      and identical(@world.sea.seconds, old @world.sea.seconds)
   }
   // Between steps, nothing but a poke changes the booster's speed or its spin.
   claim every method except [step, poke] { identical(@world.booster, old @world.booster) }
@@ -101,6 +103,20 @@ pub fn stepped(world: World, engine: Engine) -> World {
   var next = world
   next.step(engine)
   next
+}
+
+// The engine has no say in what a step does to anything but the hull.
+pub proof fn engine_moves_only_the_hull(world: World, engine: Engine, other_engine: Engine) {
+  spec one = stepped(world, engine)
+  spec other = stepped(world, other_engine)
+  claim identical(one, World { ..other, booster: one.booster })
+}
+
+// The sea and the barge go their own way, so they can't calm down or come over to catch a booster.
+pub proof fn barge_is_blind(one: World, other: World, engine: Engine) {
+  require identical(one.sea, other.sea) and identical(one.barge, other.barge)
+  claim identical(stepped(one, engine).sea, stepped(other, engine).sea)
+  claim identical(stepped(one, engine).barge, stepped(other, engine).barge)
 }
 
 // These three have README.md's figures written out, apart from those that `signs_in` goes by.

@@ -48,6 +48,11 @@ pub fn World.step(edit self, engine: Engine) {
   // The hull is moved by gravity and by the loads that are listed there, and by nothing else.
   claim identical(@booster, hull_after(old self, engine))
 
+  // What the player has chosen stays as it is, and the barge stays at its anchor.
+  claim identical(@tether, old @tether) and @weighted_leg() == old @weighted_leg()
+  claim @tank.baffles == old @tank.baffles and @sea.weather == old @sea.weather
+  claim @barge.pose.position.x == 0.0
+
   var load = @thrust_load(engine) + @air_load() + @water_load() + @barge_load()
   load += @grip_load()
   @foothold = @slipped_foothold()
