@@ -59,10 +59,10 @@ into it, since the deck gives, and only between the deck's ends.
 
 - *Proved:* the engine is never off unless both feet are in that strip, whatever the player does, so
   it lights again in the very step that one lifts. It shuts down only during a landing, and only
-  within the pad and that tilt. It then stays off until a foot lifts or the player launches it
-  (flight.stet, world.stet).
-- *Only tested:* working out where a foot is from the booster's and the barge's poses, and that the
-  engine does shut down once the booster is standing.
+  within the pad and that tilt. There it does so at just the 19th step in a row with both feet down.
+  It then stays off until a foot lifts or the player launches it (flight.stet, world.stet).
+- *Only tested:* working out where a foot is from the booster's and the barge's poses, and that a
+  landing gets both feet down and keeps them there.
 
 **The player and the page can't get around these.**
 

@@ -83,6 +83,19 @@ pub fn Flight.step(edit self) {
     old @plan.phase == :landing and is_square_on_pad(@world)
   }
 
+  // A landing counts the steps in a row with both feet down, and shuts down at just the nineteenth.
+  claim if old @plan.phase == :landing and @plan.phase != :hovering {
+    if not (@world.is_foot_down(:left) and @world.is_foot_down(:right)) {
+      @plan.planted_steps == 0
+    } else if old @plan.planted_steps < 18 {
+      @engine.is_lit and @plan.planted_steps == old @plan.planted_steps + 1
+    } else {
+      not @engine.is_lit
+    }
+  }
+
+  claim if old @plan.phase == :hovering { @plan.planted_steps == 0 }
+
   // A booster that's standing on both feet stays off, unless the player launches it.
   claim if not old @engine.is_lit and @world.is_foot_down(:left) and @world.is_foot_down(:right) {
     @engine.is_lit == old @is_launch_asked

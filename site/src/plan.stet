@@ -27,11 +27,12 @@ pub data Signs {
 pub type Plan {
   pub readonly phase: Phase = :hovering,
   pub readonly calm_steps: Int = 0,
-  planted_steps: Int = 0,
+  pub readonly planted_steps: Int = 0,
 }
   claim 0 <= @calm_steps <= calm_steps_needed
   claim 0 <= @planted_steps <= planted_steps_needed
   claim if @phase != :hovering { @calm_steps == calm_steps_needed }
+  claim if @phase == :hovering { @planted_steps == 0 }
 
 pub fn Plan.new() -> Plan { Plan {} }
 
