@@ -71,10 +71,11 @@ into it, since the deck gives, and only between the deck's ends.
   booster that's more than 17 m away (flight.stet, world.stet). No step or deed of the flight ever
   panics (moves.stet). Each of the two functions that change the page's flight makes exactly one
   step or one deed (current.stet).
-- *Checked by the compiler:* no other file can change that flight, the page never starts a second
-  one, only its clock takes steps, and the clock does no deeds (app.stet, stage.stet).
-- *Where that stops:* no claim would stop a third function in current.stet from putting back an
-  earlier flight, so keep that file as it is. That the page does just the deeds that the player asks
+- *Checked by the compiler:* no other file can change that flight or call a third function that
+  does, the page never starts a second one, only its clock takes steps, and the clock does no deeds
+  (package.stet, app.stet, stage.stet).
+- *Where that stops:* nothing would stop a task in current.stet itself from putting back an earlier
+  flight, so keep that file as it is. That the page does just the deeds that the player asks
   for is only tested, in part by flying a twin beside it (current.tests).
 
 The claims share the code's geometry: turning a vector, and finding a point of a body and its speed.
