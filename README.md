@@ -20,6 +20,19 @@ There are also three seas, slow motion, sound, and eight stunts, which the brows
 
 It's written in Stet, whose pages are experimental. It has been tried only in Chromium.
 
+## Open questions for the owner
+
+- **Should baffles matter more with the weight on?** The brief says that they turn weaving into a
+  bob, and makes no exception. With the weight, the booster weaves less to begin with, and three
+  baffles save under three seconds. Raising `knot_friction` in weight.stet from 0.17 to 0.3 makes it
+  about 19 seconds against 10, but at 0.4 a bare tank takes over a minute to settle.
+- **Should a fast fall count as sway?** Only sideways speed does. So a flick straight down doesn't
+  start the count again, and a landing can begin while the booster is dropping at 4 m/s.
+- **Should the engine wait for the booster to be still?** It asks only for both feet, so it can shut
+  down just after a poke. It lights again when a foot lifts.
+- **Should the barge end where it's drawn?** It's solid all the way down, so that nothing is trapped
+  under it. A booster in the sea can therefore lean on a slope that isn't in the picture.
+
 ## The rules, and what's proved
 
 **1. The autopilot acts only through its engine, within the limits shown.**
@@ -31,7 +44,7 @@ It's written in Stet, whose pages are experimental. It has been tried only in Ch
   A step puts no load on the hull but those of the engine, the air, the sea, the barge, the fuel,
   the weight and the elastic. The air can't tell how the booster leans or where it is, and only
   ever slows a turn. The sea does nothing while the hull's four floats are out of it, and nor does
-  the barge while the hull's corners are above its deck, apart from a light grip that it has only
+  the barge while the hull's corners are above its deck, apart from a grip that it has only
   while both feet are down (world.stet). Within a step, the engine has no say in anything but the
   hull. The sea and the barge move the same whatever the booster does, and the barge stays at its
   anchor. No step drops the elastic or the weight, or changes the baffles or the weather
@@ -67,16 +80,16 @@ into it, since the deck gives, and only between the deck's ends.
 **The player and the page can't get around these.**
 
 - *Proved:* no deed of the player's changes the plan or the engine, or puts the hull, the fuel, the
-  barge or the waves anywhere else. None but a poke changes the hull's speed or spin, and a poke misses a
-  booster that's more than 17 m away (flight.stet, world.stet). No step or deed of the flight ever
-  panics (moves.stet). Each of the two functions that change the page's flight makes exactly one
-  step or one deed (current.stet).
+  barge or the waves anywhere else. None but a poke changes the hull's speed or spin, and a poke
+  misses a booster that's more than 17 m away (flight.stet, world.stet). No step or deed of the
+  flight ever panics (moves.stet). Each of the two functions that change the page's flight makes
+  exactly one step or one deed (current.stet).
 - *Checked by the compiler:* no other file can change that flight or call a third function that
   does, the page never starts a second one, only its clock takes steps, and the clock does no deeds
   (package.stet, app.stet, stage.stet).
 - *Where that stops:* nothing would stop a task in current.stet itself from putting back an earlier
-  flight, so keep that file as it is. That the page does just the deeds that the player asks
-  for is only tested, in part by flying a twin beside it (current.tests).
+  flight, so keep that file as it is. That the page does just the deeds that the player asks for is
+  only tested, in part by flying a twin beside it (current.tests).
 
 The claims share the code's geometry: turning a vector, and finding a point of a body and its speed.
 The prover can't follow sines and cosines, so those are tested against geometry of the tests' own
@@ -85,10 +98,10 @@ rule is left to a check at run time.
 
 **Also only tested:** that the booster recovers and lands within 90 seconds once it's left alone,
 which is tried on generated pestering; that after one poke it lands at its first try, with or
-without the weight, and then keeps its place; what baffles are worth after one press of a Poke button; that
-each stunt can be done; and the gestures, keys, gauges and drawing, including the flame's angle,
-which the page's tests read back. Nobody has listened to the sound. A test only shows that the
-browser accepts it.
+without the weight, and then keeps its place; what baffles are worth after one press of a Poke
+button; that each stunt can be done; and the gestures, keys, gauges and drawing, including the
+flame's angle, which the page's tests read back. Nobody has listened to the sound. A test only shows
+that the browser accepts it.
 
 ## Choices that the brief left open
 
@@ -97,7 +110,9 @@ browser accepts it.
 - A landed booster slides a little as the deck rocks, but keeps its place unless it's pushed.
 - Nothing can destroy the booster. Hard flicks can tumble it into the sea, where it floats, rights
   itself and flies back.
-- A poke misses once the booster is 17 m away, so that it can't be batted out of sight.
+- A poke misses once the booster is 17 m away. A tumble can carry it several times as far, and the
+  view pulls back to follow it.
+- There's one elastic, so a tug does nothing while the pointer is dragging.
 - The page opens just after a poke. It opens paused for someone who asks for reduced motion.
 
 ## The code
