@@ -43,3 +43,11 @@ test "with the weight on, a third baffle can lengthen the wait" {
   seconds = waits(:rolling, :right, :left)
   expect seconds.map(wait => wait.to_fixed(1)) == ["14.1", "13.9", "12.4", "13.4"]
 }
+
+test "baffles count with the weight on the left leg and a poke to the right" {
+  [bare, one, two, three] = waits(each(Weather.rolling, Weather.rough), :right, :left)
+    else panic("there should be four tanks")
+
+  expect bare <= 30.0 and one < bare and two < bare
+  expect three <= bare * 2.0 / 3.0
+}
