@@ -1,19 +1,35 @@
-// What README.md says that baffles are worth, and where that stops.
+// What README.md says that baffles are worth.
+import random
 import ./booster { Side }
+import ./flight { hovering_at }
 import ./sea { Weather }
 
 // The seconds from one press of a Poke button until the landing begins, by the number of baffles.
-fn waits(weather: Weather, toward: Side, weight: Side?) -> List<F64> {
+// A poke that would come after the landing has begun comes just as it begins.
+fn waits(
+  weather: Weather,
+  toward: Side,
+  weight: Side?,
+  sea_seconds: F64 = 0.0,
+  steps_before_poke: Int = 0,
+) -> List<F64> {
   List.filled_by(4, baffles => {
-    var flight = Flight(baffles, weather), steps = 0
+    var flight = hovering_at(sea_seconds, baffles, weather), steps = 0
     flight.hang_weight(weight)
+    for _ in 0..steps_before_poke {
+      if flight.plan.phase == :hovering { flight.step() }
+    }
+
     mischief.nose_poke(toward).inflict_on(edit flight)
-    while flight.plan.phase == :hovering {
+    while steps == 0 or flight.plan.phase == :hovering {
       flight.step()
       steps += 1
       expect steps < 120 * 60
     }
 
+    // That landing has to be the only one that it needs.
+    while flight.plan.phase == :landing { flight.step() }
+    expect flight.plan.phase == :landed
     F64(steps) / 120.0
   })
 }
@@ -29,25 +45,27 @@ test "with no weight, each baffle shortens the wait, from about 19 seconds to ab
   expect seconds[0].is_near(19.0, 0.7) and seconds[3].is_near(7.0, 0.3)
 }
 
-test "with the weight on, three baffles save less than three seconds" (
+fn expect_baffles_to_count(seconds: [F64]) {
+  [bare, one, two, three] = seconds else panic("there should be four tanks")
+  expect bare <= 30.0 and one < bare and two < bare
+  expect three <= bare * 2.0 / 3.0
+}
+
+test "baffles count with the weight on, on any sea, toward either side and on either leg" (
   weather: Weather,
   toward: Side,
   leg: Side,
 ) {
-  seconds = waits(weather, toward, leg)
-  expect seconds.all(wait => 11.5 < wait < 16.5)
-  expect 0.5 < seconds[0] - seconds[3] < 3.0
+  expect_baffles_to_count(waits(weather, toward, leg))
 }
 
-test "with the weight on, a third baffle can lengthen the wait" {
-  seconds = waits(:rolling, :right, :left)
-  expect seconds.map(wait => wait.to_fixed(1)) == ["14.1", "13.9", "12.4", "13.4"]
-}
-
-test "baffles count with the weight on the left leg and a poke to the right" {
-  [bare, one, two, three] = waits(each(Weather.rolling, Weather.rough), :right, :left)
-    else panic("there should be four tanks")
-
-  expect bare <= 30.0 and one < bare and two < bare
-  expect three <= bare * 2.0 / 3.0
+// Nobody hangs the weight and pokes in the same step, or just as the sea's clock starts.
+test "baffles count wherever the swell is, and however long the weight has hung" (seed: u32) {
+  set_time_limit(120s)
+  var dice = random.new(seed)
+  for weather in Weather.all {
+    (toward, leg) = (Side.all[dice.below(2)], Side.all[dice.below(2)])
+    (sea_seconds, steps_before_poke) = (63.0 * dice.float(), dice.below(600))
+    expect_baffles_to_count(waits(weather, toward, leg, sea_seconds, steps_before_poke))
+  }
 }
