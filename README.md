@@ -7,8 +7,9 @@ balances on one swiveling flame, and the fuel in its glass tank sloshes against 
 - **Drag it** aside on an elastic. Shift and an arrow give it a tug.
 - **Hang a weight** by tapping a leg, or press W.
 - **Add baffles** to calm the tank, or press B. With none, one poke holds off the landing for about
-  19 seconds, and with three for about 7. That's with no weight on. Hang the weight and poke it,
-  and the wait is about 12 to 16 seconds with any tank, and a third baffle can even lengthen it.
+  19 seconds, and with three for about 7. With the weight on, it's about 20 against 10. The swell
+  and the moment of the poke shift those two, but a bare tank takes at most 30 seconds, any baffles
+  beat it, and three take at most two thirds of its time. One baffle more doesn't always help then.
 
 There are also three seas, slow motion, sound, and eight stunts, which the browser remembers. The
 ⓘ button explains the rules and lists the keys.
@@ -22,10 +23,6 @@ It's written in Stet, whose pages are experimental. It has been tried only in Ch
 
 ## Open questions for the owner
 
-- **Should baffles matter more with the weight on?** The brief says that they turn weaving into a
-  bob, and makes no exception. With the weight, the booster weaves less to begin with, and three
-  baffles save under three seconds. Raising `knot_friction` in weight.stet from 0.17 to 0.3 makes it
-  about 19 seconds against 10, but at 0.4 a bare tank takes over a minute to settle.
 - **Should a fast fall count as sway?** Only sideways speed does. So a flick straight down doesn't
   start the count again, and a landing can begin while the booster is dropping at 4 m/s.
 - **Should the engine wait for the booster to be still?** It asks only for both feet, so it can shut

@@ -8,6 +8,7 @@ import ./booster { full_mass, full_thrust, inertia }
 import ./engine { Engine, Order }
 import ./readings { Readings }
 import ./vector { Vector, xy }
+import ./weight { cord_length }
 
 pub const hover_altitude = 3.2
 
@@ -29,7 +30,7 @@ const torque_pace = 0.7
 const weight_pace = 1.0
 
 // A weight meets the deck while the feet are still about this high.
-const weight_altitude = 1.5
+const weight_altitude = cord_length + 0.4
 
 pub fn Trim.learning(self, before: Body, after: Body, engine: Engine) -> Trim {
   thrust = full_thrust * engine.throttle / 100.0

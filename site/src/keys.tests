@@ -50,6 +50,12 @@ test "the help gives the rules with the figures that are proved" {
   expect calm.contains("within 0.35 m/s for 240 steps in a row, at 120 steps a second")
 }
 
+test "the help says what baffles are worth with the weight on" {
+  tab = open_toy()
+  tab.press("?")
+  expect tab.has_text(css("dialog"), "weight on, three of them cut the wait by a third or more")
+}
+
 test "the help's settling times are the ones that the toy takes" {
   set_time_limit(120s)
   tab = open_toy()

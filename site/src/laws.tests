@@ -79,9 +79,9 @@ fn cord_push(world: World) -> Push? {
   length = size_of(weight.bob.position - place)
   along = (weight.bob.position - place) / length
   drift = weight.bob.velocity - velocity_at(world.booster, place)
-  tension = 40.0 * (length - 1.1) + 2.0 * (drift.x * along.x + drift.y * along.y)
-  taut = if length > 1.1 and tension > 0.0 { along * tension } else { Vector {} }
-  Push { force: taut + xy(0.17 * drift.x, 0.0), place }
+  tension = 40.0 * (length - 0.85) + 2.0 * (drift.x * along.x + drift.y * along.y)
+  taut = if length > 0.85 and tension > 0.0 { along * tension } else { Vector {} }
+  Push { force: taut + xy(0.26 * drift.x, 0.0), place }
 }
 
 fn elastic_push(world: World) -> Push? {

@@ -69,3 +69,14 @@ test "baffles count wherever the swell is, and however long the weight has hung"
     expect_baffles_to_count(waits(weather, toward, leg, sea_seconds, steps_before_poke))
   }
 }
+
+// Chance seldom finds the moments at which a rough sea does the most to a wait.
+test "baffles count at each second of a rough swell" {
+  set_time_limit(120s)
+  (toward, steps_before_poke) = each((Side.left, 0), (Side.left, 130), (Side.right, 130))
+  for seconds in 0..63 {
+    expect_baffles_to_count(waits(:rough, toward, :left, F64(seconds), steps_before_poke))
+  }
+}
+
+expect waits(:rolling, :right, :left).map(it => it.to_fixed(1)) == ["19.8", "11.9", "10.4", "9.7"]

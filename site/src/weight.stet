@@ -6,13 +6,18 @@ import ./vector { Vector, xy }
 
 pub const radius = 0.36
 
+// On a longer cord the weight would swing at the fuel's own pace, and calm a bare tank for it.
+pub const cord_length = 0.85
+
 const mass = 0.2
-const cord_length = 1.1
 const cord_stiffness = 40.0
 const cord_damping = 2.0
-const knot_friction = 0.17
 const air_drag = 0.15
 const cushion = Cushion { stiffness: 60.0, damping: 3.0 }
+
+// With less, the weight's swing outlasts a baffled tank's slosh. With more, a bare tank weaves for
+// too long. settling.tests has both limits.
+const knot_friction = 0.26
 
 pub data Weight { side: Side, bob: Particle }
 

@@ -4,7 +4,7 @@ import ../body { Pose }
 import ../booster
 import ../tether { Tether }
 import ../vector { Vector, xy }
-import ../weight { Weight, radius }
+import ../weight { Weight, cord_length, radius }
 import ./strokes { Pen, circle, cream, disc, gold, ink, label, line, polygon, stroke, within }
 
 pub fn weight(pen: Pen, hanging: Weight, rocket: Pose) {
@@ -12,7 +12,7 @@ pub fn weight(pen: Pen, hanging: Weight, rocket: Pose) {
   cord = foot - hanging.bob.position
 
   // It lines up with its cord as that goes taut, and otherwise it sits level.
-  tautness = ((cord.length() - 1.0) / 0.2).clamp(0.0, 1.0)
+  tautness = ((cord.length() - cord_length + 0.1) / 0.2).clamp(0.0, 1.0)
   pose = Pose { position: hanging.bob.position, angle: tautness * (-cord.x).atan2(cord.y.abs()) }
   line(pen, [foot, pose.to_world(xy(0.0, radius + 0.15))], 0.06, cream)
   within(pen, pose, () => {

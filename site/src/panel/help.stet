@@ -26,8 +26,9 @@ pub view Help() {
       <h3>"Why baffles help"</h3>
       <p>
         "The autopilot steers as if the fuel were solid. Each correction sets the fuel moving, and "
-        "a moment later the fuel shoves back. Baffles are plates that soak up that wave. This is "
-        "how long one poke holds off the landing. With the weight on, baffles help far less."
+        "a moment later the fuel shoves back. Baffles are plates that soak up that wave. Even with "
+        "the weight on, three of them cut the wait by a third or more. Without it, this is how "
+        "long one poke holds off the landing."
       </p>
       <SettlingTimes/>
       <h3>"Keys"</h3>
