@@ -21,15 +21,6 @@ There are also three seas, slow motion, sound, and eight stunts, which the brows
 
 It's written in Stet, whose pages are experimental. It has been tried only in Chromium.
 
-## Open questions for the owner
-
-- **Should a fast fall count as sway?** Only sideways speed does. So a flick straight down doesn't
-  start the count again, and a landing can begin while the booster is dropping at 4 m/s.
-- **Should the engine wait for the booster to be still?** It asks only for both feet, so it can shut
-  down just after a poke. It lights again when a foot lifts.
-- **Should the barge end where it's drawn?** It's solid all the way down, so that nothing is trapped
-  under it. A booster in the sea can therefore lean on a slope that isn't in the picture.
-
 ## The rules, and what's proved
 
 **1. The autopilot acts only through its engine, within the limits shown.**
@@ -104,6 +95,12 @@ that the browser accepts it.
 
 - A landing also waits until the booster is hovering over the pad, so you can hold it off by
   keeping it aside, and it can be called off. Rule 2 has the figures.
+- Sway is sideways only, so a rise or a fall doesn't start the count again. A landing can begin
+  while the booster is dropping at 4 m/s.
+- The engine shuts down on both feet, and doesn't wait for the booster to be still. So it can shut
+  down just after a poke, and it lights again when a foot lifts.
+- The barge is solid below what's drawn, so that nothing is trapped under it. A booster in the sea
+  can therefore lean on a slope that isn't in the picture.
 - A landed booster slides a little as the deck rocks, but keeps its place unless it's pushed.
 - Nothing can destroy the booster. Hard flicks can tumble it into the sea, where it floats, rights
   itself and flies back.
