@@ -1,8 +1,16 @@
 // What the player has to be able to see and press, on screens of many sizes.
 import test_tabs { BoundingBox, BrowserTab, css, wait }
-import ./visitor { open_toy }
+import ./visitor { open_landed_toy, open_toy }
 
 with test_tabs
+
+// Phones held upright and sideways, then tablets, and then windows on a desktop.
+const screens: List<(Int, Int)> = [
+  (360, 740), (375, 812), (390, 844), (412, 915), (430, 932),
+  (667, 375), (740, 360), (812, 375), (844, 390), (915, 412), (932, 430),
+  (600, 960), (768, 1024), (820, 1180), (1024, 600), (1024, 768), (1180, 820),
+  (700, 700), (880, 600), (900, 700), (1280, 450), (1280, 600), (1280, 800), (1920, 1080),
+]
 
 fn holds(outer: BoundingBox, inner: BoundingBox) -> Bool {
   outer.x - 0.5 <= inner.x
@@ -37,4 +45,16 @@ test "a phone shows the booster, the buttons and the limits together, held eithe
   expect tab.texts(css("#swivel small, #swivel .reading")) == ["up to 20° each way", "20° left"]
   expect tab.texts(css("#thrust small")) == ["30% to 100% when lit"]
   expect tab.texts(css("#calm .reading")) == ["0 of 240"]
+}
+
+test "every screen shows the booster, the buttons and the limits together" {
+  set_time_limit(120s)
+
+  // These have the longest readings: "20° left" in one, and "240 of 240" in the other.
+  tab = if each(true, false) { open_toy() } else { open_landed_toy() }
+  wait(200ms)
+  for (width, height) in screens {
+    tab.resize(width, height)
+    expect_all_in_view(tab, width, height)
+  }
 }
