@@ -45,12 +45,27 @@ aside section + section { border-top: 1px solid var(--line) }
 .toasts { --toasts-inset: 4rem 23.3rem auto auto; width: 15.5rem }
 .toast { border: 1px solid var(--mint); color: var(--mint); background: var(--night) }
 
-@media (max-width: 56rem) {
-  .toy { grid-template: "scene" max(62svh, 19rem) "dock" auto "panel" auto / minmax(0, 1fr); height: auto }
+/* On a small screen the scene leaves room for the buttons and three gauges, and the rest scrolls. */
+@media (max-width: 56rem), (max-height: 30rem) {
+  :root { --scene-height: max(min(62svh, 100svh - 16.5rem), 19rem) }
+  .toy { grid-template: "scene" var(--scene-height) "dock" auto "panel" auto / minmax(0, 1fr); height: auto }
   .scene header { top: 0.8rem; left: 1rem }
   .toasts { --toasts-inset: auto auto 0.75rem 0.75rem }
   h1 + p { display: none }
-  aside { border-left: 0 }
+
+  /* The gauges leave their sections, so that those three can come first. */
+  aside { display: flex; flex-direction: column; gap: 0.5rem; padding: 0.45rem 0.75rem 0.9rem; border-left: 0 }
+  aside section:has(.gauge) { display: contents }
+  aside section:not(:has(.gauge)) { padding: 0.6rem 0 0 }
+  #swivel, #thrust { order: -2 }
+  #calm { order: -1 }
+}
+
+/* A phone that's held sideways has the panel beside the scene, and the buttons under both. */
+@media (min-width: 40rem) and (max-height: 30rem) {
+  :root { --scene-height: max(100svh - 5rem, 17rem) }
+  .toy { grid-template: "scene panel" var(--scene-height) "dock dock" auto / minmax(0, 1fr) 12.5rem }
+  h1 { font-size: 1.25rem }
 }
 
 @media (max-width: 22rem) {

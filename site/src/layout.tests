@@ -28,7 +28,7 @@ fn expect_all_in_view(tab: BrowserTab, width: Int, height: Int) {
   // The panel may scroll by itself, so being in the window isn't enough for a gauge.
   panel = tab.bounding_box(css("aside"))
   parts = tab.bounding_boxes(css(":is(#swivel, #thrust, #calm) :is(b, small, .reading, .track)"))
-  expect parts.size == 12
+  expect parts.size == 12 and not tab.overflows_horizontally(css("html, aside"))
   for index, part in parts {
     expect holds(window, part) and holds(panel, part)
     expect not parts[..index].any(other => other.overlaps(part))

@@ -42,8 +42,13 @@ button[aria-pressed="true"] { border-color: var(--gold); color: var(--night); ba
 .tools { position: absolute; top: 0.8rem; right: 0.8rem; display: flex; gap: 0.3rem }
 .tools button { border-radius: 50% }
 
-@media (max-width: 30rem) {
+@media (max-width: 30rem), (max-width: 50rem) and (max-height: 30rem) {
   .dock { column-gap: 0.7rem; padding-inline: 0.25rem }
   button { min-width: 2.1rem; padding: 0 0.4rem; font-size: 0.78rem }
   .tools button { height: 2.1rem }
+}
+
+/* On a phone that's held sideways, all of the buttons go in one row. */
+@media (min-width: 40rem) and (max-height: 30rem) {
+  .dock { column-gap: 0.4rem; justify-content: space-evenly; padding: 0.45rem 0 0.6rem }
 }
