@@ -1,6 +1,7 @@
 // What the player has to be able to see and press, on screens of many sizes.
 import test_tabs { BoundingBox, BrowserTab, css, wait }
-import ./visitor { open_landed_toy, open_toy }
+import ./camera { Frame }
+import ./visitor { open_landed_toy, open_toy, pixel_of }
 
 with test_tabs
 
@@ -57,4 +58,19 @@ test "every screen shows the booster, the buttons and the limits together" {
     tab.resize(width, height)
     expect_all_in_view(tab, width, height)
   }
+}
+
+// Where the window shows this part of the world, while the camera is at rest.
+fn box_of(tab: BrowserTab, part: Frame) -> BoundingBox {
+  (left, top) = pixel_of(tab, part.left, part.top)
+  (right, bottom) = pixel_of(tab, part.right, part.bottom)
+  BoundingBox { x: left, y: top, width: right - left, height: bottom - top }
+}
+
+test "on a phone that's held sideways, the card leaves the feet and the deck clear" {
+  set_time_limit(120s)
+  tab = open_landed_toy()
+  tab.resize(844, 390)
+  deck = box_of(tab, Frame { left: -6.0, right: 6.0, bottom: 0.8, top: 1.4 })
+  expect not tab.bounding_box(css(".landing")).overlaps(deck)
 }
