@@ -1,6 +1,9 @@
 // What the player has to be able to see and press, on screens of many sizes.
 import test_tabs { BoundingBox, BrowserTab, css, wait }
+import ./barge
 import ./camera { Frame }
+import ./sea { Sea }
+import ./vector { Vector, xy }
 import ./visitor { open_landed_toy, open_toy, pixel_of }
 
 with test_tabs
@@ -67,10 +70,43 @@ fn box_of(tab: BrowserTab, part: Frame) -> BoundingBox {
   BoundingBox { x: left, y: top, width: right - left, height: bottom - top }
 }
 
-test "on a phone that's held sideways, the card leaves the feet and the deck clear" {
+// All that these points of the barge's own pass through, in a whole round of the roughest sea.
+fn sweep_of(points: [Vector]) -> Frame {
+  places = List
+    .filled_by(630, tenths => {
+      deck = barge.afloat_on(Sea { ..Sea(:rough), seconds: F64(tenths) / 10.0 })
+      points.map(point => deck.to_world(point))
+    })
+    .flat_map(some_places => some_places)
+
+  ([left, .., right], [bottom, .., top]) =
+    (places.map(it => it.x).sorted(), places.map(it => it.y).sorted()) else panic("no points")
+  Frame { left, right, bottom, top }
+}
+
+// The deck as it's drawn, and a booster's feet and nose when it stands at either edge of the pad.
+const deck_room = sweep_of([xy(-6.05, 0.0), xy(6.05, 0.0), xy(-6.05, -0.16), xy(6.05, -0.16)])
+const booster_room = sweep_of([xy(-4.45, 0.0), xy(4.45, 0.0), xy(-2.4, 6.8), xy(2.4, 6.8)])
+
+test "on every screen and any sea, the card is clear of the booster, the deck and the tools" {
   set_time_limit(120s)
   tab = open_landed_toy()
+
+  // This adds a line to the card. The wait lets it grow to its full size.
+  tab.click("0 baffles")
+  wait(500ms)
+  for (width, height) in screens {
+    tab.resize(width, height)
+    card = tab.bounding_box(css(".landing"))
+    expect holds(tab.bounding_box(css("#stage")), card)
+    expect tab.bounding_boxes(css(".landing *")).all(part => holds(card, part))
+    expect not card.overlaps(box_of(tab, deck_room))
+    expect not card.overlaps(box_of(tab, booster_room))
+    expect not tab.bounding_boxes(css("h1, .tools")).any(box => box.overlaps(card))
+  }
+
   tab.resize(844, 390)
-  deck = box_of(tab, Frame { left: -6.0, right: 6.0, bottom: 0.8, top: 1.4 })
-  expect not tab.bounding_box(css(".landing")).overlaps(deck)
+  tab.click("Launch again")
+  wait(200ms)
+  expect tab.count(css(".landing")) == 0
 }
