@@ -25,7 +25,7 @@ body { background: var(--night) }
   background: var(--night);
 }
 
-.scene { grid-area: scene; position: relative; min-height: 0; overflow: hidden }
+.scene { grid-area: scene; container-type: size; position: relative; min-height: 0; overflow: hidden }
 
 #stage { position: absolute; inset: 0; width: 100%; height: 100%; touch-action: none }
 #stage[data-cursor="over"] { cursor: grab }
@@ -36,6 +36,10 @@ body { background: var(--night) }
 h1 { font-size: clamp(1.25rem, 2.5vw, 2.25rem); font-weight: 800; line-height: 1.05 }
 h1 span { display: block; color: var(--gold) }
 h1 + p { margin-top: 0.4rem; font-size: 0.95rem }
+
+@container (max-width: 40rem) {
+  h1 + p { display: none }
+}
 
 aside { grid-area: panel; overflow-y: auto; border-left: 1px solid var(--line); background: var(--panel) }
 aside section { display: grid; gap: 0.65rem; padding: 0.9rem 1.15rem }
@@ -59,6 +63,11 @@ aside section + section { border-top: 1px solid var(--line) }
   aside section:not(:has(.gauge)) { padding: 0.6rem 0 0 }
   #swivel, #thrust { order: -2 }
   #calm { order: -1 }
+}
+
+/* An upright phone needs enough sky for the landing card, above a booster that's standing. */
+@media (max-width: 30rem) and (orientation: portrait) {
+  :root { --scene-height: max(min(62svh, 100svh - 16.5rem), 70vw + 9.8rem) }
 }
 
 /* A phone that's held sideways has the panel beside the scene, and the buttons under both. */
