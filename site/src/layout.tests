@@ -110,3 +110,13 @@ test "on every screen and any sea, the card is clear of the booster, the deck an
   wait(200ms)
   expect tab.count(css(".landing")) == 0
 }
+
+test "a stunt's notice covers neither the Poke buttons on a sideways phone nor the help's Close" {
+  set_time_limit(120s)
+  tab = open_landed_toy()
+  (width, height, button) = each((844, 390, "Poke left"), (1280, 800, "Close"))
+  tab.resize(width, height)
+  if button == "Close" { tab.click("How it works") }
+  wait(300ms)
+  expect not tab.bounding_box(css(".toast")).overlaps(tab.bounding_box(button))
+}
