@@ -4,7 +4,7 @@ import ./barge
 import ./camera { Frame }
 import ./sea { Sea }
 import ./vector { Vector, xy }
-import ./visitor { open_landed_toy, open_toy, pixel_of }
+import ./visitor { comes_to, open_landed_toy, open_toy, pixel_of }
 
 with test_tabs
 
@@ -111,12 +111,59 @@ test "on every screen and any sea, the card is clear of the booster, the deck an
   expect tab.count(css(".landing")) == 0
 }
 
-test "a stunt's notice covers neither the Poke buttons on a sideways phone nor the help's Close" {
+fn expect_notices_clear(tab: BrowserTab, count: Int) {
+  notices = tab.bounding_boxes(css(".toast"))
+  expect notices.size == count
+  for box in tab.bounding_boxes(css("button:not(.toast *), .landing")) {
+    expect not notices.any(notice => notice.overlaps(box))
+  }
+}
+
+// Resizing takes no time on the page's clock, so the notices stay up throughout.
+fn expect_notices_clear_everywhere(tab: BrowserTab, count: Int) {
+  for (width, height) in screens {
+    tab.resize(width, height)
+    expect_notices_clear(tab, count)
+    window = BoundingBox { x: 0.0, y: 0.0, width: F64(width), height: F64(height) }
+    expect tab.bounding_boxes(css(".toast")).all(notice => holds(window, notice))
+  }
+}
+
+// A toy that has just landed with two stunts at once. A poke then makes three, which is the most
+// that show.
+fn open_praised_toy() -> BrowserTab {
+  tab = open_toy()
+  for button in ["3 baffles", "Glassy", "Left"] { tab.click(button) }
+  expect comes_to(tab, "Landed")
+  wait(500ms)
+  tab
+}
+
+test "on every screen, the stunts' notices cover no button and leave the card clear" {
   set_time_limit(120s)
-  tab = open_landed_toy()
-  (width, height, button) = each((844, 390, "Poke left"), (1280, 800, "Close"))
-  tab.resize(width, height)
-  if button == "Close" { tab.click("How it works") }
+  tab = open_praised_toy()
+  expect tab.count(css(".landing")) == 1
+  expect_notices_clear_everywhere(tab, 2)
+  tab.click("Poke right")
+  wait(500ms)
+  expect_notices_clear_everywhere(tab, 3)
+  tab.click("How it works")
   wait(300ms)
-  expect not tab.bounding_box(css(".toast")).overlaps(tab.bounding_box(button))
+  expect_notices_clear_everywhere(tab, 3)
+}
+
+test "nor do they when a phone has been scrolled, with or without the help" {
+  set_time_limit(120s)
+  tab = open_praised_toy()
+  tab.resize(390, 844)
+  for _ in 0..11 {
+    tab.scroll_by(css(".dock"), 0.0, 40.0)
+    expect_notices_clear(tab, 2)
+  }
+
+  expect tab.bounding_box(css("#stage")).y < -400.0
+  tab.press("?")
+  wait(300ms)
+  close = tab.bounding_box("Close")
+  expect not tab.bounding_boxes(css(".toast")).any(notice => notice.overlaps(close))
 }
