@@ -45,8 +45,8 @@ aside { grid-area: panel; overflow-y: auto; border-left: 1px solid var(--line); 
 aside section { display: grid; gap: 0.65rem; padding: 0.9rem 1.15rem }
 aside section + section { border-top: 1px solid var(--line) }
 
-/* Toasts go under the toolbar, clear of the booster and what it says. */
-.toasts { --toasts-inset: 4rem 23.3rem auto auto; width: 15.5rem }
+/* Toasts go at the foot of the panel, which has no buttons and is well below the help's Close. */
+.toasts { --toasts-inset: auto 1.15rem 0.75rem auto; width: 15.5rem }
 .toast { border: 1px solid var(--mint); color: var(--mint); background: var(--night) }
 
 /* On a small screen the scene leaves room for the buttons and three gauges, and the rest scrolls. */
@@ -54,8 +54,23 @@ aside section + section { border-top: 1px solid var(--line) }
   :root { --scene-height: max(min(62svh, 100svh - 16.5rem), 19rem) }
   .toy { grid-template: "scene" var(--scene-height) "dock" auto "panel" auto / minmax(0, 1fr); height: auto }
   .scene header { top: 0.8rem; left: 1rem }
-  .toasts { --toasts-inset: auto auto 0.75rem 0.75rem }
   h1 + p { display: none }
+
+  /* Here they lie in a row on the water, and scroll with it, so no button can slide under them.
+     The help doesn't scroll with the page, so while it's open, nor do they. */
+  .toasts {
+    --toasts-inset: calc(var(--scene-height) - 0.25rem) auto auto 0.25rem;
+    position: absolute !important;
+    display: flex;
+    flex-flow: row wrap-reverse;
+    gap: 0.2rem;
+    width: max-content;
+    max-width: calc(100% - var(--panel-width, 0rem) - 0.5rem);
+    translate: 0 -100%;
+  }
+
+  :root:has(:modal) .toasts { position: fixed !important }
+  .toast { gap: 0.2rem; margin: 0; padding: 0 0.2rem 0 0.5rem; font-size: 0.75rem; white-space: nowrap }
 
   /* The gauges leave their sections, so that those three can come first. */
   aside { display: flex; flex-direction: column; gap: 0.5rem; padding: 0.45rem 0.75rem 0.9rem; border-left: 0 }
@@ -72,8 +87,8 @@ aside section + section { border-top: 1px solid var(--line) }
 
 /* A phone that's held sideways has the panel beside the scene, and the buttons under both. */
 @media (min-width: 40rem) and (max-height: 30rem) {
-  :root { --scene-height: max(100svh - 5rem, 17rem) }
-  .toy { grid-template: "scene panel" var(--scene-height) "dock dock" auto / minmax(0, 1fr) 12.5rem }
+  :root { --scene-height: max(100svh - 5rem, 17rem); --panel-width: 12.5rem }
+  .toy { grid-template: "scene panel" var(--scene-height) "dock dock" auto / minmax(0, 1fr) var(--panel-width) }
   h1 { font-size: 1.25rem }
 }
 

@@ -25,7 +25,7 @@ dt, p { margin: 0; font-size: 0.72rem; color: var(--dim) }
 dd { margin: 0; font-size: 1.05rem; font-weight: 700; line-height: 1.2 }
 button { border: 0; font-weight: 700; color: var(--night); background: var(--gold) }
 
-@media (min-width: 56rem) {
+@media (width > 56rem) {
   /* The title is larger here. */
   .landing { top: 4.5rem }
 
