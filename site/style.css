@@ -37,7 +37,10 @@ h1 { font-size: clamp(1.25rem, 2.5vw, 2.25rem); font-weight: 800; line-height: 1
 h1 span { display: block; color: var(--gold) }
 h1 + p { margin-top: 0.4rem; font-size: 0.95rem }
 
+/* The landing card may be just under the title. */
 @container (max-width: 40rem) {
+  .scene header { top: 0.8rem; left: 1rem }
+  h1 { font-size: 1.25rem }
   h1 + p { display: none }
 }
 

@@ -11,7 +11,7 @@ with test_tabs
 // Phones held upright and sideways, then tablets, and then windows on a desktop.
 const screens: List<(Int, Int)> = [
   (360, 740), (375, 812), (390, 844), (412, 915), (430, 932),
-  (667, 375), (740, 360), (812, 375), (844, 390), (915, 412), (932, 430),
+  (640, 360), (667, 375), (740, 360), (812, 375), (844, 390), (915, 412), (932, 430),
   (600, 960), (768, 1024), (820, 1180), (1024, 600), (1024, 768), (1180, 820),
   (700, 700), (880, 600), (900, 700), (1280, 450), (1280, 600), (1280, 800), (1920, 1080),
 ]
@@ -55,7 +55,7 @@ test "every screen shows the booster, the buttons and the limits together" {
   set_time_limit(120s)
 
   // These have the longest readings: "20° left" in one, and "240 of 240" in the other.
-  tab = if each(true, false) { open_toy() } else { open_landed_toy() }
+  tab = if each(true, false) { open_toy(has_touch_screen: true) } else { open_landed_toy() }
   wait(200ms)
   for (width, height) in screens {
     tab.resize(width, height)
@@ -90,7 +90,9 @@ const booster_room = sweep_of([xy(-4.45, 0.0), xy(4.45, 0.0), xy(-2.4, 6.8), xy(
 
 test "on every screen and any sea, the card is clear of the booster, the deck and the tools" {
   set_time_limit(120s)
-  tab = open_landed_toy()
+
+  // Buttons are taller on a touch screen.
+  tab = open_landed_toy(has_touch_screen: each(false, true))
 
   // This adds a line to the card. The wait lets it grow to its full size.
   tab.click("0 baffles")
@@ -132,7 +134,7 @@ fn expect_notices_clear_everywhere(tab: BrowserTab, count: Int) {
 // A toy that has just landed with two stunts at once. A poke then makes three, which is the most
 // that show.
 fn open_praised_toy() -> BrowserTab {
-  tab = open_toy()
+  tab = open_toy(has_touch_screen: true)
   for button in ["3 baffles", "Glassy", "Left"] { tab.click(button) }
   expect comes_to(tab, "Landed")
   wait(500ms)

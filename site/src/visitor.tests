@@ -1,9 +1,11 @@
 // Steps that the page's tests share.
-import test_tabs { BrowserTab, becomes_true, css, open_tab }
+import test_tabs { BrowserTab, becomes_true, css, open_blank_tab }
 
 // Ten frames a second is the fewest at which the toy keeps up with the clock.
-pub fn open_toy() -> BrowserTab {
-  tab = open_tab("/")
+pub fn open_toy(has_touch_screen: Bool = false) -> BrowserTab {
+  tab = open_blank_tab()
+  if has_touch_screen { tab.add_touch_screen() }
+  tab.visit("/")
   tab.set_frame_rate(10)
   tab
 }
@@ -17,8 +19,8 @@ pub fn comes_to(tab: BrowserTab, wanted: Str, within: Duration = 45s) -> Bool {
 }
 
 // A toy with a calm tank, which has landed.
-pub fn open_landed_toy() -> BrowserTab {
-  tab = open_toy()
+pub fn open_landed_toy(has_touch_screen: Bool = false) -> BrowserTab {
+  tab = open_toy(has_touch_screen)
   tab.click("3 baffles")
   expect comes_to(tab, "Landed")
   tab

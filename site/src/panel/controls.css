@@ -51,4 +51,5 @@ button[aria-pressed="true"] { border-color: var(--gold); color: var(--night); ba
 /* On a phone that's held sideways, all of the buttons go in one row. */
 @media (min-width: 40rem) and (max-height: 30rem) {
   .dock { column-gap: 0.4rem; justify-content: space-evenly; padding: 0.45rem 0 0.6rem }
+  .dock button { min-width: min(2.5rem, 4.7vw) }
 }
