@@ -135,3 +135,14 @@ test "no key ends a drag" {
   tab.pointer_up()
   expect comes_to(tab, "Landed", within: 20s)
 }
+
+test "the knob stays under a pointer that keeps still while the view pans" {
+  set_time_limit(120s)
+  tab = open_steady_toy()
+  point(tab, 0.0, 7.3)
+  tab.pointer_down()
+  point(tab, 8.0, 7.3)
+  wait(4s)
+  (x, y) = pixel_of(tab, 8.0, 7.3)
+  expect tab.color_at(css("#stage"), x, y) == elastic_knob
+}
