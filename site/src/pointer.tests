@@ -1,10 +1,12 @@
 import test_tabs { BrowserTab, TestColor, css, wait }
 import ./keys { commands }
+import ./vector { Vector, xy }
 import ./visitor { chosen, comes_to, headline, open_steady_toy, pixel_of, reading }
 
 with test_tabs
 
 const elastic_knob = TestColor { r: 255, g: 244, b: 220, a: 255 }
+const barge_hull = TestColor { r: 38, g: 38, b: 72, a: 255 }
 
 fn point(tab: BrowserTab, x: F64, y: F64) {
   (across, down) = pixel_of(tab, x, y)
@@ -136,13 +138,86 @@ test "no key ends a drag" {
   expect comes_to(tab, "Landed", within: 20s)
 }
 
-test "the knob stays under a pointer that keeps still while the view pans" {
-  set_time_limit(120s)
-  tab = open_steady_toy()
+// How many pixels of the knob there are from this one on, going this way.
+fn knob_run(tab: BrowserTab, from: Vector, way: Vector) -> Int {
+  var count = 0, at = from
+  while tab.color_at(css("#stage"), at.x, at.y) == elastic_knob {
+    count += 1
+    at += way
+  }
+
+  count
+}
+
+fn expect_knob_centered_on(tab: BrowserTab, pixel: Vector) {
+  for way in [xy(1.0, 0.0), xy(0.0, 1.0)] {
+    (ahead, behind) = (knob_run(tab, pixel, way), knob_run(tab, pixel, -way))
+    expect ahead > 0 and (ahead - behind).abs() <= 1
+  }
+}
+
+// Drags the booster's middle to this point, and returns the pixel where the pointer then is.
+fn drag_to(tab: BrowserTab, x: F64, y: F64) -> Vector {
   point(tab, 0.0, 7.3)
   tab.pointer_down()
-  point(tab, 8.0, 7.3)
+  (across, down) = pixel_of(tab, x, y)
+  tab.point_at(css("#stage"), across.floor() + 0.5, down.floor() + 0.5)
+  xy(across.floor() + 0.5, down.floor() + 0.5)
+}
+
+// Where the barge's left end is drawn, along a line just under its deck. That shows the view.
+fn barge_edge(tab: BrowserTab) -> Int {
+  (_, y) = pixel_of(tab, 0.0, 0.3)
+  var x = 0
+  while tab.color_at(css("#stage"), F64(x), y) != barge_hull { x += 1 }
+  x
+}
+
+test "the knob stays under a pointer that keeps still, and the hold ends in a stalemate" {
+  set_time_limit(120s)
+  tab = open_steady_toy()
+  at_home = barge_edge(tab)
+  pixel = drag_to(tab, 8.0, 7.3)
   wait(4s)
-  (x, y) = pixel_of(tab, 8.0, 7.3)
-  expect tab.color_at(css("#stage"), x, y) == elastic_knob
+  expect_knob_centered_on(tab, pixel)
+  tab.point_at(css("#stage"), pixel.x + 1.0, pixel.y)
+  wait(100ms)
+  expect_knob_centered_on(tab, pixel + xy(1.0, 0.0))
+
+  expect comes_to(tab, "Steady, but off its mark", within: 20s)
+  expect tab.texts(css(".earned b")).has("Stalemate")
+  wait(5s)
+  at_rest = barge_edge(tab)
+  wait(2s)
+  expect at_rest < at_home - 50 and (barge_edge(tab) - at_rest).abs() <= 3
+  tab.pointer_up()
+  expect comes_to(tab, "Landed", within: 20s)
+}
+
+test "the knob is under the pointer in each frame, whatever moves the view" {
+  set_time_limit(120s)
+  tab = open_steady_toy()
+  pixel = drag_to(tab, each(7.0, -7.0), 9.0)
+  for frame in 0..24 {
+    if frame == 8 or frame == 12 { tab.press("right") }
+    if frame == 16 { tab.resize(1400, 700) }
+    if frame == 20 { tab.press("s") }
+    wait(100ms)
+    expect_knob_centered_on(tab, pixel)
+  }
+}
+
+test "a pause in the middle of a drag keeps the knob under the pointer, and the booster still" {
+  set_time_limit(120s)
+  tab = open_steady_toy()
+  pixel = drag_to(tab, 8.0, 7.3)
+  wait(2s)
+  tab.press("p")
+  before = tab.texts(css(".reading"))
+  for height in [800, 700] {
+    tab.resize(1280, height)
+    wait(1s)
+    expect_knob_centered_on(tab, pixel)
+    expect tab.texts(css(".reading")) == before and tab.attribute("Pause", "aria-pressed") == "true"
+  }
 }
