@@ -72,9 +72,11 @@ into it, since the deck gives, and only between the deck's ends.
   misses a booster that's more than 17 m away (flight.stet, world.stet). No step or deed of the
   flight ever panics (moves.stet). Each of the two functions that change the page's flight makes
   exactly one step or one deed (current.stet).
+  Before each frame is drawn, a drag's pull is aimed again at the pointer's pixel. That does nothing
+  else to the flight, and nothing at all unless the pointer is dragging (pointer.stet).
 - *Checked by the compiler:* no other file can change that flight or call a third function that
-  does, the page never starts a second one, only its clock takes steps, and the clock does no deeds
-  (package.stet, app.stet, stage.stet).
+  does, the page never starts a second one, only its clock takes steps, the clock does no deeds, and
+  the drawing does none but that one (package.stet, app.stet, toy.stet, stage.stet).
 - *Where that stops:* nothing would stop a task in current.stet itself from putting back an earlier
   flight, so keep that file as it is. That the page does just the deeds that the player asks for is
   only tested, in part by flying a twin beside it (current.tests).
@@ -107,6 +109,8 @@ that the browser accepts it.
 - A poke misses once the booster is 17 m away. A tumble can carry it several times as far, and the
   view pulls back to follow it.
 - There's one elastic, so a tug does nothing while the pointer is dragging.
+- The elastic's knob stays under the pointer, so if the view moves, the pull moves with it. During a
+  drag the view widens only to keep the booster in sight, and doesn't narrow until it's let go.
 - The page opens just after a poke. It opens paused for someone who asks for reduced motion.
 
 ## The code

@@ -11,15 +11,22 @@ pub const home = Frame { left: -7.5, right: 7.5, bottom: -2.0, top: 13.0 }
 // This leaves room around the booster's center for the whole of it, whichever way it points.
 const margin = 4.8
 
+// This is just enough to the side of one that's leaning against the elastic.
+const dragged_margin = 3.3
+
 // Widens or narrows the frame a little, toward one that holds both the barge and the booster.
-pub fn Frame.following(self, booster: Particle, seconds: F64) -> Frame {
+pub fn Frame.following(self, booster: Particle, seconds: F64, is_dragged: Bool = false) -> Frame {
+  // In a drag, a move of the view moves the hand, which moves the booster, which moves the view. So
+  // that this comes to rest, the frame then gives no more than it must, and never narrows.
+  (least, side_margin) = if is_dragged { (self, dragged_margin) } else { (home, margin) }
+
   // The frame takes a moment to catch up, so it aims at where the booster is going.
   ahead = booster.position + booster.velocity * 0.33
   wanted = Frame {
-    left: min(home.left, ahead.x - margin),
-    right: max(home.right, ahead.x + margin),
-    bottom: min(home.bottom, ahead.y - margin / 2.0),
-    top: max(home.top, ahead.y + margin),
+    left: min(least.left, ahead.x - side_margin),
+    right: max(least.right, ahead.x + side_margin),
+    bottom: min(least.bottom, ahead.y - margin / 2.0),
+    top: max(least.top, ahead.y + margin),
   }
 
   self + (wanted - self) * (1.0 - (-3.0 * seconds).exp())

@@ -2,10 +2,11 @@
 import ./camera { Camera }
 import ./current
 import ./gesture { Gesture, Touch }
+import ./moves
 import ./toy
-import ./vector { xy }
+import ./vector { Vector, xy }
 
-data Grip { pointer_id: Int, gesture: Gesture }
+data Grip { pointer_id: Int, gesture: Gesture, pixel: Vector }
 
 var grip: Grip? = none
 var hovered: Touch? = none
@@ -25,7 +26,7 @@ pub fn press(event: PointerEvent) {
   if event.button != 0 or @grip is some(other) and other.pointer_id != event.id { return }
   interrupt()
   (begun, outcome) = gesture.begin(current.flight.world, touch_of(event))
-  @grip = Grip { pointer_id: event.id, gesture: begun }
+  @grip = Grip { pointer_id: event.id, gesture: begun, pixel: xy(event.x, event.y) }
   if outcome is some(deed) { toy.pester(deed) }
 }
 
@@ -33,8 +34,26 @@ pub fn move(event: PointerEvent) {
   @hovered = touch_of(event)
   held = gesture_of(event) else return
   (next, outcome) = held.moved(current.flight.world, touch_of(event))
-  @grip = Grip { pointer_id: event.id, gesture: next }
+  @grip = Grip { pointer_id: event.id, gesture: next, pixel: xy(event.x, event.y) }
   if outcome is some(deed) { toy.pester(deed) }
+}
+
+// The view can move under a pointer that keeps still, and the hand has to go with the pointer.
+// That's no new touch, so it doesn't end a pause.
+pub fn follow_view(camera: Camera) {
+  claim if @grip is some(Grip { gesture: :dragging(point, _), pixel, .. }) {
+    identical(
+      current.flight,
+      moves.after(old current.flight, :pester(:pull(point, camera.to_world(pixel)))),
+    )
+  } else {
+    identical(current.flight, old current.flight)
+  }
+
+  held = @grip else return
+  if held.gesture is :dragging(point, _) {
+    current.allow(:pester(:pull(point, camera.to_world(held.pixel))))
+  }
 }
 
 pub fn release(event: PointerEvent) {

@@ -6,7 +6,7 @@ import ./visitor { chosen, comes_to, headline, open_steady_toy, pixel_of, readin
 with test_tabs
 
 const elastic_knob = TestColor { r: 255, g: 244, b: 220, a: 255 }
-const barge_hull = TestColor { r: 38, g: 38, b: 72, a: 255 }
+const sun = TestColor { r: 255, g: 240, b: 196, a: 255 }
 
 fn point(tab: BrowserTab, x: F64, y: F64) {
   (across, down) = pixel_of(tab, x, y)
@@ -165,18 +165,18 @@ fn drag_to(tab: BrowserTab, x: F64, y: F64) -> Vector {
   xy(across.floor() + 0.5, down.floor() + 0.5)
 }
 
-// Where the barge's left end is drawn, along a line just under its deck. That shows the view.
-fn barge_edge(tab: BrowserTab) -> Int {
-  (_, y) = pixel_of(tab, 0.0, 0.3)
-  var x = 0
-  while tab.color_at(css("#stage"), F64(x), y) != barge_hull { x += 1 }
+// The sun keeps still in the world, so the pixel of its right edge shows where the view is.
+fn sun_edge(tab: BrowserTab) -> Int {
+  (_, y) = pixel_of(tab, 0.0, 2.9)
+  var x = 300
+  while tab.color_at(css("#stage"), F64(x), y) != sun { x -= 1 }
   x
 }
 
 test "the knob stays under a pointer that keeps still, and the hold ends in a stalemate" {
   set_time_limit(120s)
   tab = open_steady_toy()
-  at_home = barge_edge(tab)
+  at_home = sun_edge(tab)
   pixel = drag_to(tab, 8.0, 7.3)
   wait(4s)
   expect_knob_centered_on(tab, pixel)
@@ -187,9 +187,9 @@ test "the knob stays under a pointer that keeps still, and the hold ends in a st
   expect comes_to(tab, "Steady, but off its mark", within: 20s)
   expect tab.texts(css(".earned b")).has("Stalemate")
   wait(5s)
-  at_rest = barge_edge(tab)
+  at_rest = sun_edge(tab)
   wait(2s)
-  expect at_rest < at_home - 50 and (barge_edge(tab) - at_rest).abs() <= 3
+  expect at_rest < at_home - 50 and (sun_edge(tab) - at_rest).abs() <= 1
   tab.pointer_up()
   expect comes_to(tab, "Landed", within: 20s)
 }

@@ -27,22 +27,23 @@ pub view Stage() {
 }
 
 fn animate(canvas: HTMLCanvasElement) {
-  // The clock only takes steps. It never lends the autopilot a hand by playing the player's part.
-  claim never uses current.allow
+  // This never lends the autopilot a hand by playing the player's part. It only keeps up a drag.
+  claim never uses current.allow except [pointer.follow_view]
 
   pen = canvas.get_context("2d") else return
   var last_frame = await Window.next_frame()
   loop {
-    paint(canvas, pen)
+    camera = Camera(toy.frame, F64(canvas.client_width), F64(canvas.client_height))
+    pointer.follow_view(camera)
+    paint(canvas, pen, camera)
     now = await Window.next_frame()
     toy.advance(min(now - last_frame, longest_frame_ms) / 1000.0)
     last_frame = now
   }
 }
 
-fn paint(canvas: HTMLCanvasElement, pen: CanvasRenderingContext2D) {
+fn paint(canvas: HTMLCanvasElement, pen: CanvasRenderingContext2D, camera: Camera) {
   sharpness = min(window.device_pixel_ratio, 2.0)
-  camera = Camera(toy.frame, F64(canvas.client_width), F64(canvas.client_height))
   resize(canvas, camera.width * sharpness, camera.height * sharpness)
 
   world = current.flight.world.glimpse(toy.spare_seconds)

@@ -36,6 +36,9 @@ pub live remark: Text? = match @last_remark {
 }
 
 pub fn advance(real_seconds: F64) {
+  // The clock only takes steps.
+  claim never uses current.allow
+
   if @is_paused { return }
   seconds = if @is_slow { slow_motion * real_seconds } else { real_seconds }
   @spare_seconds += seconds
@@ -45,7 +48,8 @@ pub fn advance(real_seconds: F64) {
   }
 
   sound.rumble(current.flight.engine.throttle / 100.0)
-  @frame = @frame.following(current.flight.world.booster.part(Vector {}), seconds)
+  center = current.flight.world.booster.part(Vector {})
+  @frame = @frame.following(center, seconds, is_dragged: pointer.is_dragging)
 }
 
 fn step() {

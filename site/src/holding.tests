@@ -1,0 +1,54 @@
+// A pointer holds the booster and keeps still, while the view and the hand move each other.
+import ./booster
+import ./camera { Camera, Frame }
+import ./flight { Flight }
+import ./logbook { Logbook }
+import ./stunts { Stunt }
+import ./vector { Vector, xy }
+
+// `size` is the canvas's, and `height` is that of the point that's held, along the booster.
+data Hold {
+  flight: Flight,
+  size: Vector,
+  pixel: Vector,
+  height: F64,
+  frame: Frame = camera.home,
+  has_had_stalemate: Bool = false,
+}
+
+fn Hold.view(self) -> Camera { Camera(@frame, @size.x, @size.y) }
+
+// This does what the page does, at 60 frames a second.
+fn Hold.wait(edit self, seconds: Int) {
+  for _ in 0..60 * seconds {
+    @flight.pull(xy(0.0, @height), @view().to_world(@pixel))
+    for _ in 0..2 { @flight.step() }
+    if Stunt.stalemate.is_done(@flight, Logbook {}, none) { @has_had_stalemate = true }
+    center = @flight.world.booster.part(Vector {})
+    @frame = @frame.following(center, 1.0 / 60.0, is_dragged: true)
+    shown = @view().visible()
+    for corner in booster.corners {
+      place = @flight.world.booster.pose.to_world(corner)
+      expect shown.left < place.x < shown.right and shown.bottom < place.y < shown.top
+    }
+  }
+}
+
+test "a hold about 8 meters aside ends in a stalemate, with the view at rest" {
+  set_time_limit(120s)
+  (x, y) = (each(-8.0, 7.6, 8.0, 8.4), each(6.9, 7.3, 7.7))
+
+  // This is the canvas of a window that's 1280 by 800.
+  var hold = Hold {
+    flight: Flight(3, :glassy),
+    size: xy(920.0, 717.0),
+    pixel: xy(460.0 + 47.8 * x, 717.0 - 47.8 * (y + 2.0)),
+    height: each(-0.2, 0.0, 0.2),
+  }
+
+  hold.wait(20)
+  expect hold.has_had_stalemate
+  at_rest = hold.view().origin
+  hold.wait(20)
+  expect (hold.view().origin - at_rest).length() < 1.0
+}
