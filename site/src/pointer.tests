@@ -221,3 +221,12 @@ test "a pause in the middle of a drag keeps the knob under the pointer, and the 
     expect tab.texts(css(".reading")) == before and tab.attribute("Pause", "aria-pressed") == "true"
   }
 }
+
+test "the knob goes with the pointer to a far corner of a wide scene" {
+  set_time_limit(120s)
+  tab = open_steady_toy()
+  tab.resize(1920, 800)
+  pixel = drag_to(tab, -15.5, 10.0)
+  wait(100ms)
+  expect_knob_centered_on(tab, pixel)
+}
