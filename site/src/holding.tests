@@ -34,6 +34,22 @@ fn Hold.wait(edit self, seconds: Int) {
   }
 }
 
+// The view pulls back as the booster goes out, which takes the hand further out in its turn.
+test "wherever a pointer keeps still, even off the canvas, the booster isn't carried away" {
+  set_time_limit(120s)
+  size = each(xy(390.0, 523.0), xy(644.0, 310.0), xy(1560.0, 717.0))
+  pixel = xy(size.x * each(-0.4, 0.0, 0.9, 1.4), size.y * each(-0.5, 0.0, 0.3, 1.2))
+  var hold = Hold { flight: Flight(each(0, 3), :rolling), size, pixel, height: 0.0 }
+  for _ in 0..120 {
+    hold.wait(1)
+    expect hold.flight.world.booster.pose.position.length() < 20.0
+  }
+
+  hold.flight.let_go()
+  for _ in 0..120 * 90 { hold.flight.step() }
+  expect hold.flight.plan.phase == :landed
+}
+
 test "a hold about 8 meters aside ends in a stalemate, with the view at rest" {
   set_time_limit(120s)
   (x, y) = (each(-8.0, 7.6, 8.0, 8.4), each(6.9, 7.3, 7.7))

@@ -50,6 +50,11 @@ pub fn follow_view(camera: Camera) {
     identical(current.flight, old current.flight)
   }
 
+  // The knob is drawn at the hand, so it's then under the pointer, wherever that is.
+  claim if @grip is some(Grip { gesture: :dragging(_, _), pixel, .. }) {
+    current.flight.world.tether is some(elastic) and identical(elastic.hand, camera.to_world(pixel))
+  }
+
   held = @grip else return
   if held.gesture is :dragging(point, _) {
     current.allow(:pester(:pull(point, camera.to_world(held.pixel))))
