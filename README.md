@@ -106,8 +106,8 @@ that the browser accepts it.
 - A landed booster slides a little as the deck rocks, but keeps its place unless it's pushed.
 - Nothing can destroy the booster. Hard flicks can tumble it into the sea, where it floats, rights
   itself and flies back.
-- A poke misses once the booster is 17 m away. A tumble can carry it several times as far, and the
-  view pulls back to follow it.
+- A poke misses once the booster is 17 m away, and the elastic goes slack before it would drag it
+  much further. A tumble can carry it several times as far, and the view pulls back to follow it.
 - There's one elastic, so a tug does nothing while the pointer is dragging.
 - The elastic's knob stays under the pointer, so if the view moves, the pull moves with it. During a
   drag the view widens only to keep the booster in sight, and doesn't narrow until it's let go.

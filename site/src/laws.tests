@@ -88,8 +88,12 @@ fn elastic_push(world: World) -> Push? {
   tether = try world.tether
   place = place_of(world.booster, tether.point)
   length = size_of(tether.hand - place)
-  tension = min(2.5 * length, 7.0 / (1.0 + 0.6 * size_of(tether.point)))
-  Push { force: (tether.hand - place) * (tension / length), place }
+  along = (tether.hand - place) / length
+
+  // Whatever part of the way to the hand is beyond 17 meters doesn't stretch it.
+  beyond = tether.hand * max(0.0, 1.0 - 17.0 / size_of(tether.hand))
+  stretch = max(0.0, length - (beyond.x * along.x + beyond.y * along.y))
+  Push { force: along * min(2.5 * stretch, 7.0 / (1.0 + 0.6 * size_of(tether.point))), place }
 }
 
 test "every change in the hull's speed and spin is accounted for" (seed: u32) {
@@ -190,4 +194,5 @@ test "the scenes include each thing that can push the booster" {
   expect worlds.count(world => grip_push(world) is some(push) and push.force.x != 0.0) >= 10
   expect worlds.count(world => cord_push(world) is some(push) and push.force.y != 0.0) >= 10
   expect worlds.count(world => elastic_push(world) is not none) >= 10
+  expect worlds.count(world => world.tether is some(it) and size_of(it.hand) > 17.0) >= 10
 }

@@ -2,6 +2,7 @@
 import ./booster { Side }
 import ./flight { Flight }
 import ./vector { Vector, xy }
+import ./world { reach }
 
 // A `point` is in the booster's coordinates, and the other vectors are in the world's.
 pub type Mischief =
@@ -42,5 +43,8 @@ pub fn nose_poke(toward: Side) -> Mischief {
 }
 
 pub fn tug(toward: Side, from: Vector) -> Mischief {
-  :pull(xy(0.0, 0.5), from + xy(4.0 * toward.sign, 0.5))
+  :pull(xy(0.0, 0.5), (from + xy(4.0 * toward.sign, 0.5)).limited_to(reach))
 }
+
+expect tug(:left, xy(0.0, 7.0)) == :pull(xy(0.0, 0.5), xy(-4.0, 7.5))
+expect tug(:right, xy(30.0, -0.5)) == :pull(xy(0.0, 0.5), xy(17.0, 0.0))

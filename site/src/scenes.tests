@@ -51,7 +51,8 @@ fn Dice.world(edit self) -> World {
   }
 
   if @one_in(3) {
-    world.tether = Tether { point: xy(0.0, @up_to(3.0)), hand: hull.pose.position + @arrow(4.0) }
+    hand = hull.pose.position + @arrow(if @one_in(2) { 4.0 } else { 25.0 })
+    world.tether = Tether { point: xy(0.0, @up_to(3.0)), hand }
   }
 
   world

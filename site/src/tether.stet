@@ -1,6 +1,7 @@
 // The elastic by which the player drags the booster.
 import ./body { Body, Load }
 import ./vector { Vector }
+import ./world { reach }
 
 const stiffness = 2.5
 const strongest_pull = 7.0
@@ -13,5 +14,9 @@ pub data Tether { point: Vector, hand: Vector }
 pub fn Tether.load_on(self, rocket: Body) -> Load {
   held = rocket.pose.to_world(@point)
   limit = strongest_pull / (1.0 + 0.6 * @point.length())
-  rocket.load_from(((@hand - held) * stiffness).limited_to(limit), held)
+
+  // It always pulls toward the hand, but it's stretched only as far as the player can reach.
+  way = (@hand - held).direction()
+  stretch = (@hand.limited_to(reach) - held).dot(way)
+  rocket.load_from(way * (stiffness * stretch).clamp(0.0, limit), held)
 }

@@ -10,7 +10,7 @@ import ./tether { Tether }
 import ./vector { Vector, xy }
 import ./weight { Weight }
 
-// The player's arm is this long, so the booster can't be batted out of sight.
+// The player's arm is this long, so the booster can't be batted or dragged out of sight.
 pub const reach = 17.0
 
 const landing_gear = Cushion { stiffness: 130.0, damping: 8.0 }
@@ -104,9 +104,7 @@ pub fn World.hang_weight(edit self, leg: Side?) {
 
 pub fn World.weighted_leg(self) -> Side? { @weight?.side }
 
-pub fn World.pull(edit self, point: Vector, hand: Vector) {
-  @tether = Tether { point, hand: hand.limited_to(reach) }
-}
+pub fn World.pull(edit self, point: Vector, hand: Vector) { @tether = Tether { point, hand } }
 
 pub fn World.is_in_reach(self) -> Bool { @booster.pose.position.length() <= reach }
 
