@@ -230,3 +230,15 @@ test "the knob goes with the pointer to a far corner of a wide scene" {
   wait(100ms)
   expect_knob_centered_on(tab, pixel)
 }
+
+test "the cursor goes by what's under it now, though the view has moved since it did" {
+  set_time_limit(120s)
+  tab = open_steady_toy()
+  tab.click("Pause")
+  point(tab, 0.0, 7.3)
+  for (width, cursor) in [(1280, "over"), (1700, "free"), (1280, "over")] {
+    tab.resize(width, 800)
+    wait(100ms)
+    expect tab.attribute(css("#stage"), "data-cursor") == cursor
+  }
+}
