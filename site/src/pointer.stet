@@ -38,7 +38,7 @@ pub fn move(event: PointerEvent) {
   if outcome is some(deed) { toy.pester(deed) }
 }
 
-// The view can move under a pointer that keeps still, and the hand has to go with the pointer.
+// The view can move under a pointer that keeps still, which then points somewhere new.
 // That's no new touch, so it doesn't end a pause.
 pub fn follow_view(camera: Camera) {
   claim if @grip is some(Grip { gesture: :dragging(point, _), pixel, .. }) {
@@ -55,6 +55,7 @@ pub fn follow_view(camera: Camera) {
     current.flight.world.tether is some(elastic) and identical(elastic.hand, camera.to_world(pixel))
   }
 
+  if edit @hovered is some(touch) { touch.camera = camera }
   held = @grip else return
   if held.gesture is :dragging(point, _) {
     current.allow(:pester(:pull(point, camera.to_world(held.pixel))))
