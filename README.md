@@ -89,9 +89,11 @@ rule is left to a check at run time.
 **Also only tested:** that the booster recovers and lands within 90 seconds once it's left alone,
 which is tried on generated pestering; that after one poke it lands at its first try, with or
 without the weight, and then keeps its place; what baffles are worth after one press of a Poke
-button; that each stunt can be done; and the gestures, keys, gauges and drawing, including the
-flame's angle, which the page's tests read back. Nobody has listened to the sound. A test only shows
-that the browser accepts it.
+button, with or without the weight; that each stunt can be done; that a held drag can't carry the
+booster away; the layout, at 25 sizes from 360 by 740 and 640 by 360 up (layout.tests); and the
+gestures, keys, gauges and drawing, including the flame's angle and the knob's place, which the
+page's tests read back. Nobody has listened to the sound. A test only shows that the browser
+accepts it.
 
 ## Choices that the brief left open
 
@@ -111,6 +113,13 @@ that the browser accepts it.
 - There's one elastic, so a tug does nothing while the pointer is dragging.
 - The elastic's knob stays under the pointer, so if the view moves, the pull moves with it. During a
   drag the view widens only to keep the booster in sight, and doesn't narrow until it's let go.
+- On a phone, held either way, the swivel, the thrust and the calm steps share the first screen with
+  the booster and the buttons, and the rest of the panel scrolls. An upright one needs to be about
+  700 pixels tall for that.
+- The landing card keeps clear of the deck and of a booster on the pad: on the water in a large
+  scene, at the side of a short one, and otherwise in the sky. A small window that's nearly square
+  can be short of room by a few pixels. "Stunt done" covers no button and never the card. It's at
+  the foot of the panel, or on a small screen on the water.
 - The page opens just after a poke. It opens paused for someone who asks for reduced motion.
 
 ## The code
