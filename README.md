@@ -71,12 +71,13 @@ into it, since the deck gives, and only between the deck's ends.
   barge or the waves anywhere else. None but a poke changes the hull's speed or spin, and a poke
   misses a booster that's more than 17 m away (flight.stet, world.stet). No step or deed of the
   flight ever panics (moves.stet). Each of the two functions that change the page's flight makes
-  exactly one step or one deed (current.stet).
-  Before each frame is drawn, a drag's pull is aimed again at the pointer's pixel. That does nothing
-  else to the flight, and nothing at all unless the pointer is dragging (pointer.stet).
+  exactly one step or one deed (current.stet). When a drag is aimed again for a new view, the hand
+  goes to the point that the view has at the pointer's pixel. That does nothing else to the flight,
+  and nothing at all unless the pointer is dragging (pointer.stet). That it's done for each frame,
+  with the view that's drawn, is only tested.
 - *Checked by the compiler:* no other file can change that flight or call a third function that
   does, the page never starts a second one, only its clock takes steps, the clock does no deeds, and
-  the drawing does none but that one (package.stet, app.stet, toy.stet, stage.stet).
+  the drawing does none but that aiming (package.stet, app.stet, toy.stet, stage.stet).
 - *Where that stops:* nothing would stop a task in current.stet itself from putting back an earlier
   flight, so keep that file as it is. That the page does just the deeds that the player asks for is
   only tested, in part by flying a twin beside it (current.tests).
@@ -114,8 +115,8 @@ accepts it.
 - The elastic's knob stays under the pointer, so if the view moves, the pull moves with it. During a
   drag the view widens only to keep the booster in sight, and doesn't narrow until it's let go.
 - On a phone, held either way, the swivel, the thrust and the calm steps share the first screen with
-  the booster and the buttons, and the rest of the panel scrolls. An upright one needs to be about
-  700 pixels tall for that.
+  the booster and the buttons, and the rest of the panel scrolls. That takes about 360 by 740
+  pixels upright, or 640 by 360 sideways.
 - The landing card keeps clear of the deck and of a booster on the pad: on the water in a large
   scene, at the side of a short one, and otherwise in the sky. A small window that's nearly square
   can be short of room by a few pixels. "Stunt done" covers no button and never the card. It's at

@@ -41,7 +41,7 @@ pub fn move(event: PointerEvent) {
 // The view can move under a pointer that keeps still, which then points somewhere new.
 // That's no new touch, so it doesn't end a pause.
 pub fn follow_view(camera: Camera) {
-  claim if @grip is some(Grip { gesture: :dragging(point, _), pixel, .. }) {
+  claim if (old @grip) is some(Grip { gesture: :dragging(point, _), pixel, .. }) {
     identical(
       current.flight,
       moves.after(old current.flight, :pester(:pull(point, camera.to_world(pixel)))),
@@ -51,7 +51,7 @@ pub fn follow_view(camera: Camera) {
   }
 
   // The knob is drawn at the hand, so it's then under the pointer, wherever that is.
-  claim if @grip is some(Grip { gesture: :dragging(_, _), pixel, .. }) {
+  claim if (old @grip) is some(Grip { gesture: :dragging(_, _), pixel, .. }) {
     current.flight.world.tether is some(elastic) and identical(elastic.hand, camera.to_world(pixel))
   }
 
