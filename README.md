@@ -10,6 +10,7 @@ balances on one swiveling flame, and the fuel in its glass tank sloshes against 
   19 seconds, and with three for about 7. With the weight on, it's about 20 against 10. The swell
   and the moment of the poke shift those two, but a bare tank takes at most 30 seconds, any baffles
   beat it, and three take at most two thirds of its time. One baffle more doesn't always help then.
+- **Race a ghost** with a different tank, by the Ghost button or G.
 
 There are also three seas, slow motion, sound, and eight stunts, which the browser remembers. The
 ⓘ button explains the rules and lists the keys.
@@ -20,6 +21,31 @@ There are also three seas, slow motion, sound, and eight stunts, which the brows
     stet release        # writes the site to site/dist
 
 It's written in Stet, whose pages are experimental. It has been tried only in Chromium.
+
+## The ghost
+
+The ghost is a second, see-through booster with its own tank and its own autopilot, which suffers
+all that you do to the first. It's off when the page opens.
+
+- **It starts** as an exact copy of the booster, with three baffles if the booster has none, and
+  otherwise none. Its own buttons, or Shift+G, then give it 0 to 3. It starts afresh as a copy,
+  keeping its own baffles, whenever either tank's baffles change, and at Launch again, which
+  launches both. Of these, only the launch ends a pause.
+- **Each deed reaches both** at the same step. A poke strikes the same point of each, with the same
+  direction and speed, and misses whichever is over 17 m away. Both elastics run to the one knob,
+  and the weight hangs on the same leg. The two share the sea and the barge, and pass through each
+  other. A press on the ghost is a press on whatever is behind it.
+- **The booster alone** has the view, the gauges, the headline, the card, the remarks, the sound and
+  the stunts. The chart has the ghost's slosh as a dashed line, and an arrow at the edge points to a
+  ghost whose middle is out of the picture.
+- **Each has a stopwatch,** which counts the steps in which its engine is lit. Both go back to zero
+  when the ghost starts, at each poke, even a miss, and at each change of the weight, and they stay
+  at zero while the elastic is on. A change of sea doesn't reset them.
+- **The verdict** shows while both engines are off, unless both stopwatches read 0.0. The lower
+  reading wins, by the difference of the two that are shown, and equal ones are a dead heat.
+
+The ghost never changes the booster's flight. With the same baffles it stays exactly on the booster.
+The three rules below hold for both.
 
 ## The rules, and what's proved
 
