@@ -1,0 +1,131 @@
+import ./booster { Side }
+import ./mischief
+import ./sea { Weather }
+import ./vector { xy }
+
+// The race that the page opens on, after these turns.
+pub fn opening_with(turns: [Turn]) -> Race {
+  var race = Race(moves.after(Flight(0, :rolling), :pester(mischief.nose_poke(:right))))
+  for turn in turns { race.play(turn) }
+  race
+}
+
+fn Race.fly(edit self, steps: Int) {
+  for _ in 0..steps { @play(:both(:step)) }
+}
+
+fn Race.rival(self) -> Ghost { @ghost else panic("the ghost is off") }
+
+fn Race.is_fresh_with(self, baffles: Baffles) -> Bool {
+  var copied = @booster
+  copied.fit_baffles(baffles)
+  @rival().flight == copied
+}
+
+test "a ghost starts as a copy, in the air or on deck, with the other kind of tank" {
+  (own, ghosts) = each((0, 3), (1, 0), (2, 0), (3, 0))
+  var race = opening_with([:both(:fit_baffles(own)), :both(:pester(:hang(:left)))])
+  race.fly(each(0, 1100, 4000))
+  expect race.ghost is none
+  race.play(:toggle_ghost)
+  expect race.is_fresh_with(ghosts)
+
+  // Its baffles aren't remembered while it's off, and can't be chosen then.
+  for turn in [Turn.fit_ghost(2), :toggle_ghost, :fit_ghost(1)] { race.play(turn) }
+  expect race.ghost is none
+  race.play(:toggle_ghost)
+  expect race.is_fresh_with(ghosts)
+}
+
+test "a change of either tank starts it afresh, and choosing the same number doesn't" {
+  var race = opening_with([:toggle_ghost])
+  race.fly(300)
+  apart = race
+  for turn in [Turn.fit_ghost(3), :both(:fit_baffles(0))] { race.play(turn) }
+  expect race == apart and not race.is_fresh_with(3)
+
+  (turn, baffles) = each((Turn.fit_ghost(1), 1), (Turn.both(:fit_baffles(2)), 3))
+  race.play(turn)
+  expect race.is_fresh_with(baffles)
+}
+
+test "a launch brings back a ghost that's still in the air, and launches both" {
+  var race = opening_with([:both(:fit_baffles(3)), :toggle_ghost])
+  race.fly(1400)
+  expect (race.booster.plan.phase, race.rival().flight.plan.phase) == (:landed, :hovering)
+  race.play(:both(:launch))
+  expect race.is_fresh_with(0)
+  race.fly(1)
+  expect race.booster.engine.is_lit and race.rival().flight.engine.is_lit
+}
+
+test "a poke misses whichever is out of reach, and strikes the other" {
+  var race = opening_with([:both(:fit_baffles(each(0, 3))), :toggle_ghost]), split_pokes = 0
+  for _ in 0..40 {
+    before = race
+    race.play(:both(:pester(:poke(xy(0.0, 3.7), xy(10.5, 0.0)))))
+    hits = [(before.booster, race.booster), (before.rival().flight, race.rival().flight)].map(
+      ((was, now)) => (was.world.booster.pose.position.length() <= 17.0, was != now)
+    )
+
+    expect hits.all(((is_near, is_struck)) => is_near or not is_struck)
+    if hits.any(it => not it.0) and hits.any(it => it.1) { split_pokes += 1 }
+    race.fly(60)
+  }
+
+  expect split_pokes > 0
+}
+
+type Speed = Int where -12 <= it <= 12
+type Place = Int where -20 <= it <= 20
+type Height = Int where -3 <= it <= 3
+
+// A turn whose numbers are ones that a player can bring about.
+type Deed =
+  | poke(height: Height, across: Speed, up: Speed)
+  | pull(height: Height, x: Place, y: Place)
+  | let_go
+  | hang(Side?)
+  | blow(Weather)
+  | launch
+  | fit(Baffles)
+  | fit_ghost(Baffles)
+  | toggle_ghost
+
+fn Deed.turn(self) -> Turn {
+  match self {
+    :poke(height, x, y) => :both(:pester(:poke(xy(0.0, F64(height)), xy(F64(x), F64(y)))))
+    :pull(height, x, y) => :both(:pester(:pull(xy(0.0, F64(height)), xy(F64(x), F64(y)))))
+    :let_go => :both(:pester(:let_go))
+    :hang(leg) => :both(:pester(:hang(leg)))
+    :blow(weather) => :both(:set_weather(weather))
+    :launch => :both(:launch)
+    :fit(baffles) => :both(:fit_baffles(baffles))
+    :fit_ghost(baffles) => :fit_ghost(baffles)
+    :toggle_ghost => :toggle_ghost
+  }
+}
+
+test "the booster flies as it does alone, whatever the ghost does" (script: List<(Deed, u8)>) {
+  set_time_limit(120s)
+  var race = opening_with([:toggle_ghost])
+  var alone = copy race.booster
+  for (deed, pause) in script {
+    race.play(deed.turn())
+    if deed.turn() is :both(move) { move.make(edit alone) }
+    race.fly(Int(pause))
+    for _ in 0..Int(pause) { alone.step() }
+    expect race.booster == alone
+  }
+}
+
+test "with the same baffles, the two never part" (baffles: Baffles, script: List<(Deed, u8)>) {
+  set_time_limit(120s)
+  var race = opening_with([:both(:fit_baffles(baffles)), :toggle_ghost, :fit_ghost(baffles)])
+  for (deed, pause) in script {
+    if deed is :fit(_) | :fit_ghost(_) | :toggle_ghost { continue }
+    race.play(deed.turn())
+    race.fly(Int(pause))
+    expect race.rival().flight == race.booster
+  }
+}
