@@ -19,7 +19,7 @@ fn Race.rival(self) -> Ghost { @ghost else panic("the ghost is off") }
 fn Race.is_fresh_with(self, baffles: Baffles) -> Bool {
   var copied = @booster
   copied.fit_baffles(baffles)
-  @rival().flight == copied
+  @rival() == Ghost { flight: copied, score: Score { booster_steps: 0, ghost_steps: 0 } }
 }
 
 test "a ghost starts as a copy, in the air or on deck, with the other kind of tank" {
@@ -69,11 +69,56 @@ test "a poke misses whichever is out of reach, and strikes the other" {
     )
 
     expect hits.all(((is_near, is_struck)) => is_near or not is_struck)
+    expect race.rival().score == Score {}
     if hits.any(it => not it.0) and hits.any(it => it.1) { split_pokes += 1 }
     race.fly(60)
   }
 
   expect split_pokes > 0
+}
+
+// Flies until both engines are off, and returns the booster's reading and the ghost's.
+fn Race.finish(edit self) -> (Int, Int) {
+  for _ in 0..120 * 90 {
+    @fly(1)
+    if not @booster.engine.is_lit and not @rival().flight.engine.is_lit { break }
+    expect @verdict() is none
+  }
+
+  (score.tenths_in(@rival().score.booster_steps), score.tenths_in(@rival().score.ghost_steps))
+}
+
+test "after the opening poke, three baffles beat none by 12.1 seconds, and one by 3.7" {
+  var race = opening_with([:toggle_ghost])
+  expect race.finish() == (233, 112) and race.verdict() == :ghost_wins(121)
+  race = opening_with([:both(:fit_baffles(3)), :toggle_ghost, :fit_ghost(1)])
+  expect race.finish() == (112, 149) and race.verdict() == :booster_wins(37)
+}
+
+test "a poke after 15 seconds knocks the ghost off the deck, and it wins by 13.3" {
+  var race = opening_with([:toggle_ghost])
+  race.fly(15 * 120)
+  expect race.booster.engine.is_lit and not race.rival().flight.engine.is_lit
+  race.play(:both(:pester(mischief.nose_poke(:left))))
+  expect race.rival().score == Score {}
+  expect race.finish() == (231, 98) and race.verdict() == :ghost_wins(133)
+}
+
+test "a poke, a pull and a change of the weight reset the stopwatches, and the rest don't" {
+  (move, steps) = each(
+    (Move.pester(mischief.nose_poke(:left)), 0),
+    (Move.pester(:pull(xy(0.0, 0.0), xy(3.0, 7.0))), 0),
+    (Move.pester(:hang(:right)), 0),
+    (Move.pester(:hang(none)), 0),
+    (Move.pester(:hang(:left)), 50),
+    (Move.pester(:let_go), 50),
+    (Move.set_weather(:rough), 50),
+  )
+
+  var race = opening_with([:both(:pester(:hang(:left))), :toggle_ghost])
+  race.fly(50)
+  race.play(:both(move))
+  expect race.rival().score == Score { booster_steps: steps, ghost_steps: steps }
 }
 
 type Speed = Int where -12 <= it <= 12
@@ -128,4 +173,8 @@ test "with the same baffles, the two never part" (baffles: Baffles, script: List
     race.fly(Int(pause))
     expect race.rival().flight == race.booster
   }
+
+  for move in [Move.pester(:let_go), :launch] { race.play(:both(move)) }
+  _ = race.finish()
+  expect race.verdict() == :dead_heat
 }
