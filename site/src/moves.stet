@@ -46,7 +46,7 @@ spec fn sways(start: Flight, moves: [Move]) -> [F64] {
   if last is :step { earlier + [flight_after(start, moves).world.sway()] } else { earlier }
 }
 
-spec fn ends_calmly(readings: [F64], count: Int) -> Bool {
+pub spec fn ends_calmly(readings: [F64], count: Int) -> Bool {
   0 <= count <= readings.size
     and every i in readings.size - count..readings.size { readings[i] <= 0.35 }
 }

@@ -1,7 +1,8 @@
 // The booster, and the ghost that may be flying beside it with a tank of its own.
 import ./flight { Flight }
-import ./moves { Move }
+import ./moves { Move, ends_calmly }
 import ./score { Score, Verdict }
+import ./sea { Weather }
 import ./tank { Baffles, max_baffles }
 
 pub data Ghost { flight: Flight, score: Score = Score {} }
@@ -130,4 +131,79 @@ fn Ghost.after(self, move: Move, before: Flight, now: Flight) -> Ghost {
     :step if now.world.tether is none => Ghost { flight, score: @score.timing(now, flight) }
     :step | :pester(:let_go) | :set_weather(_) => Ghost { flight, score: @score }
   }
+}
+
+pub fn after(race: Race, turn: Turn) -> Race {
+  var next = race
+  next.play(turn)
+  next
+}
+
+spec fn race_after(start: Race, turns: [Turn]) -> Race {
+  last = turns.last() else return start
+  after(race_after(start, turns[..turns.size - 1]), last)
+}
+
+// Whether the run comes to its end, as any does that's too short to overflow a stopwatch.
+spec fn is_playable(start: Race, turns: [Turn]) -> Bool {
+  last = turns.last() else return true
+  is_playable(start, turns[..turns.size - 1])
+    and after(race_after(start, turns[..turns.size - 1]), last) returns _
+}
+
+// The booster's sway at the end of each step.
+spec fn booster_sways(start: Race, turns: [Turn]) -> [F64] {
+  last = turns.last() else return []
+  earlier = booster_sways(start, turns[..turns.size - 1])
+  if last is not :both(:step) { return earlier }
+  earlier + [race_after(start, turns).booster.world.sway()]
+}
+
+// The same for the ghost, whose past up to its latest start is the booster's.
+spec fn ghost_sways(start: Race, turns: [Turn]) -> [F64] {
+  last = turns.last() else return []
+  ghost = race_after(start, turns).ghost else return []
+  if starting_baffles(race_after(start, turns[..turns.size - 1]), last) is not none {
+    return booster_sways(start, turns)
+  }
+
+  earlier = ghost_sways(start, turns[..turns.size - 1])
+  if last is :both(:step) { earlier + [ghost.flight.world.sway()] } else { earlier }
+}
+
+// Whatever the player does, the ghost begins a landing of its own only at a step, and only if that
+// step and the 239 before it all had small sway. Otherwise it's a fresh copy of a landing booster.
+pub proof fn ghost_lands_only_after_calm(baffles: Baffles, weather: Weather, turns: [Turn]) {
+  spec start = Race(Flight(baffles, weather))
+
+  require turns.size > 0 and is_playable(start, turns)
+
+  spec before = race_after(start, turns[..turns.size - 1])
+  spec now = race_after(start, turns)
+
+  require not (before.ghost is some(was) and was.flight.plan.phase == :landing)
+  require now.ghost is some(ghost) and ghost.flight.plan.phase == :landing
+
+  claim if starting_baffles(before, turns[turns.size - 1]) is none {
+    turns[turns.size - 1] is :both(:step) and ends_calmly(ghost_sways(start, turns), 240)
+  } else {
+    now.booster.plan.phase == :landing
+  }
+
+  counts_are_honest(start, turns[..turns.size - 1])
+}
+
+proof fn counts_are_honest(start: Race, turns: [Turn]) {
+  require start.booster.plan.calm_steps == 0 and start.ghost is none and is_playable(start, turns)
+
+  spec race = race_after(start, turns)
+  claim if race.booster.plan.phase == :hovering {
+    ends_calmly(booster_sways(start, turns), race.booster.plan.calm_steps)
+  }
+
+  claim if race.ghost is some(ghost) and ghost.flight.plan.phase == :hovering {
+    ends_calmly(ghost_sways(start, turns), ghost.flight.plan.calm_steps)
+  }
+
+  if turns.size > 0 { counts_are_honest(start, turns[..turns.size - 1]) }
 }
