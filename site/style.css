@@ -10,6 +10,7 @@
   --dim: #b4afd8;
   --gold: #ffc247;
   --mint: #3ee6c1;
+  --ghost: #7cc8ff;
   --alarm: #ff7078;
   --font-sans: ui-rounded, "Trebuchet MS", system-ui, sans-serif;
   --font-heading: var(--font-sans);

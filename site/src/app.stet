@@ -8,12 +8,15 @@ import ./panel/controls { Dock, Toolbar }
 import ./panel/landing_card { LandingCard }
 import ./panel/help { Help }
 import ./panel/instruments { Autopilot, EngineGauges }
+import ./panel/scoreboard { GhostRace }
 import ./panel/stunt_list { StuntList }
+import ./race { Race }
 import ./stage { Stage }
 import ./toy
 
-// The page never starts a second flight, and only its clock takes steps.
+// The page never starts a second flight or race, and only its clock takes steps.
 claim never uses Flight.new except [current.opening]
+claim never uses Race.new except [current.opening]
 claim never uses current.step except [toy.advance]
 
 view Page() {
@@ -29,6 +32,7 @@ view Page() {
     </div>
     <Dock/>
     <aside>
+      <GhostRace/>
       <Autopilot/>
       <EngineGauges/>
       <StuntList/>

@@ -5,10 +5,21 @@ import ./current
 import ./mischief
 import ./panel/help
 import ./sound
-import ./tank { max_baffles }
+import ./tank { Baffles, max_baffles }
 import ./toy
 
-pub type Shortcut = poke(Side) | tug(Side) | weight | baffles | launch | slow | pause | sound | help
+pub type Shortcut =
+  | poke(Side)
+  | tug(Side)
+  | weight
+  | baffles
+  | ghost
+  | ghost_baffles
+  | launch
+  | slow
+  | pause
+  | sound
+  | help
 
 pub const commands: List<Command<Shortcut>> = [
   Command { id: :poke(:left), label: "Poke left", keys: "left" },
@@ -17,6 +28,8 @@ pub const commands: List<Command<Shortcut>> = [
   Command { id: :tug(:right), label: "Tug right", keys: "shift+right" },
   Command { id: :weight, label: "Move the weight", keys: "w" },
   Command { id: :baffles, label: "Change the baffles", keys: "b" },
+  Command { id: :ghost, label: "Ghost on or off", keys: "g" },
+  Command { id: :ghost_baffles, label: "Change the ghost’s baffles", keys: "shift+g" },
   Command { id: :launch, label: "Launch again", keys: "l" },
   Command { id: :slow, label: "Slow motion", keys: "s" },
   Command { id: :pause, label: "Pause", keys: "p" },
@@ -34,7 +47,11 @@ pub fn press(event: KeyEvent) {
     :poke(toward) => toy.pester(mischief.nose_poke(toward))
     :tug(toward) => toy.tug(toward)
     :weight => toy.pester(:hang(next_leg(current.flight.world.weighted_leg())))
-    :baffles => toy.fit_baffles((current.flight.world.tank.baffles + 1) % (max_baffles + 1))
+    :baffles => toy.fit_baffles(next_baffles(current.flight.world.tank.baffles))
+    :ghost => toy.toggle_ghost()
+    :ghost_baffles => if current.race.ghost is some(ghost) {
+      toy.fit_ghost(next_baffles(ghost.baffles()))
+    }
     :launch => toy.launch()
     :slow => toy.toggle_slow()
     :pause => toy.toggle_pause()
@@ -42,6 +59,8 @@ pub fn press(event: KeyEvent) {
     :help => help.open()
   }
 }
+
+fn next_baffles(baffles: Baffles) -> Baffles { (baffles + 1) % (max_baffles + 1) }
 
 fn next_leg(leg: Side?) -> Side? {
   match leg {

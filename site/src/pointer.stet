@@ -2,7 +2,7 @@
 import ./camera { Camera }
 import ./current
 import ./gesture { Gesture, Touch }
-import ./moves
+import ./race
 import ./toy
 import ./vector { Vector, xy }
 
@@ -43,16 +43,17 @@ pub fn move(event: PointerEvent) {
 pub fn follow_view(camera: Camera) {
   claim if (old @grip) is some(Grip { gesture: :dragging(point, _), pixel, .. }) {
     identical(
-      current.flight,
-      moves.after(old current.flight, :pester(:pull(point, camera.to_world(pixel)))),
+      current.race,
+      race.after(old current.race, :both(:pester(:pull(point, camera.to_world(pixel))))),
     )
   } else {
-    identical(current.flight, old current.flight)
+    identical(current.race, old current.race)
   }
 
   // The knob is drawn at the hand, so it's then under the pointer, wherever that is.
   claim if (old @grip) is some(Grip { gesture: :dragging(_, _), pixel, .. }) {
-    current.flight.world.tether is some(elastic) and identical(elastic.hand, camera.to_world(pixel))
+    current.race.booster.world.tether is some(elastic)
+      and identical(elastic.hand, camera.to_world(pixel))
   }
 
   if edit @hovered is some(touch) { touch.camera = camera }

@@ -29,6 +29,7 @@ pub view Stage() {
 fn animate(canvas: HTMLCanvasElement) {
   // This never lends the autopilot a hand by playing the player's part. It only keeps up a drag.
   claim never uses current.allow except [pointer.follow_view]
+  claim never uses current.choose
 
   pen = canvas.get_context("2d") else return
   var last_frame = await Window.next_frame()

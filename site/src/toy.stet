@@ -38,6 +38,7 @@ pub live remark: Text? = match @last_remark {
 pub fn advance(real_seconds: F64) {
   // The clock only takes steps.
   claim never uses current.allow
+  claim never uses current.choose
 
   if @is_paused { return }
   seconds = if @is_slow { slow_motion * real_seconds } else { real_seconds }
@@ -123,6 +124,8 @@ pub fn fit_baffles(baffles: Baffles) {
   current.allow(:fit_baffles(baffles))
 }
 
+pub fn toggle_ghost() { current.choose(:toggle_ghost) }
+pub fn fit_ghost(baffles: Baffles) { current.choose(:fit_ghost(baffles)) }
 pub fn set_weather(weather: Weather) { current.allow(:set_weather(weather)) }
 pub fn toggle_pause() { @is_paused = not @is_paused }
 pub fn toggle_slow() { @is_slow = not @is_slow }

@@ -54,3 +54,23 @@ pub fn steps_taken(tab: BrowserTab) -> Int {
   points = tab.attribute(css("polyline.swivel"), "points") else panic("the chart has no points")
   6 * points.split(' ').list().size
 }
+
+// A first visit with reduced motion, which is paused at the opening poke.
+pub fn open_paused_toy(has_touch_screen: Bool = false) -> BrowserTab {
+  tab = open_blank_tab()
+  if has_touch_screen { tab.add_touch_screen() }
+  tab.set_reduced_motion(true)
+  tab.visit("/")
+  tab.set_frame_rate(10)
+  tab
+}
+
+// The baffles, the phase and the stopwatch that the scoreboard gives the "booster" or the "ghost".
+pub fn racer(tab: BrowserTab, id: Str) -> List<Text> { tab.texts(css("#{id} span")) }
+
+pub fn verdict(tab: BrowserTab) -> Text { tab.texts(css("#verdict")).join("") }
+
+pub fn comes_to_verdict(tab: BrowserTab) -> Text {
+  expect becomes_true(60s, () => verdict(tab) != "")
+  verdict(tab)
+}

@@ -1,6 +1,7 @@
 // How the page puts the flight into words.
 import ./engine { Engine }
 import ./plan { Plan, calm_steps_needed }
+import ./score { Verdict }
 
 // What the autopilot is doing, and what it's waiting for.
 pub data Status { headline: Str, detail: Str }
@@ -34,3 +35,15 @@ pub fn swivel_of(engine: Engine) -> Text {
 pub fn thrust_of(engine: Engine) -> Text {
   if engine.is_lit { "{engine.throttle.to_fixed(0)}%" } else { "Off" }
 }
+
+pub fn time_of(steps: Size) -> Text { in_seconds(score.tenths_in(steps)) }
+
+pub fn verdict_of(verdict: Verdict) -> Text {
+  match verdict {
+    :booster_wins(tenths) => "Booster wins by {in_seconds(tenths)}"
+    :ghost_wins(tenths) => "Ghost wins by {in_seconds(tenths)}"
+    :dead_heat => "Dead heat"
+  }
+}
+
+fn in_seconds(tenths: Int) -> Text { "{tenths / 10}.{tenths % 10} s" }

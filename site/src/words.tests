@@ -15,3 +15,6 @@ fn swiveled(degrees: F64) -> Text { swivel_of(Engine.lit(50.0).obeying(:burn(deg
 expect [swiveled(-2.2), swiveled(-0.3), swiveled(1.8)] == ["2° left", "0°", "2° right"]
 expect thrust_of(Engine.lit(56.4)) == "56%"
 expect thrust_of(Engine.lit(56.4).obeying(:shut_down)) == "Off"
+
+expect [0, 5, 6, 114, 2801, 12_000].map(steps => time_of(steps))
+  == ["0.0 s", "0.0 s", "0.1 s", "1.0 s", "23.3 s", "100.0 s"]

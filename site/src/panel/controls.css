@@ -10,7 +10,7 @@
 
 fieldset { display: block; margin: 0; padding: 0; border: 0 }
 
-legend {
+legend, .ghost-baffles span {
   margin-bottom: 0.25rem;
   padding: 0;
   font-size: 0.7rem;
@@ -38,6 +38,11 @@ button {
 button:hover { border-color: var(--gold) }
 button:active { translate: 0 1px }
 button[aria-pressed="true"] { border-color: var(--gold); color: var(--night); background: var(--gold) }
+
+.ghost-switch { flex-direction: column; gap: 0; height: 3.3rem }
+.ghost-baffles { grid-column: 1 / -1; display: flex; gap: 0.2rem; align-items: center }
+.ghost-baffles span { flex: 1; margin: 0; line-height: 1.2 }
+.ghost-switch[aria-pressed="true"], .ghost-baffles [aria-pressed="true"] { border-color: var(--ghost); background: var(--ghost) }
 
 .tools { position: absolute; top: 0.8rem; right: 0.8rem; display: flex; gap: 0.3rem }
 .tools button { border-radius: 50% }

@@ -5,7 +5,7 @@ import ../current
 import ../mischief
 import ../sea { Weather }
 import ../sound
-import ../tank { max_baffles }
+import ../tank { Baffles, max_baffles }
 import ../toy
 import ./help
 
@@ -23,15 +23,7 @@ pub view Dock() {
       <WeightButton leg={:right}/>
     </Group>
     <Group title="Baffles">
-      for count in 0..=max_baffles {
-        <button
-          aria-label={count.with_noun("baffle", "baffles")}
-          aria-pressed={@world.tank.baffles == count}
-          on.click={toy.fit_baffles(count)}
-        >
-          "{count}"
-        </button>
-      }
+      <BaffleButtons chosen={@world.tank.baffles} on.press={toy.fit_baffles(value)}/>
     </Group>
     <Group title="Sea">
       for weather in Weather.all {
@@ -63,6 +55,35 @@ view WeightButton(leg: Side?) {
   >
     {leg?.label else "None"}
   </button>
+}
+
+view BaffleButtons(chosen: Baffles, on.press: Baffles, whose: Str = "") {
+  for count in 0..=max_baffles {
+    <button
+      aria-label="{count.with_noun("baffle", "baffles")}{whose}"
+      aria-pressed={chosen == count}
+      on.click={on.press(count)}
+    >
+      "{count}"
+    </button>
+  }
+}
+
+pub view GhostButton() {
+  <button
+    class="ghost-switch"
+    aria-pressed={current.race.ghost is not none}
+    on.click={toy.toggle_ghost()}
+  >
+    <Icon name={icons.ghost}/>"Ghost"
+  </button>
+}
+
+pub view GhostBaffles(chosen: Baffles) {
+  <div class="ghost-baffles">
+    <span>"Ghost’s baffles"</span>
+    <BaffleButtons chosen={chosen} whose=" for the ghost" on.press={toy.fit_ghost(value)}/>
+  </div>
 }
 
 pub view Toolbar() {

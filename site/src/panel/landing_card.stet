@@ -2,6 +2,7 @@
 import icons { Icon }
 import ../current
 import ../toy
+import ../words
 
 pub view LandingCard() {
   if current.flight.plan.phase == :landed {
@@ -11,7 +12,7 @@ pub view LandingCard() {
         if current.flight.world.tank.baffles == 0 { <p>"Now try it with baffles."</p> }
       </hgroup>
       <dl>
-        <div><dt>"In the air"</dt><dd>"{toy.log.seconds().to_fixed(1)} s"</dd></div>
+        <div><dt>"In the air"</dt><dd>{words.time_of(toy.log.steps)}</dd></div>
         <div><dt>"Steepest lean"</dt><dd>"{toy.log.steepest_lean.to_fixed(0)}°"</dd></div>
         <div><dt>"Landings spoiled"</dt><dd>"{toy.log.wave_offs}"</dd></div>
       </dl>
