@@ -2,6 +2,7 @@
 import browser
 import ./camera { Camera }
 import ./current
+import ./paint/ghost { Apparition }
 import ./paint/notes
 import ./paint/scene
 import ./pointer
@@ -48,8 +49,13 @@ fn paint(canvas: HTMLCanvasElement, pen: CanvasRenderingContext2D, camera: Camer
   resize(canvas, camera.width * sharpness, camera.height * sharpness)
 
   world = current.flight.world.glimpse(toy.spare_seconds)
+  rival = current.race.ghost.map(it => Apparition {
+    world: it.flight.world.glimpse(toy.spare_seconds),
+    engine: it.flight.engine,
+  })
+
   scene.aim(pen, camera, sharpness)
-  scene.paint(pen, camera.visible(), current.flight, world, toy.air.specks)
+  scene.paint(pen, camera.visible(), current.flight, world, toy.air.specks, rival)
   notes.hints(pen, camera, toy.untried, world.booster.pose, world.sea.seconds)
   if toy.remark is some(text) { notes.speech(pen, camera, text, world.booster.pose) }
 }

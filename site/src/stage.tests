@@ -5,8 +5,11 @@ import ./booster { Side }
 import ./flight { Flight }
 import ./gesture { part_at }
 import ./mischief
+import ./race { Race, opening_with }
 import ./vector { Vector, xy }
-import ./visitor { comes_to, open_steady_toy, open_toy, pixel_of, reading, steps_taken }
+import ./visitor {
+  comes_to, open_paused_toy, open_steady_toy, open_toy, pixel_of, reading, steps_taken,
+}
 import ./world { World }
 
 with test_tabs
@@ -128,4 +131,86 @@ test "wherever a leg is drawn it's a leg to the pointer, and wherever the tank i
   }
 
   expect leg_points >= 20 and tank_points >= 20
+}
+
+// Pauses the race after this many tenths of a second, and flies its twin as far.
+fn fly_both(tab: BrowserTab, edit twin: Race, tenths: Int) {
+  wait(100ms * tenths)
+  tab.press("p")
+  wait(100ms)
+  for _ in 0..12 * tenths { twin.play(:both(:step)) }
+}
+
+fn ghost_world(twin: Race) -> World { twin.ghost?.flight.world else panic("the ghost is off") }
+
+// The colors at these points with the ghost, and then once it's been turned off.
+fn with_and_without_ghost(tab: BrowserTab, points: [Vector]) -> (List<TestColor>, List<TestColor>) {
+  haunted = points.map(point => color_of(tab, point))
+  tab.press("g")
+  wait(100ms)
+  (haunted, points.map(point => color_of(tab, point)))
+}
+
+fn is_bluer(one: TestColor, other: TestColor) -> Bool { one.b - one.r > other.b - other.r + 20 }
+
+test "a ghost that lies on the booster tints it, and the booster shows through" {
+  tab = open_paused_toy()
+  tab.press("g")
+  wait(100ms)
+  points = [xy(-1.3, -1.4), xy(0.17, -0.8), xy(0.0, -4.4)].map(it => opening_pose(0).to_world(it))
+  (haunted, plain) = with_and_without_ghost(tab, points)
+  expect plain[..2] == [left_fin, fuel] and is_flame(plain[2])
+  expect [0, 1, 2].all(i => is_bluer(haunted[i], plain[i]))
+  expect haunted[0].r > 2 * haunted[0].g and haunted[1].g > 2 * haunted[1].r and haunted[2].r > 180
+}
+
+test "the ghost has its own hull, flame, fuel and weight, each where its own flight has it" {
+  set_time_limit(120s)
+  tab = open_paused_toy()
+  for key in ["g", "w", "w"] { tab.press(key) }
+  var twin = opening_with([:toggle_ghost, :both(:pester(:hang(:right)))])
+  fly_both(tab, edit twin, 120)
+  world = ghost_world(twin)
+  expect twin.ghost is some(ghost) and ghost.flight.engine.is_lit
+  expect twin.booster.world.booster.pose.position.y - world.booster.pose.position.y > 1.5
+
+  parts = [xy(-1.3, -1.4), xy(0.17, -1.1), xy(0.0, -3.3)].map(it => world.booster.pose.to_world(it))
+  bob = world.weight?.bob.position else panic("there's no weight")
+  (haunted, plain) = with_and_without_ghost(tab, parts + [bob, bob + xy(1.0, 0.0)])
+  expect [0, 1, 2, 3].all(i => is_bluer(haunted[i], plain[i])) and haunted[4] == plain[4]
+}
+
+test "two elastics run to the one knob" {
+  set_time_limit(120s)
+  tab = open_paused_toy()
+  for key in ["g", "p"] { tab.press(key) }
+  var twin = opening_with([:toggle_ghost])
+  fly_both(tab, edit twin, 130)
+  tab.press("shift+right")
+  twin.play(:both(:pester(mischief.tug(:right, twin.booster.world.booster.pose.position))))
+  fly_both(tab, edit twin, 1)
+
+  knob = twin.booster.world.tether?.hand else panic("there's no elastic")
+  hooks = [twin.booster.world, ghost_world(twin)].map(it => it.booster.pose.to_world(xy(0.0, 0.5)))
+  (haunted, plain) = with_and_without_ghost(tab, hooks.map(hook => (hook + knob) / 2.0) + [knob])
+  expect is_gold(haunted[0]) and is_bluer(haunted[1], plain[1]) and haunted[2] == cream
+}
+
+test "a press on the ghost, where it's clear of the booster, does nothing" {
+  set_time_limit(120s)
+  tab = open_paused_toy()
+  tab.resize(390, 844)
+  for key in ["g", "p"] { tab.press(key) }
+  var twin = opening_with([:toggle_ghost])
+  fly_both(tab, edit twin, 130)
+  before = tab.screen()
+  for point in [xy(0.0, -1.0), xy(1.7, -2.8)] {
+    place = ghost_world(twin).booster.pose.to_world(point)
+    expect part_at(ghost_world(twin), place) is not none
+    (x, y) = pixel_of(tab, place.x, place.y)
+    tab.finger_down(css("#stage"), x, y)
+    tab.finger_up()
+    wait(200ms)
+    expect tab.screen() == before
+  }
 }

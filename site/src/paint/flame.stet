@@ -7,6 +7,14 @@ import ../vector { Vector, xy }
 import ./strokes { Pen, disc, fill, glow, ink, line, polygon, stroke, within }
 
 pub const nozzle_length = 0.6
+
+pub const nozzle = [
+  xy(-0.2, 0.1),
+  xy(0.2, 0.1),
+  xy(0.42, -nozzle_length),
+  xy(-0.42, -nozzle_length),
+]
+
 const full_flame = 4.6
 const fan_radius = 2.5
 
@@ -14,14 +22,15 @@ const fan_radius = 2.5
 pub fn engine(pen: Pen, engine: Engine, room: F64, seconds: F64) {
   if engine.is_lit { swivel_limits(pen, engine) }
   within(pen, Pose { angle: engine.swivel.to_radians() }, () => {
-    if engine.is_lit { flame(pen, min(length_of(engine), room + 0.8), seconds) }
-    mouth = -nozzle_length
-    polygon(pen, [xy(-0.2, 0.1), xy(0.2, 0.1), xy(0.42, mouth), xy(-0.42, mouth)], "#6d6b8d")
+    if engine.is_lit { flame(pen, length_of(engine, room), seconds) }
+    polygon(pen, nozzle, "#6d6b8d")
     stroke(pen, 0.06, ink)
   })
 }
 
-pub fn length_of(engine: Engine) -> F64 { full_flame * engine.throttle / 100.0 }
+pub fn length_of(engine: Engine, room: F64) -> F64 {
+  min(full_flame * engine.throttle / 100.0, room + 0.8)
+}
 
 // A fan shows how far the nozzle can swing, and an edge turns red when it's reached.
 fn swivel_limits(pen: Pen, engine: Engine) {
@@ -37,15 +46,19 @@ fn swivel_limits(pen: Pen, engine: Engine) {
   }
 }
 
+pub fn flicker_at(seconds: F64) -> F64 {
+  1.0 + 0.05 * (seconds * 47.0).sin() + 0.04 * (seconds * 71.0).sin()
+}
+
 fn flame(pen: Pen, length: F64, seconds: F64) {
-  flicker = 1.0 + 0.05 * (seconds * 47.0).sin() + 0.04 * (seconds * 71.0).sin()
+  flicker = flicker_at(seconds)
   glow(pen, xy(0.0, -nozzle_length - 0.3 * length), 1.0 + 0.6 * length, "255 180 90", 0.45)
   tongue(pen, 0.44, length * flicker, "#ff5f2e")
   tongue(pen, 0.33, 0.76 * length * flicker, "#ffc247")
   tongue(pen, 0.2, 0.48 * length * (2.0 - flicker), "#fffbea")
 }
 
-fn tongue(pen: Pen, width: F64, length: F64, color: Str) {
+pub fn tongue(pen: Pen, width: F64, length: F64, color: Str) {
   (top, tip) = (-nozzle_length, -nozzle_length - length)
   pen.begin_path()
   pen.move_to(-0.85 * width, top)

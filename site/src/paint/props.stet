@@ -7,19 +7,26 @@ import ../vector { Vector, xy }
 import ../weight { Weight, cord_length, radius }
 import ./strokes { Pen, circle, cream, disc, gold, ink, label, line, polygon, stroke, within }
 
-pub fn weight(pen: Pen, hanging: Weight, rocket: Pose) {
+pub const weight_outline = [xy(-0.3, 0.3), xy(0.3, 0.3), xy(0.5, -radius), xy(-0.5, -radius)]
+
+// The two ends of the weight's cord, and how the weight hangs from it.
+pub fn rigging(hanging: Weight, rocket: Pose) -> (List<Vector>, Pose) {
   foot = rocket.to_world(booster.foot(hanging.side) + xy(0.0, 0.12))
   cord = foot - hanging.bob.position
 
   // It lines up with its cord as that goes taut, and otherwise it sits level.
   tautness = ((cord.length() - cord_length + 0.1) / 0.2).clamp(0.0, 1.0)
   pose = Pose { position: hanging.bob.position, angle: tautness * (-cord.x).atan2(cord.y.abs()) }
-  line(pen, [foot, pose.to_world(xy(0.0, radius + 0.15))], 0.06, cream)
+  ([foot, pose.to_world(xy(0.0, radius + 0.15))], pose)
+}
+
+pub fn weight(pen: Pen, hanging: Weight, rocket: Pose) {
+  (cord, pose) = rigging(hanging, rocket)
+  line(pen, cord, 0.06, cream)
   within(pen, pose, () => {
     circle(pen, xy(0.0, radius), 0.15)
     stroke(pen, 0.08, ink)
-    outline = [xy(-0.3, 0.3), xy(0.3, 0.3), xy(0.5, -radius), xy(-0.5, -radius)]
-    polygon(pen, outline, "#4b4870")
+    polygon(pen, weight_outline, "#4b4870")
     stroke(pen, 0.06, ink)
     label(pen, "OOF", xy(0.0, -0.07), 0.28, cream)
   })

@@ -9,18 +9,13 @@ import ./strokes {
 }
 
 const outline_width = 0.06
-const window_center = xy(0.0, -0.15)
-const window_size = xy(1.36, 2.4)
+pub const window_center = xy(0.0, -0.15)
+pub const window_size = xy(1.36, 2.4)
 
 pub fn leg(pen: Pen, side: Side, is_down: Bool) {
   pen.save()
   pen.scale(side.sign, 1)
-  pen.begin_path()
-  pen.move_to(0.8, -0.5)
-  pen.bezier_curve_to(1.6, -1.0, 1.9, -1.9, 1.76, -2.95)
-  pen.line_to(1.6, -2.95)
-  pen.bezier_curve_to(1.45, -2.3, 1.1, -1.95, 0.6, -1.9)
-  pen.close_path()
+  trace_right_fin(pen)
   fill(pen, if side == :left { red } else { "#c93740" })
   stroke(pen, outline_width, ink)
 
@@ -29,6 +24,15 @@ pub fn leg(pen: Pen, side: Side, is_down: Bool) {
   slab(pen, sole + xy(0.0, 0.15), xy(0.66, 0.22), 0.1, if is_down { mint } else { cream })
   stroke(pen, outline_width, ink)
   pen.restore()
+}
+
+pub fn trace_right_fin(pen: Pen) {
+  pen.begin_path()
+  pen.move_to(0.8, -0.5)
+  pen.bezier_curve_to(1.6, -1.0, 1.9, -1.9, 1.76, -2.95)
+  pen.line_to(1.6, -2.95)
+  pen.bezier_curve_to(1.45, -2.3, 1.1, -1.95, 0.6, -1.9)
+  pen.close_path()
 }
 
 pub fn hull(pen: Pen) {
@@ -53,7 +57,7 @@ pub fn hull(pen: Pen) {
   stroke(pen, outline_width, ink)
 }
 
-fn trace_hull(pen: Pen) {
+pub fn trace_hull(pen: Pen) {
   pen.begin_path()
   pen.move_to(-0.6, -2.15)
   pen.bezier_curve_to(-1.15, -0.9, -1.2, 2.1, booster.nose.x, booster.nose.y)
@@ -70,10 +74,7 @@ pub fn tank(pen: Pen, slosh: F64, baffles: Baffles, seconds: F64) {
   polygon(pen, surface + [xy(0.7, -1.4), xy(-0.7, -1.4)], mint)
   line(pen, surface, 0.07, "#d9fff4")
   for index in 0..5 { bubble(pen, index, slosh, seconds) }
-  for index in 1..=baffles {
-    baffle(pen, window_size.x * (F64(index) / F64(baffles + 1) - 0.5))
-  }
-
+  for x in baffle_places(baffles) { baffle(pen, x) }
   line(pen, [xy(-0.52, -0.7), xy(-0.52, 0.6)], 0.07, "rgb(255 255 255 / 0.3)")
   pen.restore()
 
@@ -82,7 +83,7 @@ pub fn tank(pen: Pen, slosh: F64, baffles: Baffles, seconds: F64) {
 }
 
 // The fuel heaps up on the side that it has moved to, and ripples more the further it has gone.
-fn fuel_surface(slosh: F64, seconds: F64) -> List<Vector> {
+pub fn fuel_surface(slosh: F64, seconds: F64) -> List<Vector> {
   heap = (1.5 * slosh / slosh_room).tanh() * 0.85
   List.filled_by(17, index => {
     across = F64(index) / 8.0 - 1.0
@@ -95,6 +96,10 @@ fn bubble(pen: Pen, index: Int, slosh: F64, seconds: F64) {
   rise = (seconds * 0.3 + F64(index) * 0.37).floor_mod(1.0)
   at = xy(0.22 * F64(index - 2) + 0.5 * slosh * rise, -1.35 + 0.8 * rise)
   disc(pen, at, 0.055 * (rise * pi).sin().abs(), "#d9fff4")
+}
+
+pub fn baffle_places(baffles: Baffles) -> List<F64> {
+  List.filled_by(baffles, index => window_size.x * (F64(index + 1) / F64(baffles + 1) - 0.5))
 }
 
 fn baffle(pen: Pen, x: F64) {

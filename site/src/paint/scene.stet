@@ -10,6 +10,7 @@ import ../world { World }
 import ./deck
 import ./face
 import ./flame
+import ./ghost { Apparition }
 import ./strokes { Pen, within }
 import ./props
 import ./rocket
@@ -25,16 +26,28 @@ pub fn aim(pen: Pen, camera: Camera, sharpness: F64) {
 }
 
 // `world` is the flight's, moved on to the very moment of this frame.
-pub fn paint(pen: Pen, frame: Frame, flight: Flight, world: World, air: [Speck]) {
+pub fn paint(
+  pen: Pen,
+  frame: Frame,
+  flight: Flight,
+  world: World,
+  air: [Speck],
+  rival: Apparition?,
+) {
   scenery.sky(pen, frame, world.sea.seconds)
   scenery.far_sea(pen, frame, world.sea)
   within(pen, world.barge.pose, () => deck.cargo(pen, world.sea.seconds))
   specks.smoke(pen, air)
+  if rival is some(seen) { ghost.body(pen, seen) }
   within(pen, world.booster.pose, () => paint_booster(pen, flight, world))
+  if rival is some(seen) { ghost.faintly(pen, () => ghost.body(pen, seen)) }
   within(pen, world.barge.pose, () => deck.hull(pen, flight.plan.phase != :hovering))
+  if rival is some(seen) { ghost.weight(pen, seen.world) }
   if world.weight is some(weight) { props.weight(pen, weight, world.booster.pose) }
+  if rival is some(seen) { ghost.faintly(pen, () => ghost.weight(pen, seen.world)) }
   scenery.near_sea(pen, frame, world.sea)
   specks.others(pen, air)
+  if rival is some(seen) { ghost.tether(pen, seen.world) }
   if world.tether is some(tether) { props.tether(pen, tether, world.booster.pose) }
 }
 
