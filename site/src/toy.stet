@@ -58,7 +58,7 @@ fn step() {
   current.step()
   event = event_of(before, current.flight)
   @log.record(current.flight, event)
-  @history.record(current.flight)
+  @history.record(current.race)
   @air.step(current.flight)
   if event is some(news) { announce(news) }
   if current.flight.world.has_wet_foot() { say(remarks.on_wet_foot) }
@@ -124,7 +124,11 @@ pub fn fit_baffles(baffles: Baffles) {
   current.allow(:fit_baffles(baffles))
 }
 
-pub fn toggle_ghost() { current.choose(:toggle_ghost) }
+pub fn toggle_ghost() {
+  current.choose(:toggle_ghost)
+  @history.forget_ghost()
+}
+
 pub fn fit_ghost(baffles: Baffles) { current.choose(:fit_ghost(baffles)) }
 pub fn set_weather(weather: Weather) { current.allow(:set_weather(weather)) }
 pub fn toggle_pause() { @is_paused = not @is_paused }

@@ -1,11 +1,11 @@
 import ./mischief
 
 fn traced(steps: Int) -> Trace {
-  var flight = Flight(0, :glassy), trace = Trace()
-  mischief.nose_poke(:right).inflict_on(edit flight)
+  var race = Race(Flight(0, :glassy)), trace = Trace()
+  race.play(:both(:pester(mischief.nose_poke(:right))))
   for _ in 0..steps {
-    flight.step()
-    trace.record(flight)
+    race.play(:both(:step))
+    trace.record(race)
   }
 
   trace

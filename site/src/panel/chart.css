@@ -7,7 +7,9 @@ polyline { stroke: currentColor; stroke-width: 2; stroke-linejoin: round }
 
 .swivel { color: var(--gold) }
 .slosh { color: var(--mint) }
+.ghost-slosh { color: var(--ghost); stroke-dasharray: 5 4 }
 
 figcaption { display: flex; flex-wrap: wrap; gap: 0 0.9rem; margin-top: 0.3rem; font-size: 0.72rem; color: var(--dim) }
 figcaption :is(.swivel, .slosh)::before { content: "━ " }
+figcaption .ghost-slosh::before { content: "╍ " }
 .span { margin-left: auto }

@@ -1,8 +1,11 @@
 // A strip chart of the nozzle and the fuel, which shows one chasing the other.
+import ../current
 import ../toy
 import ../trace { samples_kept, seconds_kept }
 
 pub view Chart() {
+  live has_ghost = current.race.ghost is not none
+
   <figure>
     <svg
       viewBox="0 -22 {samples_kept} 44"
@@ -13,10 +16,14 @@ pub view Chart() {
       for y in [-20, 0, 20] { <line x1="0" x2={samples_kept} y1={y} y2={y}/> }
       <polyline class="swivel" points={toy.history.line(sample => sample.swivel)}/>
       <polyline class="slosh" points={toy.history.line(sample => sample.slosh)}/>
+      if @has_ghost {
+        <polyline class="ghost-slosh" points={toy.history.line(sample => sample.ghost_slosh)}/>
+      }
     </svg>
     <figcaption>
       <span class="swivel">"Swivel"</span>
       <span class="slosh">"Fuel slosh"</span>
+      if @has_ghost { <span class="ghost-slosh">"Ghost’s slosh"</span> }
       <span class="span">"last {seconds_kept} seconds"</span>
     </figcaption>
   </figure>

@@ -1,5 +1,5 @@
 import test_tabs { BrowserTab, css, wait }
-import ../visitor { open_toy }
+import ../visitor { open_paused_toy, open_toy }
 
 with test_tabs
 
@@ -13,4 +13,26 @@ test "the chart draws the nozzle at its left stop, and the fuel still on its way
   wait(300ms)
   expect heights(tab, "swivel")[..2] == ["15.0", "20.0"]
   expect heights(tab, "slosh")[1].to_float() is some(height) and 2.0 < height < 12.0
+}
+
+test "the ghost's slosh has a line of its own, which goes when the ghost does" {
+  tab = open_paused_toy()
+  for key in ["g", "p"] { tab.press(key) }
+
+  // The ghost's three baffles make it the twin of this one's booster.
+  baffled = open_paused_toy()
+  for button in ["3 baffles", "Pause"] { baffled.click(button) }
+  wait(2s)
+  expect heights(tab, "ghost-slosh") == heights(baffled, "slosh")
+  expect heights(tab, "ghost-slosh") != heights(tab, "slosh")
+  expect tab.texts(css("figcaption .ghost-slosh")) == ["Ghost’s slosh"]
+
+  tab.press("g")
+  expect tab.count(css(".ghost-slosh")) == 0
+
+  // A new ghost's line begins where that ghost did, and ends at the right edge with the others.
+  tab.press("g")
+  wait(100ms)
+  points = tab.attribute(css("polyline.ghost-slosh"), "points") else panic("there's no line")
+  expect points.split(' ').list().map(point => Text(point.cut(',').0)) == ["119", "120"]
 }
