@@ -32,6 +32,19 @@ body { background: var(--night) }
 #stage[data-cursor="over"] { cursor: grab }
 #stage[data-cursor="holding"] { cursor: grabbing }
 
+#ghost-arrow {
+  position: absolute;
+  z-index: 1;
+  width: 32px;
+  height: 32px;
+  translate: -50% -50%;
+  fill: var(--ghost);
+  stroke: var(--night);
+  stroke-width: 2;
+  stroke-linejoin: round;
+  pointer-events: none;
+}
+
 .scene header { position: absolute; top: 1.25rem; left: 1.5rem; pointer-events: none }
 
 h1 { font-size: clamp(1.25rem, 2.5vw, 2.25rem); font-weight: 800; line-height: 1.05 }

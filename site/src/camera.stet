@@ -50,3 +50,22 @@ pub fn Camera.visible(self) -> Frame {
   (top_left, bottom_right) = (@to_world(Vector {}), @to_world(xy(@width, @height)))
   Frame { left: top_left.x, right: bottom_right.x, bottom: bottom_right.y, top: top_left.y }
 }
+
+// `degrees` run clockwise from pointing right, as they do in CSS.
+pub data Arrow { pixel: Vector, degrees: F64 }
+
+// An arrow's middle is this many pixels in from the edge, so that all of it shows.
+const arrow_inset = 18.0
+
+// The arrow at the nearest edge that points to this place, if that's out of the picture.
+pub fn Camera.arrow_to(self, place: Vector) -> Arrow? {
+  target = @origin + xy(place.x, -place.y) * @pixels_per_meter
+  if 0.0 <= target.x <= @width and 0.0 <= target.y <= @height { return none }
+  pixel = xy(
+    min(max(target.x, arrow_inset), @width - arrow_inset),
+    min(max(target.y, arrow_inset), @height - arrow_inset),
+  )
+
+  way = target - pixel
+  Arrow { pixel, degrees: way.y.atan2(way.x).to_degrees() }
+}

@@ -17,3 +17,13 @@ test "the frame keeps up with a booster that's moving fast" {
     expect frame.right > rocket.position.x + 3.7
   }
 }
+
+test "an arrow at the nearest edge points to whatever is out of the picture" {
+  // This has 20 pixels to a meter, and shows from -7.5 to 7.5 across and from -2 to 13 up.
+  view = Camera(home, 300.0, 300.0)
+  expect [xy(7.5, 13.0), xy(-7.5, -2.0), xy(0.0, 7.0)].all(place => view.arrow_to(place) is none)
+  expect view.arrow_to(xy(7.6, 8.0)) == Arrow { pixel: xy(282.0, 100.0), degrees: 0.0 }
+  expect view.arrow_to(xy(-40.0, 3.0)) == Arrow { pixel: xy(18.0, 200.0), degrees: 180.0 }
+  expect view.arrow_to(xy(0.0, -2.1)) == Arrow { pixel: xy(150.0, 282.0), degrees: 90.0 }
+  expect view.arrow_to(xy(17.5, 23.0)) == Arrow { pixel: xy(282.0, 18.0), degrees: -45.0 }
+}

@@ -1,6 +1,6 @@
 // The canvas, and the loop that keeps it moving.
 import browser
-import ./camera { Camera }
+import ./camera { Arrow, Camera }
 import ./current
 import ./paint/ghost { Apparition }
 import ./paint/notes
@@ -10,6 +10,8 @@ import ./toy
 
 // A hidden tab gets no frames, so a longer gap than this counts as this long.
 const longest_frame_ms = 100.0
+
+var ghost_arrow: Arrow? = none
 
 pub view Stage() {
   live quote = if toy.remark is some(text) { " It says: {text}" } else { "" }
@@ -25,6 +27,20 @@ pub view Stage() {
     on.pointercancel={pointer.cancel(event)}
     on.mount={await animate(element)}
   ></canvas>
+
+  // It isn't on the canvas, where the tools or the card could hide it.
+  if @ghost_arrow is some(arrow) {
+    <svg
+      id="ghost-arrow"
+      viewBox="-16 -16 32 32"
+      role="img"
+      aria-label="The ghost is out of the picture"
+      style.left="{arrow.pixel.x.round()}px"
+      style.top="{arrow.pixel.y.round()}px"
+    >
+      <polygon points="14,0 -9,11 -4,0 -9,-11" transform="rotate({arrow.degrees.round()})"/>
+    </svg>
+  }
 }
 
 fn animate(canvas: HTMLCanvasElement) {
@@ -53,6 +69,12 @@ fn paint(canvas: HTMLCanvasElement, pen: CanvasRenderingContext2D, camera: Camer
     world: it.flight.world.glimpse(toy.spare_seconds),
     engine: it.flight.engine,
   })
+
+  @ghost_arrow = if rival is some(seen) {
+    camera.arrow_to(seen.world.booster.pose.position)
+  } else {
+    none
+  }
 
   scene.aim(pen, camera, sharpness)
   scene.paint(pen, camera.visible(), current.flight, world, toy.air.specks, rival)
