@@ -66,9 +66,10 @@ aside section + section { border-top: 1px solid var(--line) }
 .toasts { --toasts-inset: auto 1.15rem 0.75rem auto; width: 15.5rem }
 .toast { border: 1px solid var(--mint); color: var(--mint); background: var(--night) }
 
-/* On a small screen the scene leaves room for the buttons and three gauges, and the rest scrolls. */
+/* On a small screen the scene leaves room for the buttons, three gauges and the scoreboard, and the
+   rest scrolls. It does so with the ghost off too, since the scene's size has a say in a drag. */
 @media (max-width: 56rem), (max-height: 30rem) {
-  :root { --scene-height: max(min(62svh, 100svh - 16.5rem), 19rem) }
+  :root { --scene-height: max(min(62svh, 100svh - 20.5rem), 19rem) }
   .toy { grid-template: "scene" var(--scene-height) "dock" auto "panel" auto / minmax(0, 1fr); height: auto }
   .scene header { top: 0.8rem; left: 1rem }
   h1 + p { display: none }
@@ -99,7 +100,7 @@ aside section + section { border-top: 1px solid var(--line) }
 
 /* An upright phone needs enough sky for the landing card, above a booster that's standing. */
 @media (max-width: 30rem) and (orientation: portrait) {
-  :root { --scene-height: max(min(62svh, 100svh - 16.5rem), 70vw + 9.8rem) }
+  :root { --scene-height: max(min(62svh, 100svh - 20.5rem), 70vw + 9.8rem) }
 }
 
 /* A phone that's held sideways has the panel beside the scene, and the buttons under both. */

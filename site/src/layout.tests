@@ -4,7 +4,9 @@ import ./barge
 import ./camera { Frame }
 import ./sea { Sea }
 import ./vector { Vector, xy }
-import ./visitor { comes_to, open_landed_toy, open_toy, pixel_of }
+import ./visitor {
+  comes_to, comes_to_verdict, open_landed_toy, open_paused_toy, open_toy, pixel_of,
+}
 
 with test_tabs
 
@@ -25,7 +27,7 @@ fn holds(outer: BoundingBox, inner: BoundingBox) -> Bool {
 
 fn expect_all_in_view(tab: BrowserTab, width: Int, height: Int) {
   window = BoundingBox { x: 0.0, y: 0.0, width: F64(width), height: F64(height) }
-  for box in tab.bounding_boxes(css("#stage, .tools button, .dock button")) {
+  for box in tab.bounding_boxes(css("#stage, .tools button, .dock button, .ghost-switch")) {
     expect holds(window, box)
   }
 
@@ -168,4 +170,51 @@ test "nor do they when a phone has been scrolled, with or without the help" {
   wait(300ms)
   close = tab.bounding_box("Close")
   expect not tab.bounding_boxes(css(".toast")).any(notice => notice.overlaps(close))
+}
+
+fn expect_scoreboard_clear(tab: BrowserTab, width: Int, height: Int) {
+  expect_all_in_view(tab, width, height)
+  board = tab.bounding_box(css("#scoreboard"))
+  window = BoundingBox { x: 0.0, y: 0.0, width: F64(width), height: F64(height) }
+  expect holds(window, board) and holds(tab.bounding_box(css("aside")), board)
+  expect not tab.overflows_horizontally(css("#scoreboard, #verdict"))
+  parts = tab.bounding_boxes(css(".racer > *, #verdict"))
+  expect parts.size == 9
+  for index, part in parts {
+    expect holds(board, part) and not parts[..index].any(other => other.overlaps(part))
+  }
+
+  // The deck and the booster are on the stage.
+  others = tab.bounding_boxes(css("button, .landing, .toast, #stage"))
+  expect not others.any(other => other.overlaps(board))
+}
+
+test "on every screen, the scoreboard is in view and clear of the rest, and moves no scenery" {
+  set_time_limit(120s)
+  tab = open_praised_toy()
+  scenes = screens.map(((width, height)) => {
+    tab.resize(width, height)
+    tab.bounding_box(css("#stage"))
+  })
+
+  for key in ["g", "right"] { tab.press(key) }
+  wait(500ms)
+  expect_notices_clear_everywhere(tab, 3)
+  for index, (width, height) in screens {
+    tab.resize(width, height)
+    expect_scoreboard_clear(tab, width, height)
+    expect tab.bounding_box(css("#stage")) == scenes[index]
+  }
+}
+
+test "on every screen, the verdict and the card can be seen together" {
+  set_time_limit(120s)
+  tab = open_paused_toy()
+  for button in ["3 baffles", "Ghost", "1 baffle for the ghost", "Pause"] { tab.click(button) }
+  expect comes_to_verdict(tab) == "Booster wins by 3.7 s"
+  for (width, height) in screens {
+    tab.resize(width, height)
+    expect_scoreboard_clear(tab, width, height)
+    expect holds(tab.bounding_box(css("#stage")), tab.bounding_box(css(".landing")))
+  }
 }

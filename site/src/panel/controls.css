@@ -58,3 +58,9 @@ button[aria-pressed="true"] { border-color: var(--gold); color: var(--night); ba
   .dock { column-gap: 0.4rem; justify-content: space-evenly; padding: 0.45rem 0 0.6rem }
   .dock button { min-width: min(2.5rem, 4.7vw) }
 }
+
+@media (min-width: 40rem) and (max-height: 30rem) {
+  .ghost-switch { flex-direction: row; gap: 0.4rem }
+  .ghost-switch, .ghost-baffles button { min-width: 1.6rem; height: 2rem; min-height: 0 }
+  .ghost-baffles span { font-size: 0.65rem; letter-spacing: 0; text-transform: none }
+}

@@ -22,3 +22,15 @@ p { margin: 0 }
 
 /* Its line is kept for it, so that nothing moves when it comes. */
 #verdict { height: 1lh; font-weight: 800; text-align: center; color: var(--gold) }
+
+@media (max-width: 56rem), (max-height: 30rem) {
+  #race { padding: 0 }
+}
+
+/* The panel is narrow here, so the button goes above, and each racer takes two lines. */
+@media (min-width: 40rem) and (max-height: 30rem) {
+  #race { grid-template-columns: minmax(0, 1fr); row-gap: 0.2rem }
+  #scoreboard { grid-template-columns: auto 1fr; padding-inline: 0.3rem; font-size: 0.72rem; line-height: 0.875rem }
+  .racer span:not(.stopwatch) { order: 1 }
+  .racer .phase { text-align: right }
+}

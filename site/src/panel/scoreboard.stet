@@ -31,7 +31,7 @@ view Racer(id: Literal, name: Str, flight: Flight, steps: Size) {
   <p id={id} class="racer">
     <b>{name}</b>
     <span>{flight.world.tank.baffles.with_noun("baffle", "baffles")}</span>
-    <span>{flight.plan.phase.name}</span>
+    <span class="phase">{flight.plan.phase.name}</span>
     <span class="stopwatch">{words.time_of(steps)}</span>
   </p>
 }
