@@ -1,5 +1,5 @@
 // What the player has to be able to see and press, on screens of many sizes.
-import test_tabs { BoundingBox, BrowserTab, css, wait }
+import test_tabs { BoundingBox, BrowserTab, TestColor, css, wait }
 import ./barge
 import ./camera { Frame }
 import ./sea { Sea }
@@ -216,5 +216,53 @@ test "on every screen, the verdict and the card can be seen together" {
     tab.resize(width, height)
     expect_scoreboard_clear(tab, width, height)
     expect holds(tab.bounding_box(css("#stage")), tab.bounding_box(css(".landing")))
+  }
+}
+
+const bubble_color = TestColor { r: 62, g: 230, b: 193, a: 255 }
+
+// Finds the bubble in the picture, by following its color out from a point of its margin.
+fn bubble_of(tab: BrowserTab, text: Str) -> BoundingBox {
+  (middle, nose) = pixel_of(tab, 0.0, 7.8)
+  width = 8.0 * F64(text.char_count()) + 32.0
+  for column in [middle + 110.0, middle - 110.0] {
+    for row in -8..=8 {
+      y = nose + 6.0 * F64(row)
+      if not is_bubble(tab, column, y) { continue }
+      var top = y, left = column
+      while is_bubble(tab, column, top - 1.0) { top -= 1.0 }
+      while is_bubble(tab, left - 4.0, top + 3.0) { left -= 4.0 }
+
+      // Three pixels down, its round end is about six pixels in.
+      return BoundingBox { x: left - 8.0, y: top, width, height: 28.0 }
+    }
+  }
+
+  panic("there's no bubble")
+}
+
+fn is_bubble(tab: BrowserTab, x: F64, y: F64) -> Bool {
+  tab.color_at(css("#stage"), x, y) == bubble_color
+}
+
+test "on every screen, the card, the title and the tools leave the speech bubble whole" {
+  set_time_limit(240s)
+  tab = open_paused_toy(has_touch_screen: true)
+  for button in ["3 baffles", "Ghost", "1 baffle for the ghost", "Pause"] { tab.click(button) }
+  expect comes_to(tab, "Landed")
+  tab.press("p")
+
+  // The second is the longest remark, and comes with the tallest card.
+  for (baffles, text) in [("3 baffles", "Still upright."), ("0 baffles", "I needed those!")] {
+    tab.click(baffles)
+    expect tab.name_of(css("#stage")).ends_with(text)
+    for (width, height) in screens {
+      tab.resize(width, height)
+      wait(100ms)
+      bubble = bubble_of(tab, text)
+      expect holds(tab.bounding_box(css("#stage")), bubble)
+      covers = tab.bounding_boxes(css(".landing, .scene header, .tools, .toast"))
+      expect not covers.any(cover => cover.overlaps(bubble))
+    }
   }
 }

@@ -1,12 +1,14 @@
 // The canvas, and the loop that keeps it moving.
 import browser
-import ./camera { Arrow, Camera }
+import page
+import ./camera { Arrow, Camera, Frame }
 import ./current
 import ./paint/ghost { Apparition }
 import ./paint/notes
 import ./paint/scene
 import ./pointer
 import ./toy
+import ./vector { xy }
 
 // A hidden tab gets no frames, so a longer gap than this counts as this long.
 const longest_frame_ms = 100.0
@@ -57,6 +59,9 @@ fn animate(canvas: HTMLCanvasElement) {
     now = await Window.next_frame()
     toy.advance(min(now - last_frame, longest_frame_ms) / 1000.0)
     last_frame = now
+
+    // The speech bubble goes by where the card is, which may have only just appeared.
+    await next_draw()
   }
 }
 
@@ -79,7 +84,15 @@ fn paint(canvas: HTMLCanvasElement, pen: CanvasRenderingContext2D, camera: Camer
   scene.aim(pen, camera, sharpness)
   scene.paint(pen, camera.visible(), current.flight, world, toy.air.specks, rival)
   notes.hints(pen, camera, toy.untried, world.booster.pose, world.sea.seconds)
-  if toy.remark is some(text) { notes.speech(pen, camera, text, world.booster.pose) }
+  if toy.remark is some(text) { notes.speech(pen, camera, text, world.booster.pose, under_card(camera)) }
+}
+
+// The style sheet places the card, so this asks the page where it is.
+fn under_card(camera: Camera) -> Frame? {
+  (card, stage) = (try page.rect(".landing"), try page.rect("#stage"))
+  corner = xy(card.x - stage.x, card.y - stage.y)
+  (near, far) = (camera.to_world(corner), camera.to_world(corner + xy(card.width, card.height)))
+  Frame { left: near.x, right: far.x, bottom: far.y, top: near.y }
 }
 
 // Setting a canvas's size is slow, even if it's the size that it had.

@@ -2,7 +2,7 @@
 import browser
 import ../body { Pose }
 import ../booster
-import ../camera { Camera }
+import ../camera { Camera, Frame }
 import ../mischief { Kind }
 import ../vector { Vector, xy }
 import ./strokes { Pen, circle, cream, ink, label, line, mint, polygon, slab, stroke }
@@ -31,14 +31,32 @@ pub fn hints(pen: Pen, camera: Camera, untried: [Kind], rocket: Pose, seconds: F
   }
 }
 
-// The bubble is on the right, unless the booster has strayed that way.
-pub fn speech(pen: Pen, camera: Camera, text: Str, rocket: Pose) {
-  way = if rocket.position.x > 3.5 { -1.0 } else { 1.0 }
-  pill = Pill(camera, text, rocket.position + xy(1.5 * way, 3.7), way)
+// `card` is the part of the world that the landing card hides.
+pub fn speech(pen: Pen, camera: Camera, text: Str, rocket: Pose, card: Frame?) {
+  (pill, way) = bubble(camera, text, rocket, card)
   root = pill.center - xy(0.25 * way * pill.size.x, 0.0)
   spread = xy(0.35 * pill.size.y, 0.0)
   polygon(pen, [rocket.to_world(xy(0.75 * way, 1.9)), root - spread, root + spread], mint)
   pill.paint(pen, mint)
+}
+
+// The bubble is on the right, unless the booster has strayed that way or the card is there.
+fn bubble(camera: Camera, text: Str, rocket: Pose, card: Frame?) -> (Pill, F64) {
+  pixel = 1.0 / camera.pixels_per_meter
+  middle = camera.to_world(xy(camera.width / 2.0, 0.0)).x
+  if card is some(beside) and beside.left > middle {
+    // On this side it has to clear the hint about the nose.
+    start = rocket.position + xy(-1.5, max(3.7, 2.5 + 30.0 * pixel))
+    return (Pill(camera, text, xy(min(start.x, beside.left - 4.0 * pixel), start.y), -1.0), -1.0)
+  }
+
+  way = if rocket.position.x > 3.5 { -1.0 } else { 1.0 }
+  var pill = Pill(camera, text, rocket.position + xy(1.5 * way, 3.7), way)
+  if card is some(above) and above.bottom > rocket.position.y {
+    pill.center.y = min(pill.center.y, above.bottom - pill.size.y / 2.0 - 4.0 * pixel)
+  }
+
+  (pill, way)
 }
 
 // A pill keeps its size on the screen, however far the camera pulls back.
