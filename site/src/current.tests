@@ -9,6 +9,7 @@ test "the page flies just as a flight does that's given the same deeds and nothi
   var twin = Flight(0, :rolling), steps = 0
   twin.poke(xy(0.0, 3.7), xy(7.0, 0.0))
   tab = open_toy()
+  ghost_keys: List<Text> = each([], ["g", "shift+g"])
   for (button, move) in [
     ("2 baffles", Move.fit_baffles(2)),
     ("Left", :pester(:hang(:left))),
@@ -16,6 +17,8 @@ test "the page flies just as a flight does that's given the same deeds and nothi
     ("Poke left", :pester(:poke(xy(0.0, 3.7), xy(-7.0, 0.0)))),
     ("None", :pester(:hang(none))),
   ] {
+    // The ghost comes and goes and changes its tank, and the twin hears nothing of that.
+    for key in ghost_keys { tab.press(key) }
     tab.click(button)
     move.make(edit twin)
     wait(1s)

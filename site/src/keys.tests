@@ -56,6 +56,14 @@ test "the help says what baffles are worth with the weight on" {
   expect tab.has_text(css("dialog"), "weight on, three of them cut the wait by a third or more")
 }
 
+test "the help explains the ghost, and lists its keys" {
+  tab = open_toy()
+  tab.press("?")
+  expect tab.has_text(css("dialog"), "Each stopwatch runs while its own engine is lit.")
+  expect tab.has_text(css("dl.shortcuts"), "Ghost on or off")
+  expect tab.has_text(css("dl.shortcuts"), "Change the ghost’s baffles")
+}
+
 test "the help's settling times are the ones that the toy takes" {
   set_time_limit(120s)
   tab = open_toy()

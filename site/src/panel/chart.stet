@@ -23,7 +23,7 @@ pub view Chart() {
     <figcaption>
       <span class="swivel">"Swivel"</span>
       <span class="slosh">"Fuel slosh"</span>
-      if @has_ghost { <span class="ghost-slosh">"Ghost’s slosh"</span> }
+      if @has_ghost { <span class="ghost-slosh">"Ghost"</span> }
       <span class="span">"last {seconds_kept} seconds"</span>
     </figcaption>
   </figure>

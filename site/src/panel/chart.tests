@@ -25,7 +25,7 @@ test "the ghost's slosh has a line of its own, which goes when the ghost does" {
   wait(2s)
   expect heights(tab, "ghost-slosh") == heights(baffled, "slosh")
   expect heights(tab, "ghost-slosh") != heights(tab, "slosh")
-  expect tab.texts(css("figcaption .ghost-slosh")) == ["Ghost’s slosh"]
+  expect tab.texts(css("figcaption .ghost-slosh")) == ["Ghost"]
 
   tab.press("g")
   expect tab.count(css(".ghost-slosh")) == 0

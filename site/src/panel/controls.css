@@ -61,6 +61,6 @@ button[aria-pressed="true"] { border-color: var(--gold); color: var(--night); ba
 
 @media (min-width: 40rem) and (max-height: 30rem) {
   .ghost-switch { flex-direction: row; gap: 0.4rem }
-  .ghost-switch, .ghost-baffles button { min-width: 1.6rem; height: 2rem; min-height: 0 }
+  .ghost-switch, .ghost-baffles button { min-width: 1.6rem; height: 2rem; min-height: 0; padding: 0 }
   .ghost-baffles span { font-size: 0.65rem; letter-spacing: 0; text-transform: none }
 }

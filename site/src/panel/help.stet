@@ -31,6 +31,18 @@ pub view Help() {
         "long one poke holds off the landing."
       </p>
       <SettlingTimes/>
+      <h3>"Race a ghost"</h3>
+      <p>
+        "The Ghost button starts a see-through copy of the booster with a different tank, which "
+        "suffers all that you do and flies by the same rules. It starts afresh when you change "
+        "either one’s baffles, and at Launch again. An arrow points to it if it leaves the "
+        "picture, and its slosh is the chart’s dashed line."
+      </p>
+      <p>
+        "Each stopwatch runs while its own engine is lit. Both go back to zero when the ghost "
+        "starts, at each poke and when you move the weight, and wait while the elastic is on. Once "
+        "both engines are off, the lower time wins."
+      </p>
       <h3>"Keys"</h3>
       <shortcuts.Sheet commands={keys.commands}/>
     </dialog.Dialog>
