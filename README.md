@@ -44,9 +44,6 @@ all that you do to the first. It's off when the page opens.
 - **The verdict** shows while both engines are off, unless both stopwatches read 0.0. The lower
   reading wins, by the difference of the two that are shown, and equal ones are a dead heat.
 
-The ghost never changes the booster's flight. With the same baffles it stays exactly on the booster.
-The three rules below hold for both.
-
 ## The rules, and what's proved
 
 **1. The autopilot acts only through its engine, within the limits shown.**
@@ -91,21 +88,38 @@ into it, since the deck gives, and only between the deck's ends.
 - *Only tested:* working out where a foot is from the booster's and the barge's poses, and that a
   landing gets both feet down and keeps them there.
 
+**The ghost keeps all three, never changes the booster's flight, and races fairly.**
+
+- *Proved:* the ghost starts as a copy in all but its baffles, at just the times given above. From
+  then on it changes only by the same steps and deeds as the booster, so all that's proved here of a
+  step or a deed is true of it too. Rule 2 holds for it over any run of a race, counting the
+  booster's calm steps up to the copy. Each step and deed does to the booster exactly what it would
+  with no ghost, and turning the ghost on or off or choosing its baffles does nothing to it. With
+  the same baffles the two are identical, and so are their stopwatches. They always have the same
+  sea, barge, elastic and weighted leg (race.stet). The stopwatches count and reset as given above,
+  and the verdict comes just when it should, by their readings. It never goes to the one whose
+  engine burned longer (race.stet, score.stet). All this supposes that no stopwatch overflows, which
+  would take 19 million years.
+- *Only tested:* the scoreboard's words, the ghost's picture, its arrow and its line in the chart;
+  and that the view, the gauges, the card, the remarks, the stunts and the pointer go by the booster
+  alone. Since the view aims a drag, that includes a scene whose size the ghost doesn't change.
+
 **The player and the page can't get around these.**
 
 - *Proved:* no deed of the player's changes the plan or the engine, or puts the hull, the fuel, the
   barge or the waves anywhere else. None but a poke changes the hull's speed or spin, and a poke
   misses a booster that's more than 17 m away (flight.stet, world.stet). No step or deed of the
-  flight ever panics (moves.stet). Each of the two functions that change the page's flight makes
-  exactly one step or one deed (current.stet). When a drag is aimed again for a new view, the hand
-  goes to the point that the view has at the pointer's pixel. That does nothing else to the flight,
-  and nothing at all unless the pointer is dragging (pointer.stet). That it's done for each frame,
-  with the view that's drawn, is only tested.
-- *Checked by the compiler:* no other file can change that flight or call a third function that
-  does, the page never starts a second one, only its clock takes steps, the clock does no deeds, and
-  the drawing does none but that aiming (package.stet, app.stet, toy.stet, stage.stet).
+  flight ever panics (moves.stet). Each of the three functions that change the page's race makes
+  exactly one step, one deed or one choice about the ghost (current.stet). When a drag is aimed
+  again for a new view, the hand goes to the point that the view has at the pointer's pixel. That
+  does nothing else to the race, and nothing at all unless the pointer is dragging (pointer.stet).
+  That it's done for each frame, with the view that's drawn, is only tested.
+- *Checked by the compiler:* no other file can change that race or call a fourth function that does,
+  the page never starts a second race or a flight of its own, only its clock takes steps, the clock
+  does no deeds, the drawing does none but that aiming, and neither makes a choice about the ghost
+  (package.stet, app.stet, toy.stet, stage.stet).
 - *Where that stops:* nothing would stop a task in current.stet itself from putting back an earlier
-  flight, so keep that file as it is. That the page does just the deeds that the player asks for is
+  race, so keep that file as it is. That the page does just the deeds that the player asks for is
   only tested, in part by flying a twin beside it (current.tests).
 
 The claims share the code's geometry: turning a vector, and finding a point of a body and its speed.
@@ -140,13 +154,20 @@ accepts it.
 - There's one elastic, so a tug does nothing while the pointer is dragging.
 - The elastic's knob stays under the pointer, so if the view moves, the pull moves with it. During a
   drag the view widens only to keep the booster in sight, and doesn't narrow until it's let go.
-- On a phone, held either way, the swivel, the thrust and the calm steps share the first screen with
-  the booster and the buttons, and the rest of the panel scrolls. That takes about 360 by 740
-  pixels upright, or 640 by 360 sideways.
+- On a phone, held either way, the swivel, the thrust, the calm steps, the Ghost button and the
+  scoreboard share the first screen with the booster and the buttons, and the rest of the panel
+  scrolls. That takes about 360 by 740 or 412 by 780 pixels upright, or 640 by 360 sideways. The
+  scoreboard is always in the panel, so it covers nothing.
 - The landing card keeps clear of the deck and of a booster on the pad: on the water in a large
   scene, at the side of a short one, and otherwise in the sky. A small window that's nearly square
   can be short of room by a few pixels. "Stunt done" covers no button and never the card. It's at
   the foot of the panel, or on a small screen on the water.
+- The speech bubble goes to the booster's left when the card is at the side, and ducks under a card
+  that's in the sky. A remark lasts 1.8 seconds, so it may be gone by the time of the verdict.
+- Choosing the baffles or the weight that's already chosen is no change, so it restarts nothing.
+- A ghost that's turned off forgets its baffles and its line in the chart, and Shift+G does nothing
+  until it's back. When it starts afresh, its line goes on with a jump.
+- A stopwatch shows the nearest tenth, as the card does. The ghost makes no smoke, spray or sparks.
 - The page opens just after a poke. It opens paused for someone who asks for reduced motion.
 
 ## The code
@@ -156,14 +177,17 @@ It's all in site/src. These files have no vars or views:
 | Files | What they hold |
 |-|-|
 | engine, plan, flight, moves | The three rules, and their claims |
+| race, score | The ghost beside the booster, the stopwatches and the verdict, with their claims |
 | readings, guidance | What the autopilot knows, and how it steers |
 | world, body, vector, booster, tank, weight, tether, barge, sea | The physics, with its claims in world |
 | gesture, mischief, camera, effects, trace, logbook, stunts, settling, remarks, words | The rest of the toy's logic |
 
-current.stet holds the page's flight. toy.stet has the clock and most of the other state, and
+current.stet holds the page's race. toy.stet has the clock and most of the other state, and
 pointer, keys, sound and trophies each have a little more. stage.stet and paint/ draw the canvas,
-and panel/ has the gauges and buttons.
+and panel/ has the gauges, the scoreboard and the buttons.
 
 The page uses Stet's look, icons, dialog, toasts, tooltips and shortcuts. It leaves out
 extra/gestures, which is for panning and pinching a picture: here a press means a poke, a drag or a
-weight according to which part of a moving booster it lands on.
+weight according to which part of a moving booster it lands on. It leaves out extra/data_table
+too: the scoreboard is two fixed lines with nothing to sort or search, and on a phone it has no room
+for a table's header or cards.
