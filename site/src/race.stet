@@ -3,7 +3,8 @@ import ./flight { Flight }
 import ./moves { Move, ends_calmly }
 import ./score { Score, Verdict }
 import ./sea { Weather }
-import ./tank { Baffles, max_baffles }
+import ./tank { Baffles, Tank, max_baffles }
+import ./world { World }
 
 pub data Ghost { flight: Flight, score: Score = Score {} }
 
@@ -11,8 +12,7 @@ pub data Ghost { flight: Flight, score: Score = Score {} }
 pub type Turn = both(Move) | toggle_ghost | fit_ghost(Baffles)
 
 pub type Race { pub readonly booster: Flight, pub readonly ghost: Ghost? = none }
-  // The race is fair: with the same baffles, the ghost is exactly on the booster, and level with
-  // it.
+  // The race is fair: with the same baffles, the two never part, and nor do their stopwatches.
   claim if @ghost is some(ghost) and ghost.baffles() == @booster.world.tank.baffles {
     identical(ghost.flight, @booster) and ghost.score.ghost_steps == ghost.score.booster_steps
   }
@@ -115,6 +115,11 @@ pub fn Race.verdict(self) -> Verdict? {
 
 // A ghost starts as a copy of the booster, in all but its baffles.
 fn Ghost.new(booster: Flight, baffles: Baffles) -> Ghost {
+  spec tank = Tank { ..booster.world.tank, baffles }
+  claim identical(result.flight.world, World { ..booster.world, tank })
+  claim identical(result.flight.plan, booster.plan)
+  claim identical(result.flight.engine, booster.engine)
+
   Ghost { flight: moves.after(booster, :fit_baffles(baffles)) }
 }
 

@@ -174,7 +174,11 @@ test "with the same baffles, the two never part" (baffles: Baffles, script: List
     expect race.rival().flight == race.booster
   }
 
-  for move in [Move.pester(:let_go), :launch] { race.play(:both(move)) }
-  _ = race.finish()
+  // The first landing may come too soon after a reset for a verdict, but a whole flight can't.
+  for move in [Move.pester(:let_go), :launch] {
+    race.play(:both(move))
+    _ = race.finish()
+  }
+
   expect race.verdict() == :dead_heat
 }

@@ -84,7 +84,9 @@ fn paint(canvas: HTMLCanvasElement, pen: CanvasRenderingContext2D, camera: Camer
   scene.aim(pen, camera, sharpness)
   scene.paint(pen, camera.visible(), current.flight, world, toy.air.specks, rival)
   notes.hints(pen, camera, toy.untried, world.booster.pose, world.sea.seconds)
-  if toy.remark is some(text) { notes.speech(pen, camera, text, world.booster.pose, under_card(camera)) }
+  if toy.remark is some(text) {
+    notes.speech(pen, camera, text, world.booster.pose, under_card(camera))
+  }
 }
 
 // The style sheet places the card, so this asks the page where it is.
