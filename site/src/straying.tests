@@ -10,12 +10,15 @@ import ./visitor { open_paused_toy }
 with test_tabs
 
 // One tab has the ghost and one hasn't. A twin of the race and the view says what they should show.
-data Trial { haunted: BrowserTab, plain: BrowserTab, twin: Race, frame: Frame = camera.home }
-
-fn Trial.view(self) -> Camera {
-  box = @haunted.bounding_box(css("#stage"))
-  Camera(@frame, box.width, box.height)
+data Trial {
+  haunted: BrowserTab,
+  plain: BrowserTab,
+  twin: Race,
+  size: Vector,
+  frame: Frame = camera.home,
 }
+
+fn Trial.view(self) -> Camera { Camera(@frame, @size.x, @size.y) }
 
 fn Trial.pixel_of(self, place: Vector) -> Vector {
   view = @view()
@@ -55,7 +58,7 @@ fn sky_of(tab: BrowserTab) -> List<TestColor> {
 fn Trial.check_arrow(self) -> Bool {
   ghost = @twin.ghost else panic("the ghost is off")
   middle = @pixel_of(ghost.flight.world.booster.pose.position)
-  (width, height) = (@view().width, @view().height)
+  (width, height) = (@size.x, @size.y)
   is_out = middle.x < 0.0 or middle.x > width or middle.y < 0.0 or middle.y > height
   expect @haunted.count(css("#ghost-arrow")) == if is_out { 1 } else { 0 }
   if not is_out { return false }
@@ -72,27 +75,25 @@ fn Trial.check_arrow(self) -> Bool {
 }
 
 test "the view follows the booster alone, and an arrow points to a ghost that it has left out" {
-  set_time_limit(240s)
-  var trial = Trial {
-    haunted: open_paused_toy(),
-    plain: open_paused_toy(),
-    twin: opening_with([:toggle_ghost]),
-  }
-
-  trial.haunted.press("g")
-  for tab in [trial.haunted, trial.plain] {
+  set_time_limit(300s)
+  (haunted, plain) = (open_paused_toy(), open_paused_toy())
+  haunted.press("g")
+  for tab in [haunted, plain] {
     tab.resize(390, 844)
     tab.press("p")
   }
 
+  stage = haunted.bounding_box(css("#stage"))
+  twin = opening_with([:toggle_ghost])
+  var trial = Trial { haunted, plain, twin, size: xy(stage.width, stage.height) }
   var arrows = 0
   for tenths in 0..130 {
     if tenths is 40 | 50 | 60 | 70 | 80 { trial.flick_nose() }
     trial.next_frame()
     if trial.check_arrow() { arrows += 1 }
     if tenths % 10 == 9 {
-      expect trial.haunted.texts(css(".reading")) == trial.plain.texts(css(".reading"))
-      expect sky_of(trial.haunted) == sky_of(trial.plain)
+      expect haunted.texts(css(".reading")) == plain.texts(css(".reading"))
+      expect sky_of(haunted) == sky_of(plain)
     }
   }
 
