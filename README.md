@@ -11,6 +11,7 @@ balances on one swiveling flame, and the fuel in its glass tank sloshes against 
   and the moment of the poke shift those two, but a bare tank takes at most 30 seconds, any baffles
   beat it, and three take at most two thirds of its time. One baffle more doesn't always help then.
 - **Race a ghost** with a different tank, by the Ghost button or G.
+- **Land now,** or N, has it down within five seconds.
 
 There are also three seas, slow motion, sound, and eight stunts, which the browser remembers. The
 ⓘ button explains the rules and lists the keys.
@@ -43,6 +44,26 @@ all that you do to the first. It's off when the page opens.
   at zero while the elastic is on. A change of sea doesn't reset them.
 - **The verdict** shows while both engines are off, unless both stopwatches read 0.0. The lower
   reading wins, by the difference of the two that are shown, and equal ones are a dead heat.
+
+## Land now
+
+Land now is a fast-forward. The autopilot may not skip its wait for calm (rule 2), so the flight
+stays just as it would have been, and the clock runs faster until every engine is off.
+
+- **It takes at most 4.5 seconds** by a watch, in slow motion too, which stays as it's set. The
+  waiting gets a third of that and the coming down two thirds, and the clock never runs slower than
+  usual. With the ghost on, that's for both.
+- **The card, the stopwatches and the stunts** go by the flight's own time, so they read as they
+  would have without a press. The confetti, the smoke and the remarks keep their usual pace.
+- **The button looks pressed** until every engine is off, and pressing it again does nothing, even
+  in a pause. It's greyed out, and N does nothing, while every engine is off or the elastic is on.
+- **A press ends a pause,** and a later pause doesn't count toward the time. Time in a hidden tab
+  does count.
+- **It's called off** by a poke, even a miss, a drag, a tug, Launch again, or a change of the
+  weight, the booster's baffles or the sea. Turning the ghost on or off, or changing its baffles,
+  neither calls it off nor gives it more time.
+- **A bounce doesn't end it.** Just after a poke, an engine can shut down and light again within a
+  second. The button is greyed out for that moment, and the real landing still comes in time.
 
 ## The rules, and what's proved
 
