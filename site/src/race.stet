@@ -113,6 +113,15 @@ pub fn Race.verdict(self) -> Verdict? {
   if @booster.engine.is_lit or ghost.flight.engine.is_lit { none } else { ghost.score.verdict() }
 }
 
+// Whether every engine is off.
+pub fn Race.is_down(self) -> Bool {
+  not @booster.engine.is_lit and not (@ghost is some(ghost) and ghost.flight.engine.is_lit)
+}
+
+pub fn Race.is_coming_down(self) -> Bool {
+  @booster.plan.phase == :landing or @ghost?.flight.plan.phase == :landing
+}
+
 // A ghost starts as a copy of the booster, in all but its baffles.
 fn Ghost.new(booster: Flight, baffles: Baffles) -> Ghost {
   spec tank = Tank { ..booster.world.tank, baffles }

@@ -121,12 +121,12 @@ test "a poke, a pull and a change of the weight reset the stopwatches, and the r
   expect race.rival().score == Score { booster_steps: steps, ghost_steps: steps }
 }
 
-type Speed = Int where -12 <= it <= 12
-type Place = Int where -20 <= it <= 20
-type Height = Int where -3 <= it <= 3
+pub type Speed = Int where -12 <= it <= 12
+pub type Place = Int where -20 <= it <= 20
+pub type Height = Int where -3 <= it <= 3
 
 // A turn whose numbers are ones that a player can bring about.
-type Deed =
+pub type Deed =
   | poke(height: Height, across: Speed, up: Speed)
   | pull(height: Height, x: Place, y: Place)
   | let_go
@@ -137,7 +137,7 @@ type Deed =
   | fit_ghost(Baffles)
   | toggle_ghost
 
-fn Deed.turn(self) -> Turn {
+pub fn Deed.turn(self) -> Turn {
   match self {
     :poke(height, x, y) => :both(:pester(:poke(xy(0.0, F64(height)), xy(F64(x), F64(y)))))
     :pull(height, x, y) => :both(:pester(:pull(xy(0.0, F64(height)), xy(F64(x), F64(y)))))
