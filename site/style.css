@@ -98,6 +98,12 @@ aside section + section { border-top: 1px solid var(--line) }
   #calm { order: -1 }
 }
 
+/* With the panel under the dock, the first two gauges make room for Land now. */
+@media (max-width: 56rem) and (height > 30rem), (width < 40rem) {
+  aside { --land-now-width: 4.9rem; position: relative }
+  #swivel, #thrust { margin-right: calc(var(--land-now-width) + 0.5rem) }
+}
+
 /* An upright phone needs enough sky for the landing card, above a booster that's standing. */
 @media (max-width: 30rem) and (orientation: portrait) {
   :root { --scene-height: max(min(62svh, 100svh - 20.5rem), 70vw + 9.8rem) }
@@ -112,4 +118,5 @@ aside section + section { border-top: 1px solid var(--line) }
 
 @media (max-width: 22rem) {
   h1 { font-size: 1rem }
+  aside { --land-now-width: 2.75rem }
 }

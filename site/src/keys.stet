@@ -15,6 +15,7 @@ pub type Shortcut =
   | baffles
   | ghost
   | ghost_baffles
+  | land_now
   | launch
   | slow
   | pause
@@ -30,6 +31,7 @@ pub const commands: List<Command<Shortcut>> = [
   Command { id: :baffles, label: "Change the baffles", keys: "b" },
   Command { id: :ghost, label: "Ghost on or off", keys: "g" },
   Command { id: :ghost_baffles, label: "Change the ghost’s baffles", keys: "shift+g" },
+  Command { id: :land_now, label: "Land now", keys: "n" },
   Command { id: :launch, label: "Launch again", keys: "l" },
   Command { id: :slow, label: "Slow motion", keys: "s" },
   Command { id: :pause, label: "Pause", keys: "p" },
@@ -52,6 +54,7 @@ pub fn press(event: KeyEvent) {
     :ghost_baffles => if current.race.ghost is some(ghost) {
       toy.fit_ghost(next_baffles(ghost.baffles()))
     }
+    :land_now => toy.land_now()
     :launch => toy.launch()
     :slow => toy.toggle_slow()
     :pause => toy.toggle_pause()

@@ -27,17 +27,34 @@ fn holds(outer: BoundingBox, inner: BoundingBox) -> Bool {
 
 fn expect_all_in_view(tab: BrowserTab, width: Int, height: Int) {
   window = BoundingBox { x: 0.0, y: 0.0, width: F64(width), height: F64(height) }
+  land_now = tab.bounding_box("Land now")
   for box in tab.bounding_boxes(css("#stage, .tools button, .dock button, .ghost-switch")) {
-    expect holds(window, box)
+    expect holds(window, box) and not box.overlaps(land_now)
   }
 
   // The panel may scroll by itself, so being in the window isn't enough for a gauge.
   panel = tab.bounding_box(css("aside"))
   parts = tab.bounding_boxes(css(":is(#swivel, #thrust, #calm) :is(b, small, .reading, .track)"))
   expect parts.size == 12 and not tab.overflows_horizontally(css("html, aside"))
+  expect holds(window, land_now) and holds(panel, land_now)
+  expect not tab.overflows_horizontally("Land now")
   for index, part in parts {
-    expect holds(window, part) and holds(panel, part)
+    expect holds(window, part) and holds(panel, part) and not part.overlaps(land_now)
     expect not parts[..index].any(other => other.overlaps(part))
+  }
+}
+
+test "a short phone shows Land now, and on a narrow one it covers no reading" {
+  tab = open_toy(has_touch_screen: true)
+  tab.click("Poke left")
+  tab.click("Poke left")
+  wait(200ms)
+  expect tab.texts(css("#swivel .reading")) == ["20° right"]
+  for (width, height) in [(375, 667), (360, 640), (390, 664), (320, 740)] {
+    tab.resize(width, height)
+    button = tab.bounding_box("Land now")
+    expect holds(BoundingBox { x: 0.0, y: 0.0, width: F64(width), height: F64(height) }, button)
+    expect not tab.bounding_boxes(css(".gauge *")).any(part => part.overlaps(button))
   }
 }
 

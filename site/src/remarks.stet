@@ -5,7 +5,7 @@ import ./tank { Baffles }
 // A remark stays up for this many seconds.
 const remark_seconds = 1.8
 
-// `made_at` is by the world's clock, so a remark waits while the toy is paused.
+// `made_at` is by a clock that goes with the steps, so a remark waits while the toy is paused.
 pub data Remark { text: Text, made_at: F64 }
 
 pub fn Remark.is_fresh(self, now: F64) -> Bool { now - @made_at < remark_seconds }

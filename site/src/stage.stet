@@ -10,9 +10,6 @@ import ./pointer
 import ./toy
 import ./vector { xy }
 
-// A hidden tab gets no frames, so a longer gap than this counts as this long.
-const longest_frame_ms = 100.0
-
 var ghost_arrow: Arrow? = none
 
 pub view Stage() {
@@ -57,7 +54,7 @@ fn animate(canvas: HTMLCanvasElement) {
     pointer.follow_view(camera)
     paint(canvas, pen, camera)
     now = await Window.next_frame()
-    toy.advance(min(now - last_frame, longest_frame_ms) / 1000.0)
+    toy.advance(now - last_frame)
     last_frame = now
 
     // The speech bubble goes by where the card is, which may have only just appeared.
@@ -83,7 +80,13 @@ fn paint(canvas: HTMLCanvasElement, pen: CanvasRenderingContext2D, camera: Camer
 
   scene.aim(pen, camera, sharpness)
   scene.paint(pen, camera.visible(), current.flight, world, toy.air.specks, rival)
-  notes.hints(pen, camera, toy.untried, world.booster.pose, world.sea.seconds)
+  notes.hints(
+    pen,
+    camera,
+    toy.untried,
+    world.booster.pose,
+    toy.unhurried_seconds + toy.spare_seconds,
+  )
   if toy.remark is some(text) {
     notes.speech(pen, camera, text, world.booster.pose, under_card(camera))
   }

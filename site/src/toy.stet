@@ -4,9 +4,12 @@ import ./booster { Side }
 import ./camera
 import ./current
 import ./effects { Effects }
+import ./hurry { Hurry }
 import ./logbook { Event, Logbook, event_of }
 import ./mischief { Kind, Mischief }
+import ./moves { Move }
 import ./pointer
+import ./race { Turn }
 import ./remarks { Remark }
 import ./sea { Weather }
 import ./sound
@@ -18,6 +21,9 @@ import ./vector { Vector }
 
 const slow_motion = 0.3
 
+// A hidden tab gets no frames, so a longer gap than this counts as this long, except in a hurry.
+const longest_frame_ms = 100.0
+
 pub var history = Trace()
 pub var log = Logbook {}
 pub var air = Effects()
@@ -26,26 +32,46 @@ pub var frame = camera.home
 pub var untried: List<Kind> = [:poke, :drag, :weight]
 pub var is_paused = Window.matches_media("(prefers-reduced-motion: reduce)")
 pub var is_slow = false
+var rush: Hurry? = none
 
 // The time that has passed since the last whole step.
 pub var spare_seconds = 0.0
 
+// The world's time, less what a hurry has added. What's only for show goes by this.
+pub var unhurried_seconds = 0.0
+
 pub live remark: Text? = match @last_remark {
-  some(last) if last.is_fresh(current.flight.world.sea.seconds) => last.text
+  some(last) if last.is_fresh(@unhurried_seconds) => last.text
   else => none
 }
 
-pub fn advance(real_seconds: F64) {
+pub live can_land_now = not current.race.is_down() and current.flight.world.tether is none
+pub live is_landing_now = @rush is not none and not current.race.is_down()
+
+pub fn advance(frame_ms: F64) {
   // The clock only takes steps.
   claim never uses current.allow
   claim never uses current.choose
 
   if @is_paused { return }
-  seconds = if @is_slow { slow_motion * real_seconds } else { real_seconds }
+  real_seconds = min(frame_ms, longest_frame_ms) / 1000.0
+  var seconds = if @is_slow { slow_motion * real_seconds } else { real_seconds }
+  var usual_steps = 0
   @spare_seconds += seconds
   while @spare_seconds >= step_seconds {
     @spare_seconds -= step_seconds
-    step()
+    usual_steps += 1
+    step(is_extra: false)
+  }
+
+  if edit @rush is some(under_way) {
+    extra_steps = under_way.extra_steps(frame_ms, usual_steps)
+    is_over = under_way.is_over()
+    for _ in 0..extra_steps { step(is_extra: true) }
+    seconds += F64(extra_steps) * step_seconds
+
+    // This is none, unless the flight has outlasted the forecast.
+    if is_over { @rush = Hurry.of(current.race) }
   }
 
   sound.rumble(current.flight.engine.throttle / 100.0)
@@ -53,13 +79,19 @@ pub fn advance(real_seconds: F64) {
   @frame = @frame.following(center, seconds, is_dragged: pointer.is_dragging)
 }
 
-fn step() {
+fn step(is_extra: Bool) {
   before = current.flight.plan.phase
   current.step()
   event = event_of(before, current.flight)
   @log.record(current.flight, event)
   @history.record(current.race)
-  @air.step(current.flight)
+
+  // A hurry for the ghost would otherwise sweep away the booster's confetti and its remark.
+  if not is_extra {
+    @unhurried_seconds += step_seconds
+    @air.step(current.flight)
+  }
+
   if event is some(news) { announce(news) }
   if current.flight.world.has_wet_foot() { say(remarks.on_wet_foot) }
   for stunt in Stunt.all {
@@ -75,8 +107,26 @@ fn announce(event: Event) {
   }
 }
 
-fn say(text: Str) {
-  @last_remark = Remark { text, made_at: current.flight.world.sea.seconds }
+fn say(text: Str) { @last_remark = Remark { text, made_at: @unhurried_seconds } }
+
+fn allow(deed: Move) {
+  proved require deed is not :step
+
+  if hurry.is_called_off_by(deed, current.race) { @rush = none }
+  current.allow(deed)
+}
+
+fn choose(choice: Turn) {
+  proved require choice is not :both(_)
+
+  current.choose(choice)
+  if @rush is some(under_way) { @rush = under_way.replanned(current.race) }
+}
+
+pub fn land_now() {
+  if not @can_land_now or @rush is not none { return }
+  @is_paused = false
+  @rush = Hurry.of(current.race)
 }
 
 // Touching a paused booster sets it going, so that the touch is seen to do something.
@@ -96,7 +146,7 @@ pub fn pester(deed: Mischief) {
   }
 
   @untried.retain(kind => kind != deed.kind())
-  current.allow(:pester(deed))
+  allow(:pester(deed))
 }
 
 pub action tug(toward: Side) {
@@ -116,20 +166,20 @@ pub action tug(toward: Side) {
 pub fn launch() {
   if current.flight.plan.phase != :landed { return }
   @is_paused = false
-  current.allow(:launch)
+  allow(:launch)
 }
 
 pub fn fit_baffles(baffles: Baffles) {
   if remarks.on_baffles(current.flight.world.tank.baffles, baffles) is some(text) { say(text) }
-  current.allow(:fit_baffles(baffles))
+  allow(:fit_baffles(baffles))
 }
 
 pub fn toggle_ghost() {
-  current.choose(:toggle_ghost)
+  choose(:toggle_ghost)
   @history.forget_ghost()
 }
 
-pub fn fit_ghost(baffles: Baffles) { current.choose(:fit_ghost(baffles)) }
-pub fn set_weather(weather: Weather) { current.allow(:set_weather(weather)) }
+pub fn fit_ghost(baffles: Baffles) { choose(:fit_ghost(baffles)) }
+pub fn set_weather(weather: Weather) { allow(:set_weather(weather)) }
 pub fn toggle_pause() { @is_paused = not @is_paused }
 pub fn toggle_slow() { @is_slow = not @is_slow }

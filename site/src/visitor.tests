@@ -68,6 +68,10 @@ pub fn open_paused_toy(has_touch_screen: Bool = false) -> BrowserTab {
 // The baffles, the phase and the stopwatch that the scoreboard gives the "booster" or the "ghost".
 pub fn racer(tab: BrowserTab, id: Str) -> List<Text> { tab.texts(css("#{id} span")) }
 
+pub fn is_pressed(tab: BrowserTab, button: Str) -> Bool {
+  tab.attribute(button, "aria-pressed") == "true"
+}
+
 pub fn verdict(tab: BrowserTab) -> Text { tab.texts(css("#verdict")).join("") }
 
 pub fn comes_to_verdict(tab: BrowserTab) -> Text {

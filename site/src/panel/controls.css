@@ -35,11 +35,12 @@ button {
   touch-action: manipulation;
 }
 
-button:hover { border-color: var(--gold) }
-button:active { translate: 0 1px }
+button:enabled:hover { border-color: var(--gold) }
+button:enabled:active { translate: 0 1px }
+button:disabled { color: var(--dim); opacity: 0.45 }
 button[aria-pressed="true"] { border-color: var(--gold); color: var(--night); background: var(--gold) }
 
-.ghost-switch { flex-direction: column; gap: 0; height: 3.3rem }
+.ghost-switch, .land-now { gap: 0.4rem }
 .ghost-baffles { grid-column: 1 / -1; display: flex; gap: 0.2rem; align-items: center }
 .ghost-baffles span { flex: 1; margin: 0; line-height: 1.2 }
 .ghost-switch[aria-pressed="true"], .ghost-baffles [aria-pressed="true"] { border-color: var(--ghost); background: var(--ghost) }
@@ -59,8 +60,15 @@ button[aria-pressed="true"] { border-color: var(--gold); color: var(--night); ba
   .dock button { min-width: min(2.5rem, 4.7vw) }
 }
 
+/* With the panel under the dock, Land now goes beside the first two gauges, where it takes no height
+   and even a short phone shows it. */
+@media (max-width: 56rem) and (height > 30rem), (width < 40rem) {
+  .ghost-switch, .land-now { flex-direction: column; gap: 0; height: 3.3rem }
+  .land-now { position: absolute; top: 0.6rem; right: 0.75rem; width: var(--land-now-width); padding: 0; line-height: 1.1; white-space: normal }
+}
+
 @media (min-width: 40rem) and (max-height: 30rem) {
-  .ghost-switch { flex-direction: row; gap: 0.4rem }
-  .ghost-switch, .ghost-baffles button { min-width: 1.6rem; height: 2rem; min-height: 0; padding: 0 }
+  .ghost-switch, .land-now { gap: 0.25rem; font-size: 0.78rem }
+  .ghost-switch, .land-now, .ghost-baffles button { min-width: 1.6rem; height: 2rem; min-height: 0; padding: 0 }
   .ghost-baffles span { font-size: 0.65rem; letter-spacing: 0; text-transform: none }
 }

@@ -79,6 +79,17 @@ pub view GhostButton() {
   </button>
 }
 
+pub view LandNowButton() {
+  <button
+    class="land-now"
+    aria-pressed={toy.is_landing_now}
+    disabled={not toy.can_land_now}
+    on.click={toy.land_now()}
+  >
+    <Icon name={icons.fast_forward}/>"Land now"
+  </button>
+}
+
 pub view GhostBaffles(chosen: Baffles) {
   <div class="ghost-baffles">
     <span>"Ghost’s baffles"</span>

@@ -1,4 +1,5 @@
-#race { grid-template-columns: auto minmax(0, 1fr); gap: 0.4rem 0.6rem; align-items: center }
+#race { grid-template-columns: 1fr 1fr; gap: 0.4rem 0.6rem; align-items: center }
+#scoreboard, .invitation { grid-column: 1 / -1 }
 
 p { margin: 0 }
 .invitation { font-size: 0.8rem; line-height: 1.25; color: var(--dim) }
@@ -27,9 +28,15 @@ p { margin: 0 }
   #race { padding: 0 }
 }
 
-/* The panel is narrow here, so the button goes above, and each racer takes two lines. */
+/* Land now is beside the gauges here, which leaves the Ghost button's row to the scoreboard. */
+@media (max-width: 56rem) and (height > 30rem), (width < 40rem) {
+  #race { grid-template-columns: auto minmax(0, 1fr) }
+  #scoreboard, .invitation { grid-column: auto }
+}
+
+/* The panel is narrow here, so each racer takes two lines. */
 @media (min-width: 40rem) and (max-height: 30rem) {
-  #race { grid-template-columns: minmax(0, 1fr); row-gap: 0.2rem }
+  #race { grid-template-columns: auto auto; gap: 0.2rem }
   #scoreboard { grid-template-columns: auto 1fr; padding-inline: 0.3rem; font-size: 0.72rem; line-height: 0.875rem }
   .racer span:not(.stopwatch) { order: 1 }
   .racer .phase { text-align: right }

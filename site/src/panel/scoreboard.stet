@@ -1,12 +1,13 @@
-// The ghost's part of the panel: its button, the scoreboard and its baffles.
+// The race's part of the panel: its two buttons, the scoreboard and the ghost's baffles.
 import ../current
 import ../flight { Flight }
 import ../words
-import ./controls { GhostBaffles, GhostButton }
+import ./controls { GhostBaffles, GhostButton, LandNowButton }
 
 pub view GhostRace() {
-  <section id="race" aria-label="Ghost race">
+  <section id="race" aria-label="Race">
     <GhostButton/>
+    <LandNowButton/>
     if current.race.ghost is some(ghost) {
       <div id="scoreboard" role="group" aria-label="Scoreboard">
         <Racer
