@@ -64,6 +64,13 @@ test "the help explains the ghost, and lists its keys" {
   expect tab.has_text(css("dl.shortcuts"), "Change the ghost’s baffles")
 }
 
+test "the help explains Land now, and lists its key" {
+  tab = open_toy()
+  tab.press("?")
+  expect tab.has_text(css("dialog"), "has the booster and any ghost down within five seconds")
+  expect tab.has_text(css("dl.shortcuts"), "Land now")
+}
+
 test "the help's settling times are the ones that the toy takes" {
   set_time_limit(120s)
   tab = open_toy()

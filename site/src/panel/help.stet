@@ -43,6 +43,14 @@ pub view Help() {
         "starts, at each poke and when you move the weight, and wait while the elastic is on. Once "
         "both engines are off, the lower time wins."
       </p>
+      <h3>"Land now"</h3>
+      <p>
+        "Land now has the booster and any ghost down within five seconds, even in slow motion. It "
+        "fast-forwards the flight, so the three rules still hold, and the card and the stopwatches "
+        "read as if you had waited. A poke, a drag, a tug, Launch again, or a change of the weight, "
+        "the booster’s baffles or the sea calls it off. It’s greyed out while every engine is off "
+        "or the elastic is on."
+      </p>
       <h3>"Keys"</h3>
       <shortcuts.Sheet commands={keys.commands}/>
     </dialog.Dialog>
