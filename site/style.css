@@ -12,6 +12,7 @@
   --mint: #3ee6c1;
   --ghost: #7cc8ff;
   --alarm: #ff7078;
+  --headline-size: 1.15rem;
   --font-sans: ui-rounded, "Trebuchet MS", system-ui, sans-serif;
   --font-heading: var(--font-sans);
 }

@@ -234,6 +234,12 @@ test "on every screen, the verdict and the card can be seen together" {
     expect_scoreboard_clear(tab, width, height)
     expect holds(tab.bounding_box(css("#stage")), tab.bounding_box(css(".landing")))
   }
+
+  // Each is one line, which is a quarter taller than its letters. The browser lays them out in
+  // 64ths of a pixel.
+  tab.resize(1280, 800)
+  expect tab.bounding_boxes(css("#verdict, #headline")).map(box => box.height.round_to(1))
+    == [23.0, 23.0]
 }
 
 const bubble_color = TestColor { r: 62, g: 230, b: 193, a: 255 }

@@ -1,4 +1,4 @@
-h2 { display: flex; gap: 0.55rem; align-items: center; font-size: 1.15rem; font-weight: 800 }
+h2 { display: flex; gap: 0.55rem; align-items: center; font-size: var(--headline-size); font-weight: 800 }
 h2::before { content: ""; width: 0.7rem; height: 0.7rem; border-radius: 50%; background: var(--gold) }
 h2:not([data-phase="hovering"])::before { background: var(--mint); box-shadow: 0 0 0.6rem var(--mint) }
 

@@ -24,6 +24,11 @@ p { margin: 0 }
 /* Its line is kept for it, so that nothing moves when it comes. */
 #verdict { height: 1lh; font-weight: 800; text-align: center; color: var(--gold) }
 
+/* Where there's room, it's as large as the headline. */
+@media (width > 56rem) and (height > 30rem) {
+  #verdict { font-size: var(--headline-size); line-height: 1.25 }
+}
+
 @media (max-width: 56rem), (max-height: 30rem) {
   #race { padding: 0 }
 }
