@@ -289,3 +289,30 @@ test "on every screen, the card, the title and the tools leave the speech bubble
     }
   }
 }
+
+const hint_color = TestColor { r: 255, g: 244, b: 220, a: 255 }
+
+test "on a phone, there's sky all along the top of the nose's hint while the bubble is up" {
+  set_time_limit(240s)
+  tab = open_paused_toy(has_touch_screen: true)
+  (width, height) = each((844, 390), (390, 844))
+  tab.resize(width, height)
+  for button in ["3 baffles", "Ghost", "Land now"] { tab.click(button) }
+  expect comes_to(tab, "Landed")
+  tab.press("p")
+  wait(500ms)
+  expect_scoreboard_clear(tab, width, height)
+  expect not tab.bounding_box(css(".landing")).overlaps(bubble_of(tab, "Still upright."))
+
+  // The hint is 128 pixels by 28, and ends about 2 meters to the left of the booster's middle.
+  (right, middle) = pixel_of(tab, -2.0, 6.6)
+  top = List
+      .filled_by(60, i => middle - 40.0 + F64(i))
+      .first_where(y => tab.color_at(css("#stage"), right - 64.0, y) == hint_color)
+    else panic("there's no hint")
+  for column in 0..=33 {
+    for y in [top - 2.0, top + 3.0, top + 14.0] {
+      expect not is_bubble(tab, right - 130.0 + 4.0 * F64(column), y)
+    }
+  }
+}

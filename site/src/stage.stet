@@ -80,16 +80,9 @@ fn paint(canvas: HTMLCanvasElement, pen: CanvasRenderingContext2D, camera: Camer
 
   scene.aim(pen, camera, sharpness)
   scene.paint(pen, camera.visible(), current.flight, world, toy.air.specks, rival)
-  notes.hints(
-    pen,
-    camera,
-    toy.untried,
-    world.booster.pose,
-    toy.unhurried_seconds + toy.spare_seconds,
-  )
-  if toy.remark is some(text) {
-    notes.speech(pen, camera, text, world.booster.pose, under_card(camera))
-  }
+  card = if toy.remark is none { none } else { under_card(camera) }
+  seconds = toy.unhurried_seconds + toy.spare_seconds
+  notes.paint(pen, camera, toy.untried, toy.remark, world.booster.pose, card, seconds)
 }
 
 // The style sheet places the card, so this asks the page where it is.

@@ -7,13 +7,46 @@ import ../mischief { Kind }
 import ../vector { Vector, xy }
 import ./strokes { Pen, circle, cream, ink, label, line, mint, polygon, slab, stroke }
 
-// A hint points at the booster until the player has tried what it suggests.
-pub fn hints(pen: Pen, camera: Camera, untried: [Kind], rocket: Pose, seconds: F64) {
-  // In the middle of a tumble they would only be in the way.
-  if rocket.angle.abs() > 0.7 or rocket.position.x.abs() > 4.5 { return }
+// `card` is the part of the world that the landing card hides.
+pub fn paint(
+  pen: Pen,
+  camera: Camera,
+  untried: [Kind],
+  remark: Text?,
+  rocket: Pose,
+  card: Frame?,
+  seconds: F64,
+) {
+  (shown, speech) = arranged(camera, untried, remark, rocket, card)
+  for hint in shown { hint.paint(pen, 1.0 / camera.pixels_per_meter, seconds) }
+  if speech is some(said) {
+    polygon(pen, said.tail(), mint)
+    said.pill.paint(pen, mint)
+  }
+}
 
-  pixel = 1.0 / camera.pixels_per_meter
-  for kind in untried {
+// Where there's no room for both, a hint waits until the bubble has gone.
+fn arranged(
+  camera: Camera,
+  untried: [Kind],
+  remark: Text?,
+  rocket: Pose,
+  card: Frame?,
+) -> (List<Hint>, Bubble?) {
+  wanted = hints(camera, untried, rocket)
+  text = remark else return (wanted, none)
+  speech = bubble(camera, text, rocket, card, wanted)
+  (wanted.filter(hint => not speech.is_within(2.0 / camera.pixels_per_meter, hint.pill)), speech)
+}
+
+// A hint points at the booster until the player has tried what it suggests.
+data Hint { pill: Pill, target: Vector }
+
+fn hints(camera: Camera, untried: [Kind], rocket: Pose) -> List<Hint> {
+  // In the middle of a tumble they would only be in the way.
+  if rocket.angle.abs() > 0.7 or rocket.position.x.abs() > 4.5 { return [] }
+
+  untried.map(kind => {
     (text, point, place) = match kind {
       :poke => ("Poke my nose", xy(0.0, 3.0), xy(-2.0, 2.5))
       :drag => ("Drag me", xy(-0.85, 0.3), xy(-2.4, 0.5))
@@ -22,41 +55,68 @@ pub fn hints(pen: Pen, camera: Camera, untried: [Kind], rocket: Pose, seconds: F
 
     // A hint follows the booster only part of the way, so it can be read while that weaves.
     pill = Pill(camera, text, xy(0.6 * rocket.position.x, rocket.position.y) + place, -1.0)
-    line(pen, [rocket.to_world(point), pill.center], 1.5 * pixel, cream)
-    pill.paint(pen, cream)
-
-    pulse = seconds.floor_mod(1.2) / 1.2
-    circle(pen, rocket.to_world(point), (5.0 + 16.0 * pulse) * pixel)
-    stroke(pen, 2.5 * pixel, "rgb(255 255 255 / {(1.0 - pulse).to_fixed(2)})")
-  }
+    Hint { pill, target: rocket.to_world(point) }
+  })
 }
 
-// `card` is the part of the world that the landing card hides.
-pub fn speech(pen: Pen, camera: Camera, text: Str, rocket: Pose, card: Frame?) {
-  (pill, way) = bubble(camera, text, rocket, card)
-  root = pill.center - xy(0.25 * way * pill.size.x, 0.0)
-  spread = xy(0.35 * pill.size.y, 0.0)
-  polygon(pen, [rocket.to_world(xy(0.75 * way, 1.9)), root - spread, root + spread], mint)
-  pill.paint(pen, mint)
+fn Hint.paint(self, pen: Pen, pixel: F64, seconds: F64) {
+  line(pen, [@target, @pill.center], 1.5 * pixel, cream)
+  @pill.paint(pen, cream)
+
+  pulse = seconds.floor_mod(1.2) / 1.2
+  circle(pen, @target, (5.0 + 16.0 * pulse) * pixel)
+  stroke(pen, 2.5 * pixel, "rgb(255 255 255 / {(1.0 - pulse).to_fixed(2)})")
 }
+
+// It lies this `way` from the booster, and its tail ends at `tip`.
+data Bubble { pill: Pill, way: F64, tip: Vector }
 
 // The bubble is on the right, unless the booster has strayed that way or the card is there.
-fn bubble(camera: Camera, text: Str, rocket: Pose, card: Frame?) -> (Pill, F64) {
-  pixel = 1.0 / camera.pixels_per_meter
+fn bubble(camera: Camera, text: Str, rocket: Pose, card: Frame?, shown: [Hint]) -> Bubble {
+  gap = 4.0 / camera.pixels_per_meter
   middle = camera.to_world(xy(camera.width / 2.0, 0.0)).x
-  if card is some(beside) and beside.left > middle {
-    // On this side it has to clear the hint about the nose.
-    start = rocket.position + xy(-1.5, max(3.7, 2.5 + 30.0 * pixel))
-    return (Pill(camera, text, xy(min(start.x, beside.left - 4.0 * pixel), start.y), -1.0), -1.0)
+  side_card = if card is some(it) and it.left > middle { card } else { none }
+  way = if side_card is not none or rocket.position.x > 3.5 { -1.0 } else { 1.0 }
+
+  var start = rocket.position + xy(1.5 * way, 3.7), tip = rocket.to_world(xy(0.75 * way, 1.9))
+  if side_card is some(beside) { start.x = min(start.x, beside.left - gap) }
+  var pill = Pill(camera, text, start, way)
+
+  // The hints are on the left, so there it goes over them, and its tail runs to the nose.
+  highest = shown.map(hint => hint.pill.center.y + hint.pill.size.y / 2.0 + gap).max()
+  if way < 0.0 and highest is some(floor) and floor > tip.y {
+    nose = rocket.to_world(xy(-0.3, 3.3))
+    tip = xy(nose.x, max(nose.y, floor))
+    pill.center.y = max(pill.center.y, floor + pill.size.y / 2.0)
   }
 
-  way = if rocket.position.x > 3.5 { -1.0 } else { 1.0 }
-  var pill = Pill(camera, text, rocket.position + xy(1.5 * way, 3.7), way)
-  if card is some(above) and above.bottom > rocket.position.y {
-    pill.center.y = min(pill.center.y, above.bottom - pill.size.y / 2.0 - 4.0 * pixel)
+  if side_card is none and card is some(above) and above.bottom > rocket.position.y {
+    pill.center.y = min(pill.center.y, above.bottom - pill.size.y / 2.0 - gap)
   }
 
-  (pill, way)
+  Bubble { pill, way, tip }
+}
+
+fn Bubble.tail(self) -> List<Vector> {
+  root = @pill.center - xy(0.25 * @way * @pill.size.x, 0.0)
+
+  // A tail that runs nearly level would be a hairline if its base were level too.
+  is_level = (@tip.y - root.y).abs() < @pill.size.y
+  spread = (if is_level { xy(0.0, 0.45) } else { xy(0.35, 0.0) }) * @pill.size.y
+  [@tip, root - spread, root + spread]
+}
+
+// Whether the box around its pill, or the one around its tail, comes this near to the other.
+fn Bubble.is_within(self, distance: F64, other: Pill) -> Bool {
+  reach = other.size / 2.0 + xy(distance, distance)
+  (low, high) = (other.center - reach, other.center + reach)
+  corners: List<Vector> = [@pill.center - @pill.size / 2.0, @pill.center + @pill.size / 2.0]
+  [corners, @tail()].any(points => {
+    points.any(it => it.x > low.x)
+      and points.any(it => it.x < high.x)
+      and points.any(it => it.y > low.y)
+      and points.any(it => it.y < high.y)
+  })
 }
 
 // A pill keeps its size on the screen, however far the camera pulls back.
