@@ -13,11 +13,16 @@ import ./panel/stunt_list { StuntList }
 import ./race { Race }
 import ./stage { Stage }
 import ./toy
+import ./pointer
 
 // The page never starts a second flight or race, and only its clock takes steps.
 claim never uses Flight.new except [current.opening]
 claim never uses Race.new except [current.opening]
 claim never uses current.step except [toy.advance]
+
+// No deed or choice gets past a hurry unseen. A drag that's aimed again has already called it off.
+claim never uses current.allow except [toy.allow, pointer.follow_view]
+claim never uses current.choose except [toy.choose]
 
 view Page() {
   <main class="toy dark" on.keydown={keys.press(event)}>

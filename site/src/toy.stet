@@ -124,6 +124,16 @@ fn choose(choice: Turn) {
 }
 
 pub fn land_now() {
+  // The press itself does nothing to the flight, and a second one does nothing at all.
+  claim identical(current.race, old current.race) and @is_slow == old @is_slow
+  claim if (old @rush) is not none
+      or current.race.is_down()
+      or current.race.booster.world.tether is not none {
+    identical(@rush, old @rush) and @is_paused == old @is_paused
+  } else {
+    not @is_paused and @rush is not none
+  }
+
   if not @can_land_now or @rush is not none { return }
   @is_paused = false
   @rush = Hurry.of(current.race)
