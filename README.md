@@ -125,6 +125,24 @@ into it, since the deck gives, and only between the deck's ends.
   and that the view, the gauges, the card, the remarks, the stunts and the pointer go by the booster
   alone. Since the view aims a drag, that includes a scene whose size the ghost doesn't change.
 
+**Land now keeps all three, and is in time.**
+
+- *Proved:* the press does nothing to the race or to slow motion. It ends a pause and starts a
+  hurry, unless one is under way, every engine is off or the elastic is on, and then it does none of
+  that (toy.stet). A hurry only counts out ordinary steps, so all that's proved above holds in one.
+  For a race that ends by itself within 299 seconds, it counts just as far as the step at which the
+  last engine shuts down and stays off for a second. However the frames fall, it has asked for all
+  of those steps by the first that ends 4.5 seconds after the press, and a change of ghost doesn't
+  move that deadline. A poke, a pull and a launch call it off, and any other deed does exactly if it
+  changes something (hurry.stet).
+- *Checked by the compiler:* every deed and every choice about the ghost goes through the two
+  functions that call off a hurry or plan it again, apart from aiming a drag (app.stet).
+- *Only tested:* **that the booster lands by itself at all,** which the five seconds rest on. In
+  some 49,000 random flights it always did within 40 seconds. One that took over 300 would miss the
+  five seconds, and be hurried again until it was down. Also only tested are that the page takes the
+  steps that a hurry asks for, and no extra ones without a press; that it calls a hurry off, plans
+  it again and pauses it when it should; the descent's share of the time; and the button's look.
+
 **The player and the page can't get around these.**
 
 - *Proved:* no deed of the player's changes the plan or the engine, or puts the hull, the fuel, the
@@ -175,17 +193,22 @@ accepts it.
 - There's one elastic, so a tug does nothing while the pointer is dragging.
 - The elastic's knob stays under the pointer, so if the view moves, the pull moves with it. During a
   drag the view widens only to keep the booster in sight, and doesn't narrow until it's let go.
-- On a phone, held either way, the swivel, the thrust, the calm steps, the Ghost button and the
-  scoreboard share the first screen with the booster and the buttons, and the rest of the panel
-  scrolls. That takes about 360 by 740 or 412 by 780 pixels upright, or 640 by 360 sideways. The
-  scoreboard is always in the panel, so it covers nothing.
+- On a phone, held either way, the swivel, the thrust, the calm steps, Land now, the Ghost button
+  and the scoreboard share the first screen with the booster and the buttons, and the rest of the
+  panel scrolls. That takes about 360 by 740 or 412 by 780 pixels upright, or 640 by 360 sideways.
+  Upright, Land now is beside the first two gauges, so it shows even at 360 by 640. The scoreboard
+  is always in the panel, so it covers nothing. Its verdict is as large as the headline in a window
+  that's over 896 by 480.
 - The landing card keeps clear of the deck and of a booster on the pad: on the water in a large
   scene, at the side of a short one, and otherwise in the sky. A small window that's nearly square
   can be short of room by a few pixels. "Stunt done" covers no button and never the card. It's at
   the foot of the panel, or on a small screen on the water.
 - The speech bubble goes to the booster's left when the card is at the side, and ducks under a card
   that's in the sky. A remark lasts 1.8 seconds, so it may be gone by the time of the verdict.
+- On the left, the bubble and its tail go above the labels. Where there's no room for both, as for
+  a booster near the deck's end on a small phone, the label waits until the bubble has gone.
 - Choosing the baffles or the weight that's already chosen is no change, so it restarts nothing.
+  Nor does that, or choosing the same sea, call off Land now.
 - A ghost that's turned off forgets its baffles and its line in the chart, and Shift+G does nothing
   until it's back. When it starts afresh, its line goes on with a jump.
 - A stopwatch shows the nearest tenth, as the card does. The ghost makes no smoke, spray or sparks.
@@ -199,6 +222,7 @@ It's all in site/src. These files have no vars or views:
 |-|-|
 | engine, plan, flight, moves | The three rules, and their claims |
 | race, score | The ghost beside the booster, the stopwatches and the verdict, with their claims |
+| hurry | Land now's forecast and timetable, and what calls it off, with their claims |
 | readings, guidance | What the autopilot knows, and how it steers |
 | world, body, vector, booster, tank, weight, tether, barge, sea | The physics, with its claims in world |
 | gesture, mischief, camera, effects, trace, logbook, stunts, settling, remarks, words | The rest of the toy's logic |
