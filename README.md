@@ -67,6 +67,9 @@ stays just as it would have been, and the clock runs faster until every engine i
 
 ## The rules, and what's proved
 
+A *step* is 1/120 of a second of flight. A *deed* is a poke, a pull on the elastic or letting it go,
+a launch, or a choice of weight, baffles or sea. The *race* is the booster with its ghost, if any.
+
 **1. The autopilot acts only through its engine, within the limits shown.**
 
 - *Proved:* a step changes the world just as the physics would, given the engine's setting and
@@ -105,9 +108,10 @@ into it, since the deck gives, and only between the deck's ends.
 - *Proved:* the engine is never off unless both feet are in that strip, whatever the player does, so
   it lights again in the very step that one lifts. It shuts down only during a landing, and only
   within the pad and that tilt. There it does so at just the 19th step in a row with both feet down.
-  It then stays off until a foot lifts or the player launches it (flight.stet, world.stet).
-- *Only tested:* working out where a foot is from the booster's and the barge's poses, and that a
-  landing gets both feet down and keeps them there.
+  It then stays off until a foot lifts or a launch has been asked for (flight.stet, world.stet).
+- *Only tested:* working out where a foot is from the booster's and the barge's poses; that a
+  landing gets both feet down and keeps them there; and that a launch is used only once, so that it
+  doesn't undo the next landing.
 
 **The ghost keeps all three, never changes the booster's flight, and races fairly.**
 
@@ -125,23 +129,27 @@ into it, since the deck gives, and only between the deck's ends.
   and that the view, the gauges, the card, the remarks, the stunts and the pointer go by the booster
   alone. Since the view aims a drag, that includes a scene whose size the ghost doesn't change.
 
-**Land now keeps all three, and is in time.**
+**Land now keeps all three, and has the booster down within five seconds.** A press starts a
+*hurry*, which works out how many steps the flight has left and gives the page a timetable for them.
+The three rules are proved to hold in a hurry. The five seconds are only partly proved.
 
-- *Proved:* the press does nothing to the race or to slow motion. It ends a pause and starts a
-  hurry, unless one is under way, every engine is off or the elastic is on, and then it does none of
-  that (toy.stet). A hurry only counts out ordinary steps, so all that's proved above holds in one.
-  For a race that ends by itself within 299 seconds, it counts just as far as the step at which the
-  last engine shuts down and stays off for a second. However the frames fall, it has asked for all
-  of those steps by the first that ends 4.5 seconds after the press, and a change of ghost doesn't
-  move that deadline. A poke, a pull and a launch call it off, and any other deed does exactly if it
-  changes something (hurry.stet).
+- *Proved of the press:* it does nothing to the race or to slow motion. It ends a pause and starts a
+  hurry, unless one is under way, every engine is off or the elastic is on. Then it does neither
+  (toy.stet).
+- *Proved of a hurry:* it has only ordinary steps. If the race would end by itself within 299
+  seconds, they run just to a shutdown after which every engine stays off for a second. They're all
+  due once the hurry has been told that 4.5 seconds have passed. Its rule for being called off is
+  that a poke, a pull or a launch always does it, and any other deed exactly if it changes something
+  (hurry.stet).
 - *Checked by the compiler:* every deed and every choice about the ghost goes through the two
   functions that call off a hurry or plan it again, apart from aiming a drag (app.stet).
-- *Only tested:* **that the booster lands by itself at all,** which the five seconds rest on. In
-  some 49,000 random flights it always did within 40 seconds. One that took over 300 would miss the
-  five seconds, and be hurried again until it was down. Also only tested are that the page takes the
-  steps that a hurry asks for, and no extra ones without a press; that it calls a hurry off, plans
-  it again and pauses it when it should; the descent's share of the time; and the button's look.
+- *Only tested:* **that the booster lands by itself at all,** and then stays down. In some 49,000
+  random flights it always landed within 40 seconds. One that took over 300 would miss the five
+  seconds, and be hurried again until it was down.
+- *Only tested, too:* **that the page keeps to the timetable.** It has to time the hurry from the
+  press, leave out pauses, take the steps that are due, and call it off by that rule. Tests alone
+  also cover the new timetable after a change of ghost, that nothing speeds up without a press,
+  that you get to watch the descent, and the button's look.
 
 **The player and the page can't get around these.**
 
@@ -169,11 +177,11 @@ rule is left to a check at run time.
 **Also only tested:** that the booster recovers and lands within 90 seconds once it's left alone,
 which is tried on generated pestering; that after one poke it lands at its first try, with or
 without the weight, and then keeps its place; what baffles are worth after one press of a Poke
-button, with or without the weight; that each stunt can be done; that a held drag can't carry the
-booster away; the layout, at 25 sizes from 360 by 740 and 640 by 360 up (layout.tests); and the
-gestures, keys, gauges and drawing, including the flame's angle and the knob's place, which the
-page's tests read back. Nobody has listened to the sound. A test only shows that the browser
-accepts it.
+button in a hover, with or without the weight (REVIEWS.md has where they're worth less); that each
+stunt can be done; that a held drag can't carry the booster away; the layout, at 25 sizes from 360
+by 740 and 640 by 360 up (layout.tests); and the gestures, keys, gauges and drawing, including the
+flame's angle and the knob's place, which the page's tests read back. Nobody has listened to the
+sound. A test only shows that the browser accepts it.
 
 ## Choices that the brief left open
 
