@@ -19,7 +19,7 @@ ghost or the three rules.
   broke the promise at all of 120 moments. Of the pokes that knocked a weighted booster off the
   deck, over 40% broke it on a rolling sea and about 20% on a rough one. It also fails for a second
   poke while the booster is weaving, where baffles can even lose: with the right weight, a Poke
-  right half a second after the opening gives 10.6 s for a bare tank and 13.7 s for one baffle.
+  right half a second after the opening gives 10.6 s for a bare tank and 13.6 s for one baffle.
 
 ### For the owner to decide
 
