@@ -46,3 +46,61 @@ ghost or the three rules.
 - **Layout.** 73 sizes, before and after Land now: nothing left the first screen. Three "Stunt done"
   notices with the card up, at 12 sizes. A window 100 pixels wide.
 - **Not tried:** other browsers, a real phone, or listening to the sound.
+
+## 2027-01-09, a second look at the same code (beecc1d)
+
+One small bug, in the layout of a sideways phone. The bug above is still there.
+
+### Bug: on a sideways phone, the tool buttons hide what a hovering booster says
+
+- **Input.** Open the page on a touch screen of 667 by 375, and tap 3 baffles at once. At "Coming
+  down", tap Poke right.
+- **Right answer.** "Ahh, better.", "Easy does it." and "Going around!" can be read. README.md
+  supports sideways phones from 640 by 360, and the owner has twice asked to keep the bubble clear
+  of other things at 844 by 390. The last ticket lets the ghost be covered, but not the bubble.
+- **What it did.** The bubble lay behind Slow motion, Pause and Sound, with a letter or two showing
+  between them. "Ahh, better." and "Going around!" were covered for their whole 1.8 s, and "Easy
+  does it." for about its first second. On deck, "Still upright." was clear. This is the most of
+  each remark's width that was hidden:
+
+  | Screen | "Ahh, better." | "Easy does it." | "Going around!" |
+  |-|-|-|-|
+  | 640 by 360 | 88% | 80% | 88% |
+  | 667 by 375 | 90% | 66% | 88% |
+  | 844 by 390 | 60% | 16% | 62% |
+
+  It also happens at 740 by 360, and a little at 915 by 412. I didn't see it at 932 by 430, on an
+  upright phone, or at 1024 by 600 or 1280 by 800.
+
+### For the owner to decide
+
+- **Should the gauges have bars in a high-contrast theme?** With forced colors, all four lose their
+  bars and their marks, so the swivel and the thrust aren't drawn against their limits. The figures
+  and the limits in words remain, and pressed buttons still look pressed.
+- **Is the help's "a third or more" meant only for a poke?** This adds to the first review's bug. In
+  simulated flights on a glassy sea, moving the weight to the other leg as a landing began gave
+  three baffles about four fifths of the bare tank's wait, at all of 126 moments. After a tug with
+  the weight on, on a rough sea, they took as much as 97% of it.
+
+### What I tried
+
+- **Touch, in Chromium.** Some 1,400 random taps, flicks and drags at 844 by 390 and 390 by 844, some
+  with a second finger or a cancelled touch. The elastic never stuck, the booster's middle never
+  left the picture, and Land now still worked afterward. Also a long press, and turning the phone or
+  opening the help in the middle of a drag.
+- **Mouse and keys.** Double and triple clicks, a drag with the page's text selected, the wheel
+  during a drag, a landing with the elastic still on, one tug on top of another, Caps Lock, and
+  keys with Ctrl, Alt or Meta. A Russian layout's B key does nothing.
+- **That it never spoils its own landing.** Over 40,000 simulated flights, after launches, pokes,
+  tugs, drags and changes of the weight. 38 went around after the last deed, and in each the weight
+  had been hung under half a second before the landing began, so I count those as the player's doing.
+- **A held drag.** 2,000 simulated holds of 40 s, anywhere from the tail to the nose, with and without
+  the weight. The booster stayed in the picture and within 19 m, and landed once it was let go.
+- **Fast screens.** At 30, 144 and 360 frames a second, the card and the verdict were the same, and
+  Land now took 4.5 s.
+- **Sound, by measuring its output.** It sounds in flight, didn't clip, and is silent when it's
+  paused, muted or landed. I still haven't listened to it.
+- **Layout.** 43 sizes with the ghost on, with and without touch. With touch, the scoreboard's foot
+  is cut by 4 to 18 pixels at 375 by 740, 390 by 750, 440 by 780 and 480 by 800, which I take to be
+  within README.md's "about". Also the help under a light theme.
+- **Not tried:** other browsers, a real phone, or a screen reader.
