@@ -5,7 +5,7 @@ import ./camera { Frame }
 import ./sea { Sea }
 import ./vector { Vector, xy }
 import ./visitor {
-  comes_to, comes_to_verdict, open_landed_toy, open_paused_toy, open_toy, pixel_of,
+  comes_to, comes_to_verdict, holds, open_landed_toy, open_paused_toy, open_toy, pixel_of,
 }
 
 with test_tabs
@@ -17,13 +17,6 @@ const screens: List<(Int, Int)> = [
   (600, 960), (768, 1024), (820, 1180), (1024, 600), (1024, 768), (1180, 820),
   (700, 700), (880, 600), (900, 700), (1280, 450), (1280, 600), (1280, 800), (1920, 1080),
 ]
-
-fn holds(outer: BoundingBox, inner: BoundingBox) -> Bool {
-  outer.x - 0.5 <= inner.x
-    and inner.x + inner.width <= outer.x + outer.width + 0.5
-    and outer.y - 0.5 <= inner.y
-    and inner.y + inner.height <= outer.y + outer.height + 0.5
-}
 
 fn expect_all_in_view(tab: BrowserTab, width: Int, height: Int) {
   window = BoundingBox { x: 0.0, y: 0.0, width: F64(width), height: F64(height) }

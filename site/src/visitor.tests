@@ -1,5 +1,5 @@
 // Steps that the page's tests share.
-import test_tabs { BrowserTab, becomes_true, css, open_blank_tab }
+import test_tabs { BoundingBox, BrowserTab, becomes_true, css, open_blank_tab }
 
 // Ten frames a second is the fewest at which the toy keeps up with the clock.
 pub fn open_toy(has_touch_screen: Bool = false) -> BrowserTab {
@@ -77,4 +77,11 @@ pub fn verdict(tab: BrowserTab) -> Text { tab.texts(css("#verdict")).join("") }
 pub fn comes_to_verdict(tab: BrowserTab) -> Text {
   expect becomes_true(60s, () => verdict(tab) != "")
   verdict(tab)
+}
+
+pub fn holds(outer: BoundingBox, inner: BoundingBox) -> Bool {
+  outer.x - 0.5 <= inner.x
+    and inner.x + inner.width <= outer.x + outer.width + 0.5
+    and outer.y - 0.5 <= inner.y
+    and inner.y + inner.height <= outer.y + outer.height + 0.5
 }

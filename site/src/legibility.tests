@@ -1,0 +1,91 @@
+// That every remark and label can be read. These find them in the canvas, as a reader would.
+import test_tabs { BoundingBox, BrowserTab, TestColor, css, wait }
+import ./vector { Vector, xy }
+import ./visitor { comes_to, holds, open_toy, pixel_of }
+
+with test_tabs
+
+const bubble_color = TestColor { r: 62, g: 230, b: 193, a: 255 }
+
+// Finds a pill of this color that's as wide as this text's, by the straight part of its top edge.
+// One that the picture's edge has cut isn't found.
+fn pill_of(tab: BrowserTab, text: Str, color: TestColor) -> BoundingBox? {
+  stage = tab.bounding_box(css("#stage"))
+  width = 8.0 * F64(text.char_count()) + 32.0
+  for row in 0..(stage.height / 6.0).to_int_clamped(0, 999) {
+    for column in 1..(stage.width / (width - 30.0) + 1.0).to_int_clamped(0, 999) {
+      found = xy(min(F64(column) * (width - 30.0), stage.width - 20.0), 6.0 * F64(row))
+      if tab.color_at(css("#stage"), found.x, found.y) != color { continue }
+      top = end_of(tab, color, found, xy(0.0, -1.0)).y
+      [left, right] = [-2.0, 2.0].map(way => {
+        end_of(tab, color, xy(found.x, top + 3.0), xy(way, 0.0)).x
+      }) else panic("there are two ways")
+
+      // Three pixels down, each round end is about six pixels in.
+      if top > 0.0 and (right - left).is_near(width - 13.0, 3.5) {
+        return BoundingBox { x: (left + right - width) / 2.0, y: top, width, height: 28.0 }
+      }
+    }
+  }
+
+  none
+}
+
+// The last pixel that has this color, going by this stride.
+fn end_of(tab: BrowserTab, color: TestColor, from: Vector, stride: Vector) -> Vector {
+  stage = tab.bounding_box(css("#stage"))
+  var last = from
+  loop {
+    next = last + stride
+    is_inside = 0.0 <= next.x < stage.width and 0.0 <= next.y < stage.height
+    if not is_inside or tab.color_at(css("#stage"), next.x, next.y) != color { return last }
+    last = next
+  }
+}
+
+fn expect_readable(tab: BrowserTab, pill: BoundingBox) {
+  expect holds(tab.bounding_box(css("#stage")), pill)
+  covers = tab.bounding_boxes(css(".scene > :not(#stage), .toast, [role=tooltip]"))
+  expect not covers.any(cover => cover.overlaps(pill))
+}
+
+fn expect_remark(tab: BrowserTab, text: Str) {
+  expect tab.name_of(css("#stage")).ends_with(text)
+  expect_readable(tab, pill_of(tab, text, bubble_color) else panic("the bubble isn't whole"))
+}
+
+fn expect_remark_throughout(tab: BrowserTab, text: Str) {
+  for pause in [100ms, 500ms, 500ms, 500ms] {
+    wait(pause)
+    expect_remark(tab, text)
+  }
+}
+
+test "on a sideways phone, all that a hovering booster says can be read" {
+  set_time_limit(240s)
+  tab = open_toy(has_touch_screen: true)
+  (width, height) = each((667, 375), (640, 360), (844, 390))
+  tab.resize(width, height)
+  tab.tap("3 baffles")
+  expect_remark_throughout(tab, "Ahh, better.")
+  expect comes_to(tab, "Coming down")
+  expect_remark_throughout(tab, "Easy does it.")
+  tab.tap("Poke right")
+  expect_remark_throughout(tab, "Going around!")
+}
+
+test "a booster that's dragged up to the tools or the title can be read too" {
+  set_time_limit(240s)
+  tab = open_toy(has_touch_screen: true)
+  tab.resize(844, 390)
+  (x, y) = pixel_of(tab, 0.0, 7.5)
+  tab.finger_down(css("#stage"), x, y)
+  tab.finger_move(css("#stage"), each(190.0, 560.0), 5.0)
+
+  // It's on its way at the first press, and has arrived by the second.
+  for _ in 0..2 {
+    wait(1s)
+    tab.press("b")
+    expect_remark_throughout(tab, "Ahh, better.")
+  }
+}
