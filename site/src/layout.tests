@@ -5,18 +5,10 @@ import ./camera { Frame }
 import ./sea { Sea }
 import ./vector { Vector, xy }
 import ./visitor {
-  comes_to, comes_to_verdict, holds, open_landed_toy, open_paused_toy, open_toy, pixel_of,
+  comes_to, comes_to_verdict, holds, open_landed_toy, open_paused_toy, open_praised_toy, open_toy, pixel_of, screens,
 }
 
 with test_tabs
-
-// Phones held upright and sideways, then tablets, and then windows on a desktop.
-const screens: List<(Int, Int)> = [
-  (360, 740), (375, 812), (390, 844), (412, 915), (430, 932),
-  (640, 360), (667, 375), (740, 360), (812, 375), (844, 390), (915, 412), (932, 430),
-  (600, 960), (768, 1024), (820, 1180), (1024, 600), (1024, 768), (1180, 820),
-  (700, 700), (880, 600), (900, 700), (1280, 450), (1280, 600), (1280, 800), (1920, 1080),
-]
 
 fn expect_all_in_view(tab: BrowserTab, width: Int, height: Int) {
   window = BoundingBox { x: 0.0, y: 0.0, width: F64(width), height: F64(height) }
@@ -141,16 +133,6 @@ fn expect_notices_clear_everywhere(tab: BrowserTab, count: Int) {
     window = BoundingBox { x: 0.0, y: 0.0, width: F64(width), height: F64(height) }
     expect tab.bounding_boxes(css(".toast")).all(notice => holds(window, notice))
   }
-}
-
-// A toy that has just landed with two stunts at once. A poke then makes three, which is the most
-// that show.
-fn open_praised_toy() -> BrowserTab {
-  tab = open_toy(has_touch_screen: true)
-  for button in ["3 baffles", "Glassy", "Left"] { tab.click(button) }
-  expect comes_to(tab, "Landed")
-  wait(500ms)
-  tab
 }
 
 test "on every screen, the stunts' notices cover no button and leave the card clear" {

@@ -1,5 +1,13 @@
 // Steps that the page's tests share.
-import test_tabs { BoundingBox, BrowserTab, becomes_true, css, open_blank_tab }
+import test_tabs { BoundingBox, BrowserTab, becomes_true, css, open_blank_tab, wait }
+
+// Phones held upright and sideways, then tablets, and then windows on a desktop.
+pub const screens: List<(Int, Int)> = [
+  (360, 740), (375, 812), (390, 844), (412, 915), (430, 932),
+  (640, 360), (667, 375), (740, 360), (812, 375), (844, 390), (915, 412), (932, 430),
+  (600, 960), (768, 1024), (820, 1180), (1024, 600), (1024, 768), (1180, 820),
+  (700, 700), (880, 600), (900, 700), (1280, 450), (1280, 600), (1280, 800), (1920, 1080),
+]
 
 // Ten frames a second is the fewest at which the toy keeps up with the clock.
 pub fn open_toy(has_touch_screen: Bool = false) -> BrowserTab {
@@ -23,6 +31,16 @@ pub fn open_landed_toy(has_touch_screen: Bool = false) -> BrowserTab {
   tab = open_toy(has_touch_screen)
   tab.click("3 baffles")
   expect comes_to(tab, "Landed")
+  tab
+}
+
+// A toy that has just landed with two stunts at once. A poke then makes three, which is the most
+// that show.
+pub fn open_praised_toy() -> BrowserTab {
+  tab = open_toy(has_touch_screen: true)
+  for button in ["3 baffles", "Glassy", "Left"] { tab.click(button) }
+  expect comes_to(tab, "Landed")
+  wait(500ms)
   tab
 }
 

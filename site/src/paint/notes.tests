@@ -1,4 +1,9 @@
+import math { pi }
+import random
+import test_tabs { BoundingBox, BrowserTab, css }
+import ../body { Particle }
 import ../camera
+import ../visitor { open_praised_toy, screens }
 
 // The first has its card at the side, and the second has it low in the sky.
 test "the bubble keeps off the card, wherever on the deck the booster stands" {
@@ -57,6 +62,92 @@ test "the bubble and its tail keep off the hints, which all stay for a landing o
           expect offset.x.abs() > half.x or offset.y.abs() > half.y
         }
       }
+    }
+  }
+}
+
+// One moment of the toy, with what the page has over the picture then.
+data Sight { view: Camera, rocket: Pose, overhead: List<Frame>, card: Frame?, others: List<Frame> }
+
+fn Sight.covers(self) -> List<Frame> { @overhead + @others + [@card].filter_map(it => it) }
+
+fn under(view: Camera, box: BoundingBox) -> Frame {
+  near = view.to_world(xy(box.x, box.y))
+  far = view.to_world(xy(box.x + box.width, box.y + box.height))
+  Frame { left: near.x, right: far.x, bottom: far.y, top: near.y }
+}
+
+fn between(edit dice: random.Rng, low: F64, high: F64) -> F64 { low + (high - low) * dice.float() }
+
+// The booster is on deck, weaving over it, or anywhere in the picture at any angle. The view may
+// not have caught up with it. The tab has to have its card and some notices up.
+fn sights_of(tab: BrowserTab, edit dice: random.Rng) -> List<Sight> {
+  stage = tab.bounding_box(css("#stage"))
+  overhead = tab.bounding_boxes(css(".scene header, .tools"))
+  (card, notices) = (tab.bounding_box(css(".landing")), tab.bounding_box(css(".toasts")))
+  List
+    .filled_by(1500, index => {
+      is_landed = index % 3 == 0
+      (across, lowest, highest, lean) =
+        [(4.3, 3.3, 5.2, 0.15), (5.0, 3.0, 18.0, 0.7), (25.0, -1.0, 25.0, pi)][index % 3]
+      position = xy(between(edit dice, -across, across), between(edit dice, lowest, highest))
+      frame =
+        camera.home.following(Particle { position, velocity: xy(0.0, 0.0) }, 2.0 * dice.float())
+      view = Camera(frame, stage.width, stage.height)
+      arrow = view.arrow_to(xy(between(edit dice, -30.0, 30.0), between(edit dice, 0.0, 25.0)))
+      others = [arrow].filter_map(it => it).map(it => BoundingBox {
+        x: it.pixel.x - 16.0,
+        y: it.pixel.y - 16.0,
+        width: 32.0,
+        height: 32.0,
+      })
+
+      Sight {
+        view,
+        rocket: Pose { position, angle: between(edit dice, -lean, lean) },
+        overhead: overhead.map(box => under(view, box)),
+        card: if is_landed { under(view, card) } else { none },
+        others: (if dice.below(2) == 0 { others } else { others + [notices] }).map(
+          box => under(view, box)
+        ),
+      }
+    })
+    .filter(sight => is_in(sight.rocket.position, sight.view.visible()))
+}
+
+fn is_in(point: Vector, frame: Frame) -> Bool {
+  frame.left < point.x < frame.right and frame.bottom < point.y < frame.top
+}
+
+fn corners_of(pill: Pill) -> List<Vector> {
+  [pill.center - pill.size / 2.0, pill.center + pill.size / 2.0]
+}
+
+// How many pixels a point is from the booster's hull.
+fn Sight.pixels_off_hull(self, point: Vector) -> F64 {
+  spot = @rocket.to_local(point)
+  meters = (spot - xy(0.0, spot.y.clamp(-2.2, 3.3))).length() - booster.hull_radius
+  meters * @view.pixels_per_meter
+}
+
+test "on every screen, wherever the booster is, its bubble is whole and points at it"
+    with test_tabs {
+  set_time_limit(240s)
+  tab = open_praised_toy()
+  var dice = random.new(1)
+  for (width, height) in screens {
+    tab.resize(width, height)
+    for sight in sights_of(tab, edit dice) {
+      text = ["Oof.", "Ahh, better.", "I needed those!"][dice.below(3)]
+      speech = arranged(sight.view, Kind.all, text, sight.rocket, sight.card).1
+        else panic("there's no bubble")
+      expect corners_of(speech.pill).all(corner => is_in(corner, sight.view.visible()))
+      covers = sight.covers()
+      expect not outline_of(speech).any(point => covers.any(cover => is_in(point, cover)))
+
+      // A booster that's behind something can only be pointed at from that thing's edge.
+      is_hidden = covers.any(cover => is_in(sight.rocket.position, cover))
+      expect sight.pixels_off_hull(speech.tip) < if is_hidden { 60.0 } else { 20.0 }
     }
   }
 }
