@@ -211,8 +211,10 @@ sound. A test only shows that the browser accepts it.
   scene, at the side of a short one, and otherwise in the sky. A small window that's nearly square
   can be short of room by a few pixels. "Stunt done" covers no button and never the card. It's at
   the foot of the panel, or on a small screen on the water.
-- The speech bubble goes to the booster's left when the card is at the side, and ducks under a card
-  that's in the sky. A remark lasts 1.8 seconds, so it may be gone by the time of the verdict.
+- The speech bubble goes to the booster's left when the card is at the side. It moves up or down to
+  stay in the picture, and clear of the title, the tools, their tooltips, the card, "Stunt done" and
+  the ghost's arrow. If one of those is in the way of its tail, that stops short, in line with the
+  booster. A remark lasts 1.8 seconds, so it may be gone by the time of the verdict.
 - On the left, the bubble and its tail go above the labels. Where there's no room for both, as for
   a booster near the deck's end on a small phone, the label waits until the bubble has gone.
 - Choosing the baffles or the weight that's already chosen is no change, so it restarts nothing.

@@ -6,6 +6,22 @@ import ./vector { Vector, xy }
 pub data Frame { left: F64, right: F64, bottom: F64, top: F64 }
 pub Frame is vector
 
+// The smallest box that holds these points.
+pub fn Frame.around(points: [Vector]) -> Frame {
+  ([left, .., right], [bottom, .., top]) =
+    (points.map(it => it.x).sorted(), points.map(it => it.y).sorted()) else panic("too few points")
+  Frame { left, right, bottom, top }
+}
+
+// It's negative if either is partly above the other.
+pub fn Frame.distance_across(self, other: Frame) -> F64 {
+  max(@left - other.right, other.left - @right)
+}
+
+pub fn Frame.overlaps(self, other: Frame) -> Bool {
+  @distance_across(other) < 0.0 and @bottom < other.top and other.bottom < @top
+}
+
 pub const home = Frame { left: -7.5, right: 7.5, bottom: -2.0, top: 13.0 }
 
 // This leaves room around the booster's center for the whole of it, whichever way it points.

@@ -5,7 +5,8 @@ import ./camera { Frame }
 import ./sea { Sea }
 import ./vector { Vector, xy }
 import ./visitor {
-  comes_to, comes_to_verdict, holds, open_landed_toy, open_paused_toy, open_praised_toy, open_toy, pixel_of, screens,
+  comes_to, comes_to_verdict, holds, open_landed_toy, open_paused_toy, open_praised_toy, open_toy,
+  pixel_of, screens,
 }
 
 with test_tabs
@@ -83,9 +84,7 @@ fn sweep_of(points: [Vector]) -> Frame {
     })
     .flat_map(some_places => some_places)
 
-  ([left, .., right], [bottom, .., top]) =
-    (places.map(it => it.x).sorted(), places.map(it => it.y).sorted()) else panic("no points")
-  Frame { left, right, bottom, top }
+  Frame.around(places)
 }
 
 // The deck as it's drawn, and a booster's feet and nose when it stands at either edge of the pad.

@@ -1,7 +1,7 @@
 // That every remark and label can be read. These find them in the canvas, as a reader would.
 import test_tabs { BoundingBox, BrowserTab, TestColor, css, wait }
 import ./vector { Vector, xy }
-import ./visitor { comes_to, holds, open_toy, pixel_of }
+import ./visitor { comes_to, holds, open_paused_toy, open_toy, pixel_of }
 
 with test_tabs
 
@@ -88,4 +88,14 @@ test "a booster that's dragged up to the tools or the title can be read too" {
     tab.press("b")
     expect_remark_throughout(tab, "Ahh, better.")
   }
+}
+
+test "the bubble ducks under a tool's tooltip" {
+  tab = open_paused_toy()
+  tab.resize(667, 375)
+  tab.click("3 baffles")
+  tab.hover("Slow motion")
+  wait(500ms)
+  expect tab.texts(css("[role=tooltip]")) == ["Slow motion"]
+  expect_remark(tab, "Ahh, better.")
 }

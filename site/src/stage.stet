@@ -3,6 +3,7 @@ import browser
 import page
 import ./camera { Arrow, Camera, Frame }
 import ./current
+import ./paint/covers { Covers }
 import ./paint/ghost { Apparition }
 import ./paint/notes
 import ./paint/scene
@@ -80,17 +81,24 @@ fn paint(canvas: HTMLCanvasElement, pen: CanvasRenderingContext2D, camera: Camer
 
   scene.aim(pen, camera, sharpness)
   scene.paint(pen, camera.visible(), current.flight, world, toy.air.specks, rival)
-  card = if toy.remark is none { none } else { under_card(camera) }
+  hidden = if toy.remark is none { Covers {} } else { covers_of(camera) }
   seconds = toy.unhurried_seconds + toy.spare_seconds
-  notes.paint(pen, camera, toy.untried, toy.remark, world.booster.pose, card, seconds)
+  notes.paint(pen, camera, toy.untried, toy.remark, world.booster.pose, hidden, seconds)
 }
 
-// The style sheet places the card, so this asks the page where it is.
-fn under_card(camera: Camera) -> Frame? {
-  (card, stage) = (try page.rect(".landing"), try page.rect("#stage"))
-  corner = xy(card.x - stage.x, card.y - stage.y)
-  (near, far) = (camera.to_world(corner), camera.to_world(corner + xy(card.width, card.height)))
-  Frame { left: near.x, right: far.x, bottom: far.y, top: near.y }
+// The style sheet places these, so this asks the page where they are.
+fn covers_of(camera: Camera) -> Covers {
+  Covers {
+    overhead: [".scene header", ".tools"].filter_map(it => hidden_by(it, camera)),
+    card: hidden_by(".landing", camera),
+    others: [".toasts", "#ghost-arrow", "[role=tooltip]"].filter_map(it => hidden_by(it, camera)),
+  }
+}
+
+fn hidden_by(selector: Str, camera: Camera) -> Frame? {
+  (cover, stage) = (try page.rect(selector), try page.rect("#stage"))
+  corner = xy(cover.x - stage.x, cover.y - stage.y)
+  Frame.around([corner, corner + xy(cover.width, cover.height)].map(it => camera.to_world(it)))
 }
 
 // Setting a canvas's size is slow, even if it's the size that it had.

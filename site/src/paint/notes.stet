@@ -5,19 +5,19 @@ import ../booster
 import ../camera { Camera, Frame }
 import ../mischief { Kind }
 import ../vector { Vector, xy }
+import ./covers { Covers, gap_pixels }
 import ./strokes { Pen, circle, cream, ink, label, line, mint, polygon, slab, stroke }
 
-// `card` is the part of the world that the landing card hides.
 pub fn paint(
   pen: Pen,
   camera: Camera,
   untried: [Kind],
   remark: Text?,
   rocket: Pose,
-  card: Frame?,
+  covers: Covers,
   seconds: F64,
 ) {
-  (shown, speech) = arranged(camera, untried, remark, rocket, card)
+  (shown, speech) = arranged(camera, untried, remark, rocket, covers)
   for hint in shown { hint.paint(pen, 1.0 / camera.pixels_per_meter, seconds) }
   if speech is some(said) {
     polygon(pen, said.tail(), mint)
@@ -31,11 +31,11 @@ fn arranged(
   untried: [Kind],
   remark: Text?,
   rocket: Pose,
-  card: Frame?,
+  covers: Covers,
 ) -> (List<Hint>, Bubble?) {
   wanted = hints(camera, untried, rocket)
   text = remark else return (wanted, none)
-  speech = bubble(camera, text, rocket, card, wanted)
+  speech = bubble(camera, text, rocket, covers, wanted)
   (wanted.filter(hint => not speech.is_within(2.0 / camera.pixels_per_meter, hint.pill)), speech)
 }
 
@@ -72,10 +72,10 @@ fn Hint.paint(self, pen: Pen, pixel: F64, seconds: F64) {
 data Bubble { pill: Pill, way: F64, tip: Vector }
 
 // The bubble is on the right, unless the booster has strayed that way or the card is there.
-fn bubble(camera: Camera, text: Str, rocket: Pose, card: Frame?, shown: [Hint]) -> Bubble {
-  gap = 4.0 / camera.pixels_per_meter
+fn bubble(camera: Camera, text: Str, rocket: Pose, covers: Covers, shown: [Hint]) -> Bubble {
+  gap = gap_pixels / camera.pixels_per_meter
   middle = camera.to_world(xy(camera.width / 2.0, 0.0)).x
-  side_card = if card is some(it) and it.left > middle { card } else { none }
+  side_card = if covers.card is some(it) and it.left > middle { covers.card } else { none }
   way = if side_card is not none or rocket.position.x > 3.5 { -1.0 } else { 1.0 }
 
   var start = rocket.position + xy(1.5 * way, 3.7), tip = rocket.to_world(xy(0.75 * way, 1.9))
@@ -90,11 +90,20 @@ fn bubble(camera: Camera, text: Str, rocket: Pose, card: Frame?, shown: [Hint]) 
     pill.center.y = max(pill.center.y, floor + pill.size.y / 2.0)
   }
 
-  if side_card is none and card is some(above) and above.bottom > rocket.position.y {
-    pill.center.y = min(pill.center.y, above.bottom - pill.size.y / 2.0 - gap)
-  }
+  // It moves up or down to a row that's free as far as the booster, which only a tiny window lacks.
+  row = Frame.around(pill.corners() + [xy(rocket.position.x, pill.center.y)])
+  pill.center.y += (covers.lifts_for(camera, row).min_by(lift => lift.abs()) else 0.0)
 
-  Bubble { pill, way, tip }
+  // The tail goes to a part of the hull that it can reach in the open, or else stays in that row.
+  level = xy(rocket.position.x, rocket.position.y.clamp(pill.box().bottom, pill.box().top))
+  flanks = [way, -way].flat_map(side => [0.7, -0.5, -1.7, 3.0].map(y => xy(0.75 * side, y)))
+  tips = [tip] + flanks.map(point => rocket.to_world(point))
+  open = tips.first_where(end => {
+    tail = Frame.around(Bubble { pill, way, tip: end }.tail())
+    not covers.all().any(cover => cover.overlaps(tail))
+  })
+
+  Bubble { pill, way, tip: open else level }
 }
 
 fn Bubble.tail(self) -> List<Vector> {
@@ -110,8 +119,7 @@ fn Bubble.tail(self) -> List<Vector> {
 fn Bubble.is_within(self, distance: F64, other: Pill) -> Bool {
   reach = other.size / 2.0 + xy(distance, distance)
   (low, high) = (other.center - reach, other.center + reach)
-  corners: List<Vector> = [@pill.center - @pill.size / 2.0, @pill.center + @pill.size / 2.0]
-  [corners, @tail()].any(points => {
+  [@pill.corners(), @tail()].any(points => {
     points.any(it => it.x > low.x)
       and points.any(it => it.x < high.x)
       and points.any(it => it.y > low.y)
@@ -129,6 +137,9 @@ fn Pill.new(camera: Camera, text: Str, start: Vector, way: F64) -> Pill {
   x = (start.x + way * size.x / 2.0).clamp(frame.left + room, frame.right - room)
   Pill { text, center: xy(x, start.y), size }
 }
+
+fn Pill.corners(self) -> List<Vector> { [@center - @size / 2.0, @center + @size / 2.0] }
+fn Pill.box(self) -> Frame { Frame.around(@corners()) }
 
 fn Pill.paint(self, pen: Pen, color: Str) {
   slab(pen, @center, @size, @size.y / 2.0, color)

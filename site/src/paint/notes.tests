@@ -16,7 +16,8 @@ test "the bubble keeps off the card, wherever on the deck the booster stands" {
   (near, far) = (view.to_world(corner), view.to_world(far_corner))
   card = Frame { left: near.x, right: far.x, bottom: far.y, top: near.y }
   rocket = Pose { position: xy(each(-4.3, 0.0, 3.4, 4.3), each(3.3, 4.1, 5.2)) }
-  pill = bubble(view, "I needed those!", rocket, card, hints(view, Kind.all, rocket)).pill
+  pill =
+    bubble(view, "I needed those!", rocket, Covers { card }, hints(view, Kind.all, rocket)).pill
   (low, high) = (pill.center - pill.size / 2.0, pill.center + pill.size / 2.0)
   expect high.x < card.left or high.y < card.bottom
   expect view.visible().left < low.x and high.x < view.visible().right
@@ -53,8 +54,10 @@ test "the bubble and its tail keep off the hints, which all stay for a landing o
     for (height, angle) in [(3.3, 0.1), (4.1, 0.0), (4.9, -0.1), (7.3, 0.65), (7.3, -0.65)] {
       rocket = Pose { position: xy(0.5 * F64(across), height), angle }
       is_landed = height < 5.0
-      (shown, speech) =
-        arranged(view, Kind.all, "Still upright.", rocket, if is_landed { card } else { none })
+      (shown, speech) = arranged(view, Kind.all, "Still upright.", rocket, Covers {
+        card: if is_landed { card } else { none },
+      })
+
       if is_landed and across.abs() <= 4 { expect shown.size == 3 }
       for point in outline_of(speech else panic("there's no bubble")) {
         for hint in shown {
@@ -70,6 +73,11 @@ test "the bubble and its tail keep off the hints, which all stay for a landing o
 data Sight { view: Camera, rocket: Pose, overhead: List<Frame>, card: Frame?, others: List<Frame> }
 
 fn Sight.covers(self) -> List<Frame> { @overhead + @others + [@card].filter_map(it => it) }
+
+fn Sight.notes(self, remark: Text?) -> (List<Hint>, Bubble?) {
+  covers = Covers { overhead: @overhead, card: @card, others: @others }
+  arranged(@view, Kind.all, remark, @rocket, covers)
+}
 
 fn under(view: Camera, box: BoundingBox) -> Frame {
   near = view.to_world(xy(box.x, box.y))
@@ -139,15 +147,28 @@ test "on every screen, wherever the booster is, its bubble is whole and points a
     tab.resize(width, height)
     for sight in sights_of(tab, edit dice) {
       text = ["Oof.", "Ahh, better.", "I needed those!"][dice.below(3)]
-      speech = arranged(sight.view, Kind.all, text, sight.rocket, sight.card).1
-        else panic("there's no bubble")
+      speech = sight.notes(text).1 else panic("there's no bubble")
       expect corners_of(speech.pill).all(corner => is_in(corner, sight.view.visible()))
       covers = sight.covers()
       expect not outline_of(speech).any(point => covers.any(cover => is_in(point, cover)))
 
-      // A booster that's behind something can only be pointed at from that thing's edge.
-      is_hidden = covers.any(cover => is_in(sight.rocket.position, cover))
-      expect sight.pixels_off_hull(speech.tip) < if is_hidden { 60.0 } else { 20.0 }
+      // If there's something in the way, the tail may stop short, right above or below the booster.
+      way = Frame.around(corners_of(speech.pill) + [sight.rocket.position])
+      is_blocked = covers.any(cover => cover.overlaps(way))
+      expect sight.pixels_off_hull(speech.tip) < 20.0
+        or (is_blocked and speech.tip.x == sight.rocket.position.x)
     }
   }
+}
+
+test "the bubble glides under the tools as the booster weaves" {
+  view = Camera(camera.home, 644.0, 310.0)
+  tools = under(view, BoundingBox { x: 457.0, y: 13.0, width: 174.0, height: 44.0 })
+  heights = List.filled_by(121, i => {
+    rocket = Pose { position: xy(F64(i - 80) / 20.0, 7.3) }
+    bubble(view, "Ahh, better.", rocket, Covers { overhead: [tools] }, []).pill.center.y
+  })
+
+  expect heights[0] == 11.0 and heights[120] < tools.bottom
+  expect List.filled_by(120, i => heights[i] - heights[i + 1]).all(drop => drop.abs() < 0.06)
 }
