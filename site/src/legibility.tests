@@ -6,6 +6,7 @@ import ./visitor { comes_to, holds, open_paused_toy, open_toy, pixel_of }
 with test_tabs
 
 const bubble_color = TestColor { r: 62, g: 230, b: 193, a: 255 }
+const label_color = TestColor { r: 255, g: 244, b: 220, a: 255 }
 
 // Finds a pill of this color that's as wide as this text's, by the straight part of its top edge.
 // One that the picture's edge has cut isn't found.
@@ -22,8 +23,10 @@ fn pill_of(tab: BrowserTab, text: Str, color: TestColor) -> BoundingBox? {
       }) else panic("there are two ways")
 
       // Three pixels down, each round end is about six pixels in.
-      if top > 0.0 and (right - left).is_near(width - 13.0, 3.5) {
-        return BoundingBox { x: (left + right - width) / 2.0, y: top, width, height: 28.0 }
+      middle = (left + right) / 2.0
+      has_foot = tab.color_at(css("#stage"), middle, top + 25.0) == color
+      if top > 0.0 and has_foot and (right - left).is_near(width - 13.0, 3.5) {
+        return BoundingBox { x: middle - width / 2.0, y: top, width, height: 28.0 }
       }
     }
   }
@@ -98,4 +101,41 @@ test "the bubble ducks under a tool's tooltip" {
   wait(500ms)
   expect tab.texts(css("[role=tooltip]")) == ["Slow motion"]
   expect_remark(tab, "Ahh, better.")
+}
+
+fn label_of(tab: BrowserTab, text: Str) -> BoundingBox {
+  pill_of(tab, text, label_color) else panic("the label isn't whole")
+}
+
+test "the smallest sideways phone opens with all three labels, each clear of the rest" {
+  set_time_limit(120s)
+  tab = open_paused_toy(has_touch_screen: true)
+  tab.resize(640, 360)
+  wait(100ms)
+  labels = ["Poke my nose", "Drag me", "Hang a weight"].map(text => label_of(tab, text))
+  for label in labels { expect_readable(tab, label) }
+  expect labels[0].y + 28.0 < labels[1].y and labels[1].y + 28.0 < labels[2].y
+
+  tab.tap("Left")
+  wait(100ms)
+  expect_remark(tab, "Oof.")
+}
+
+test "a label's pulsing ring stays behind its words" {
+  set_time_limit(120s)
+  tab = open_toy(has_touch_screen: true)
+  tab.resize(844, 390)
+  tab.tap("3 baffles")
+  (x, y) = pixel_of(tab, 0.0, 7.5)
+  tab.finger_down(css("#stage"), x, y)
+  tab.finger_move(css("#stage"), x - 100.0, y)
+  wait(8s)
+
+  // The foot's ring now spreads as far as the label. This row of that is just under the letters.
+  for _ in 0..4 {
+    wait(300ms)
+    label = label_of(tab, "Hang a weight")
+    start = xy(label.x + 14.0, label.y + 24.0)
+    expect end_of(tab, label_color, start, xy(1.0, 0.0)).x > label.x + label.width - 14.0
+  }
 }
