@@ -3,6 +3,7 @@ import random
 import test_tabs { BoundingBox, BrowserTab, css }
 import ../body { Particle }
 import ../camera
+import ../race { opening_with }
 import ../visitor { open_praised_toy, screens }
 
 // The first has its card at the side, and the second has it low in the sky.
@@ -171,4 +172,34 @@ test "the bubble glides under the tools as the booster weaves" {
 
   expect heights[0] == 11.0 and heights[120] < tools.bottom
   expect List.filled_by(120, i => heights[i] - heights[i + 1]).all(drop => drop.abs() < 0.06)
+}
+
+test "on every screen, all three labels show at the opening, and any that shows is whole"
+    with test_tabs {
+  set_time_limit(240s)
+  tab = open_praised_toy()
+  var dice = random.new(2)
+  for (width, height) in screens {
+    tab.resize(width, height)
+    stage = tab.bounding_box(css("#stage"))
+    view = Camera(camera.home, stage.width, stage.height)
+    opening = Sight {
+      view,
+      rocket: opening_with([]).booster.world.booster.pose,
+      overhead: tab.bounding_boxes(css(".scene header, .tools")).map(box => under(view, box)),
+      card: none,
+      others: [],
+    }
+
+    expect opening.notes(none).0.size == 3 and opening.notes("Oof.").0.size == 3
+    for sight in [opening] + sights_of(tab, edit dice) {
+      (shown, speech) = sight.notes(if dice.below(2) == 0 { none } else { "I needed those!" })
+      boxes = shown.map(hint => Frame.around(corners_of(hint.pill)))
+      for index, box in boxes {
+        expect not (sight.covers() + boxes[..index]).any(other => other.overlaps(box))
+        expect corners_of(shown[index].pill).all(corner => is_in(corner, sight.view.visible()))
+        if speech is some(said) { expect not outline_of(said).any(point => is_in(point, box)) }
+      }
+    }
+  }
 }
