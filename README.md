@@ -215,8 +215,8 @@ sound. A test only shows that the browser accepts it.
   stay in the picture, and clear of the title, the tools, their tooltips, the card, "Stunt done" and
   the ghost's arrow. If one of those is in the way of its tail, that stops short, in line with the
   booster. A remark lasts 1.8 seconds, so it may be gone by the time of the verdict.
-- On the left, the bubble and its tail go above the labels. Where there's no room for both, as for
-  a booster near the deck's end on a small phone, the label waits until the bubble has gone.
+- The labels move down to keep clear of those same things, of the bubble and of each other. One that
+  has no room below waits until it has. On the left, the bubble and its tail go above the labels.
 - Choosing the baffles or the weight that's already chosen is no change, so it restarts nothing.
   Nor does that, or choosing the same sea, call off Land now.
 - A ghost that's turned off forgets its baffles and its line in the chart, and Shift+G does nothing

@@ -58,7 +58,7 @@ fn animate(canvas: HTMLCanvasElement) {
     toy.advance(now - last_frame)
     last_frame = now
 
-    // The speech bubble goes by where the card is, which may have only just appeared.
+    // The bubble and the hints keep clear of the card, which may have only just appeared.
     await next_draw()
   }
 }
@@ -81,7 +81,8 @@ fn paint(canvas: HTMLCanvasElement, pen: CanvasRenderingContext2D, camera: Camer
 
   scene.aim(pen, camera, sharpness)
   scene.paint(pen, camera.visible(), current.flight, world, toy.air.specks, rival)
-  hidden = if toy.remark is none { Covers {} } else { covers_of(camera) }
+  has_words = toy.remark is not none or not toy.untried.is_empty()
+  hidden = if has_words { covers_of(camera) } else { Covers {} }
   seconds = toy.unhurried_seconds + toy.spare_seconds
   notes.paint(pen, camera, toy.untried, toy.remark, world.booster.pose, hidden, seconds)
 }

@@ -18,14 +18,17 @@ pub fn paint(
   seconds: F64,
 ) {
   (shown, speech) = arranged(camera, untried, remark, rocket, covers)
-  for hint in shown { hint.paint(pen, 1.0 / camera.pixels_per_meter, seconds) }
+
+  // The pills go on last, so that no line or ring crosses their words.
+  for hint in shown { hint.point(pen, 1.0 / camera.pixels_per_meter, seconds) }
+  for hint in shown { hint.pill.paint(pen, cream) }
   if speech is some(said) {
     polygon(pen, said.tail(), mint)
     said.pill.paint(pen, mint)
   }
 }
 
-// Where there's no room for both, a hint waits until the bubble has gone.
+// The bubble has first choice. Each hint then moves down until it's clear, or waits if it can't.
 fn arranged(
   camera: Camera,
   untried: [Kind],
@@ -34,9 +37,17 @@ fn arranged(
   covers: Covers,
 ) -> (List<Hint>, Bubble?) {
   wanted = hints(camera, untried, rocket)
-  text = remark else return (wanted, none)
-  speech = bubble(camera, text, rocket, covers, wanted)
-  (wanted.filter(hint => not speech.is_within(2.0 / camera.pixels_per_meter, hint.pill)), speech)
+  speech = remark.map(text => bubble(camera, text, rocket, covers, wanted))
+  var taken = covers, shown = List<Hint>()
+  if speech is some(said) { taken.others += [said.pill.box(), Frame.around(said.tail())] }
+  for hint in wanted {
+    lift = taken.lifts_for(camera, hint.pill.box()).filter(it => it <= 0.0).max() else continue
+    pill = Pill { ..hint.pill, center: hint.pill.center + xy(0.0, lift) }
+    taken.others.push(pill.box())
+    shown.push(Hint { ..hint, pill })
+  }
+
+  (shown, speech)
 }
 
 // A hint points at the booster until the player has tried what it suggests.
@@ -59,9 +70,8 @@ fn hints(camera: Camera, untried: [Kind], rocket: Pose) -> List<Hint> {
   })
 }
 
-fn Hint.paint(self, pen: Pen, pixel: F64, seconds: F64) {
+fn Hint.point(self, pen: Pen, pixel: F64, seconds: F64) {
   line(pen, [@target, @pill.center], 1.5 * pixel, cream)
-  @pill.paint(pen, cream)
 
   pulse = seconds.floor_mod(1.2) / 1.2
   circle(pen, @target, (5.0 + 16.0 * pulse) * pixel)
@@ -72,7 +82,7 @@ fn Hint.paint(self, pen: Pen, pixel: F64, seconds: F64) {
 data Bubble { pill: Pill, way: F64, tip: Vector }
 
 // The bubble is on the right, unless the booster has strayed that way or the card is there.
-fn bubble(camera: Camera, text: Str, rocket: Pose, covers: Covers, shown: [Hint]) -> Bubble {
+fn bubble(camera: Camera, text: Str, rocket: Pose, covers: Covers, wanted: [Hint]) -> Bubble {
   gap = gap_pixels / camera.pixels_per_meter
   middle = camera.to_world(xy(camera.width / 2.0, 0.0)).x
   side_card = if covers.card is some(it) and it.left > middle { covers.card } else { none }
@@ -83,7 +93,7 @@ fn bubble(camera: Camera, text: Str, rocket: Pose, covers: Covers, shown: [Hint]
   var pill = Pill(camera, text, start, way)
 
   // The hints are on the left, so there it goes over them, and its tail runs to the nose.
-  highest = shown.map(hint => hint.pill.center.y + hint.pill.size.y / 2.0 + gap).max()
+  highest = wanted.map(hint => hint.pill.center.y + hint.pill.size.y / 2.0 + gap).max()
   if way < 0.0 and highest is some(floor) and floor > tip.y {
     nose = rocket.to_world(xy(-0.3, 3.3))
     tip = xy(nose.x, max(nose.y, floor))
@@ -113,18 +123,6 @@ fn Bubble.tail(self) -> List<Vector> {
   is_level = (@tip.y - root.y).abs() < @pill.size.y
   spread = (if is_level { xy(0.0, 0.45) } else { xy(0.35, 0.0) }) * @pill.size.y
   [@tip, root - spread, root + spread]
-}
-
-// Whether the box around its pill, or the one around its tail, comes this near to the other.
-fn Bubble.is_within(self, distance: F64, other: Pill) -> Bool {
-  reach = other.size / 2.0 + xy(distance, distance)
-  (low, high) = (other.center - reach, other.center + reach)
-  [@pill.corners(), @tail()].any(points => {
-    points.any(it => it.x > low.x)
-      and points.any(it => it.x < high.x)
-      and points.any(it => it.y > low.y)
-      and points.any(it => it.y < high.y)
-  })
 }
 
 // A pill keeps its size on the screen, however far the camera pulls back.
