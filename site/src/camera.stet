@@ -13,7 +13,11 @@ pub fn Frame.around(points: [Vector]) -> Frame {
   Frame { left, right, bottom, top }
 }
 
-// It's negative if either is partly above the other.
+pub fn Frame.has(self, point: Vector) -> Bool {
+  @left < point.x < @right and @bottom < point.y < @top
+}
+
+// The room between the two from left to right, which is negative if they share a column.
 pub fn Frame.distance_across(self, other: Frame) -> F64 {
   max(@left - other.right, other.left - @right)
 }

@@ -104,16 +104,22 @@ fn bubble(camera: Camera, text: Str, rocket: Pose, covers: Covers, wanted: [Hint
   row = Frame.around(pill.corners() + [xy(rocket.position.x, pill.center.y)])
   pill.center.y += (covers.lifts_for(camera, row).min_by(lift => lift.abs()) else 0.0)
 
-  // The tail goes to a part of the hull that it can reach in the open, or else stays in that row.
-  level = xy(rocket.position.x, rocket.position.y.clamp(pill.box().bottom, pill.box().top))
-  flanks = [way, -way].flat_map(side => [0.7, -0.5, -1.7, 3.0].map(y => xy(0.75 * side, y)))
-  tips = [tip] + flanks.map(point => rocket.to_world(point))
-  open = tips.first_where(end => {
-    tail = Frame.around(Bubble { pill, way, tip: end }.tail())
-    not covers.all().any(cover => cover.overlaps(tail))
+  Bubble { pill, way, tip }.aimed(camera, rocket, covers)
+}
+
+// The tip slides along the hull until the tail is in the open, and sticks out enough to be seen.
+// If there's no such place, it stays in the pill's own row.
+fn Bubble.aimed(self, camera: Camera, rocket: Pose, covers: Covers) -> Bubble {
+  heights = List.filled_by(37, tenths => 1.9 - F64(tenths) / 10.0) + [3.0]
+  flanks = [@way, -@way].flat_map(side => heights.map(y => rocket.to_world(xy(0.75 * side, y))))
+  halo = Pill { ..@pill, size: @pill.size + xy(20.0, 20.0) / camera.pixels_per_meter }.box()
+  open = ([@tip] + flanks).first_where(tip => {
+    tail = Frame.around(Bubble { ..self, tip }.tail())
+    not halo.has(tip) and not covers.all().any(cover => cover.overlaps(tail))
   })
 
-  Bubble { pill, way, tip: open else level }
+  level = xy(rocket.position.x, rocket.position.y.clamp(@pill.box().bottom, @pill.box().top))
+  Bubble { ..self, tip: open else level }
 }
 
 fn Bubble.tail(self) -> List<Vector> {

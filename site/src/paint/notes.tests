@@ -156,8 +156,13 @@ test "on every screen, wherever the booster is, its bubble is whole and points a
       // If there's something in the way, the tail may stop short, right above or below the booster.
       way = Frame.around(corners_of(speech.pill) + [sight.rocket.position])
       is_blocked = covers.any(cover => cover.overlaps(way))
+      if is_blocked and speech.tip.x == sight.rocket.position.x { continue }
+
+      // Otherwise it reaches the hull, and sticks out of the pill far enough to be seen.
       expect sight.pixels_off_hull(speech.tip) < 20.0
-        or (is_blocked and speech.tip.x == sight.rocket.position.x)
+      (offset, half) = (speech.tip - speech.pill.center, speech.pill.size / 2.0)
+      expect max(offset.x.abs() - half.x, offset.y.abs() - half.y) * sight.view.pixels_per_meter
+        > 8.0
     }
   }
 }
