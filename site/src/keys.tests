@@ -50,10 +50,19 @@ test "the help gives the rules with the figures that are proved" {
   expect calm.contains("within 0.35 m/s for 240 steps in a row, at 120 steps a second")
 }
 
-test "the help says what baffles are worth with the weight on" {
+test "the help says what baffles are worth, and what that starts from" {
   tab = open_toy()
   tab.press("?")
-  expect tab.has_text(css("dialog"), "weight on, three of them cut the wait by a third or more")
+  for words in [
+    "After one press of a Poke button in a still hover, with the weight already hanging, three of "
+      + "them cut the wait by a third or more.",
+    "After other pestering, baffles can save less, or even lose",
+    "from a still hover on a rolling sea, with no weight",
+  ] {
+    expect tab.has_text(css("dialog"), words)
+  }
+
+  expect tab.texts(css(".times b")) == ["18.9 s", "10.7 s", "7.1 s", "6.8 s"]
 }
 
 test "the help explains the ghost, and lists its keys" {

@@ -1,7 +1,8 @@
-// What README.md says that baffles are worth.
+// What the help and README.md say that baffles are worth.
 import random
 import ./booster { Side }
 import ./flight { hovering_at }
+import ./race { opening_with }
 import ./sea { Weather }
 
 // The seconds from one press of a Poke button until the landing begins, by the number of baffles.
@@ -14,24 +15,29 @@ fn waits(
   steps_before_poke: Int = 0,
 ) -> List<F64> {
   List.filled_by(4, baffles => {
-    var flight = hovering_at(sea_seconds, baffles, weather), steps = 0
+    var flight = hovering_at(sea_seconds, baffles, weather)
     flight.hang_weight(weight)
     for _ in 0..steps_before_poke {
       if flight.plan.phase == :hovering { flight.step() }
     }
 
-    mischief.nose_poke(toward).inflict_on(edit flight)
-    while steps == 0 or flight.plan.phase == :hovering {
-      flight.step()
-      steps += 1
-      expect steps < 120 * 60
-    }
-
-    // That landing has to be the only one that it needs.
-    while flight.plan.phase == :landing { flight.step() }
-    expect flight.plan.phase == :landed
-    F64(steps) / 120.0
+    wait_after_poke(flight, toward)
   })
+}
+
+fn wait_after_poke(take flight: Flight, toward: Side) -> F64 {
+  var steps = 0
+  mischief.nose_poke(toward).inflict_on(edit flight)
+  while steps == 0 or flight.plan.phase != :landing {
+    flight.step()
+    steps += 1
+    expect steps < 120 * 60
+  }
+
+  // That landing has to be the only one that it needs.
+  while flight.plan.phase == :landing { flight.step() }
+  expect flight.plan.phase == :landed
+  F64(steps) / 120.0
 }
 
 expect seconds_to_settle.map(seconds => seconds.to_fixed(1)) == ["18.9", "10.7", "7.1", "6.8"]
@@ -80,3 +86,30 @@ test "baffles count at each second of a rough swell" {
 }
 
 expect waits(:rolling, :right, :left).map(it => it.to_fixed(1)) == ["19.8", "11.9", "10.4", "9.7"]
+
+// The waits after this flight is poked, if it's first given each number of baffles.
+fn waits_from(flight: Flight, toward: Side) -> List<F64> {
+  List.filled_by(4, baffles => {
+    var fitted = flight
+    fitted.fit_baffles(baffles)
+    wait_after_poke(fitted, toward)
+  })
+}
+
+test "after a poke on deck, three baffles can save less than a third" {
+  var flight = opening_with([:both(:set_weather(:glassy)), :both(:pester(:hang(:left)))]).booster
+  while flight.plan.phase != :landed { flight.step() }
+  for _ in 0..240 { flight.step() }
+  seconds = waits_from(flight, :right)
+  expect [seconds[0], seconds[3]].map(it => it.to_fixed(1)) == ["12.1", "9.8"]
+}
+
+test "after a second poke, one baffle can lose to none" {
+  seconds = [0, 1].map(baffles => {
+    var flight = opening_with([:both(:fit_baffles(baffles)), :both(:pester(:hang(:right)))]).booster
+    for _ in 0..60 { flight.step() }
+    wait_after_poke(flight, :right).to_fixed(1)
+  })
+
+  expect seconds == ["10.6", "13.6"]
+}
