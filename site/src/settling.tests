@@ -1,9 +1,11 @@
 // What the help and README.md say that baffles are worth.
 import random
+import test_tabs { css }
 import ./booster { Side }
 import ./flight { hovering_at }
 import ./race { opening_with }
 import ./sea { Weather }
+import ./visitor { open_toy }
 
 // The seconds from one press of a Poke button until the landing begins, by the number of baffles.
 // A poke that would come after the landing has begun comes just as it begins.
@@ -112,4 +114,44 @@ test "after a second poke, one baffle can lose to none" {
   })
 
   expect seconds == ["10.6", "13.6"]
+}
+
+type Start = still_hover | weave | deck
+
+// A booster with the weight on, which has come to this state after an earlier poke.
+fn drawn_at(start: Start, edit dice: random.Rng) -> Flight {
+  var flight = hovering_at(63.0 * dice.float(), dice.below(4), Weather.all[dice.below(3)])
+  flight.hang_weight(Side.all[dice.below(2)])
+  mischief.nose_poke(Side.all[dice.below(2)]).inflict_on(edit flight)
+  for _ in 0..30 + dice.below(120) { flight.step() }
+
+  // The headline says "Holding steady" from the 40th calm step.
+  calm_steps = 40 + dice.below(200)
+  match start {
+    :weave => {}
+    :still_hover => while flight.plan.calm_steps < calm_steps { flight.step() }
+    :deck => while flight.plan.phase != :landed { flight.step() }
+  }
+
+  flight
+}
+
+test "the help promises a third from just those starts at which baffles give it" with test_tabs {
+  set_time_limit(240s)
+  tab = open_toy()
+  tab.press("?")
+  sentences =
+    tab.texts(css("dialog p")).flat_map(it => it.split('.').list().map(part => Text(part)))
+  [promise] = sentences.filter(it => it.contains("a third")) else panic("there should be one")
+
+  var dice = random.new(1)
+  for start in Start.all {
+    is_promised = start == :still_hover or not promise.contains("in a still hover")
+    trials =
+      List.filled_by(20, _ => waits_from(drawn_at(start, edit dice), Side.all[dice.below(2)]))
+    expect trials.all(seconds => seconds[3] <= seconds[0] * 2.0 / 3.0) == is_promised
+    if start == :still_hover {
+      for seconds in trials { expect_baffles_to_count(seconds) }
+    }
+  }
 }
