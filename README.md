@@ -6,10 +6,7 @@ balances on one swiveling flame, and the fuel in its glass tank sloshes against 
 - **Poke it** with a tap, or flick it with a swipe. The arrow keys poke its nose.
 - **Drag it** aside on an elastic. Shift and an arrow give it a tug.
 - **Hang a weight** by tapping a leg, or press W.
-- **Add baffles** to calm the tank, or press B. With none, one poke holds off the landing for about
-  19 seconds, and with three for about 7. With the weight on, it's about 20 against 10. The swell
-  and the moment of the poke shift those two, but a bare tank takes at most 30 seconds, any baffles
-  beat it, and three take at most two thirds of its time. One baffle more doesn't always help then.
+- **Add baffles** to calm the tank, or press B. What they're worth is below.
 - **Race a ghost** with a different tank, by the Ghost button or G.
 - **Land now,** or N, has it down within five seconds.
 
@@ -22,6 +19,21 @@ There are also three seas, slow motion, sound, and eight stunts, which the brows
     stet release        # writes the site to site/dist
 
 It's written in Stet, whose pages are experimental. It has been tried only in Chromium.
+
+## What baffles are worth
+
+The *wait* is the time from a poke until the landing begins. These figures are only for **one press
+of a Poke button in a still hover.**
+
+- **With no weight,** the wait is about 19 seconds with a bare tank, and about 7 with three baffles.
+  The help's four timings are for Poke right on a rolling sea.
+- **With the weight already hanging,** it's about 20 against 10. The swell and the moment of the
+  poke shift those two, but a bare tank takes at most 30 seconds, any baffles beat it, and three
+  take at most two thirds of its time. One baffle more doesn't always help.
+
+**After other pestering, baffles can save less, or even lose.** With the weight on, a poke on deck
+can give 12.1 seconds with none and 9.8 with three. A second poke during a weave can give 10.6 with
+none and 13.6 with one.
 
 ## The ghost
 
@@ -176,8 +188,8 @@ rule is left to a check at run time.
 
 **Also only tested:** that the booster recovers and lands within 90 seconds once it's left alone,
 which is tried on generated pestering; that after one poke it lands at its first try, with or
-without the weight, and then keeps its place; what baffles are worth after one press of a Poke
-button in a hover, with or without the weight (REVIEWS.md has where they're worth less); that each
+without the weight, and then keeps its place; all that's said above of what baffles are worth;
+that each
 stunt can be done; that a held drag can't carry the booster away; the layout, at 25 sizes from 360
 by 740 and 640 by 360 up (layout.tests); and the gestures, keys, gauges and drawing, including the
 flame's angle and the knob's place, which the page's tests read back. Nobody has listened to the

@@ -34,6 +34,9 @@ fn wait_after_poke(take flight: Flight, toward: Side) -> F64 {
     flight.step()
     steps += 1
     expect steps < 120 * 60
+
+    // On deck, a poke may not lift a foot, and then there's nothing to wait for.
+    if steps == 120 and flight.plan.phase == :landed { return 0.0 }
   }
 
   // That landing has to be the only one that it needs.

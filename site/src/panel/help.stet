@@ -26,9 +26,16 @@ pub view Help() {
       <h3>"Why baffles help"</h3>
       <p>
         "The autopilot steers as if the fuel were solid. Each correction sets the fuel moving, and "
-        "a moment later the fuel shoves back. Baffles are plates that soak up that wave. Even with "
-        "the weight on, three of them cut the wait by a third or more. Without it, this is how "
-        "long one poke holds off the landing."
+        "a moment later the fuel shoves back. Baffles are plates that soak up that wave."
+      </p>
+      <p>
+        "After one press of a Poke button in a still hover, with the weight already hanging, three "
+        "of them cut the wait by a third or more. After other pestering, baffles can save less, or "
+        "even lose to a bare tank."
+      </p>
+      <p>
+        "This is how long one press of Poke right holds off the landing, from a still hover on a "
+        "rolling sea, with no weight."
       </p>
       <SettlingTimes/>
       <h3>"Race a ghost"</h3>
