@@ -17,7 +17,7 @@ class Page:
         target = self.call("Target.createTarget", url="about:blank")
         self.session = self.call("Target.attachToTarget", flatten=True, **target)
         self.call("Emulation.setDeviceMetricsOverride",
-                  width=1280, height=800, deviceScaleFactor=2, mobile=False)
+                  width=1280, height=800, deviceScaleFactor=1, mobile=False)
 
     def call(self, method, **params):
         self.calls += 1
@@ -142,11 +142,35 @@ def faults_in(page, address, scheme):
 
     page.click("Pause")
     yield from faults_in_key(page)
+    yield from faults_in_shapes(page, scheme, "main", at_least=16)
 
     page.click("How it works")
     page.wait_for("() => !!document.querySelector('.times')")
-    bars = [f".times li:nth-child({row}) .bar" for row in [1, 2, 3, 4]]
-    yield from (f"{bar} doesn't show" for bar in bars if not page.shows(bar))
+    yield from faults_in_shapes(page, scheme, "dialog", at_least=4)
+
+
+def faults_in_shapes(page, scheme, within, at_least):
+    """Whatever the usual look draws with no words, as a patch of color or a line, still shows."""
+    page.set_theme(scheme, is_forced=False)
+    shapes = page.run("""within => {
+      const path = it => it == document.body
+        ? "body"
+        : `${path(it.parentElement)} > :nth-child(${[...it.parentElement.children].indexOf(it) + 1})`;
+      const is_filled = style => style.backgroundColor != "rgba(0, 0, 0, 0)";
+      return [...document.querySelectorAll(`${within} *`)].flatMap(it => {
+        if (it.getBoundingClientRect().width < 2 || it.closest("button")) return [];
+        const name = `${it.localName}.${it.classList[0] ?? ""}`;
+        const is_shape = it.matches("line, polyline") || !it.textContent && is_filled(getComputedStyle(it));
+        const extras = ["::before", "::after"].filter(part => {
+          const style = getComputedStyle(it, part);
+          return style.content == '""' && is_filled(style);
+        });
+        return [...is_shape ? [""] : [], ...extras].map(part => [name + part, path(it) + part]);
+      });
+    }""", within)
+    page.set_theme(scheme, is_forced=True)
+    assert len(shapes) >= at_least, shapes
+    yield from (f"{name} in {within} doesn't show" for name, path in shapes if not page.shows(path))
 
 
 def faults_in_key(page):
