@@ -15,7 +15,7 @@ There are also three seas, slow motion, sound, and eight stunts, which the brows
 
     stet run --watch    # serves it at http://127.0.0.1:8080, and needs Node 22.15 or later
     stet prove --thorough
-    stet test --thorough --scripts    # the page's tests need Chromium
+    stet test --thorough --scripts    # the page's tests need Chromium, and its script Python
     stet release        # writes the site to site/dist
 
 It's written in Stet, whose pages are experimental. It has been tried only in Chromium.
@@ -234,6 +234,9 @@ sound. A test only shows that the browser accepts it.
 - A ghost that's turned off forgets its baffles and its line in the chart, and Shift+G does nothing
   until it's back. When it starts afresh, its line goes on with a jump.
 - A stopwatch shows the nearest tenth, as the card does. The ghost makes no smoke, spray or sparks.
+- In a high-contrast theme, the gauges, the help's bars and the chart take the theme's colors, and
+  the chart's lines are solid for the swivel, dotted for the slosh and dashed for the ghost. The
+  picture keeps its own colors.
 - The page opens just after a poke. It opens paused for someone who asks for reduced motion.
 
 ## The code

@@ -158,7 +158,8 @@ def faults_in_shapes(page, scheme, within, at_least):
         : `${path(it.parentElement)} > :nth-child(${[...it.parentElement.children].indexOf(it) + 1})`;
       const is_filled = style => style.backgroundColor != "rgba(0, 0, 0, 0)";
       return [...document.querySelectorAll(`${within} *`)].flatMap(it => {
-        if (it.getBoundingClientRect().width < 2 || it.closest("button")) return [];
+        // A bar whose reading is nearly zero has nothing to show.
+        if (!it.checkVisibility() || parseFloat(it.style.width) < 5) return [];
         const name = `${it.localName}.${it.classList[0] ?? ""}`;
         const is_shape = it.matches("line, polyline") || !it.textContent && is_filled(getComputedStyle(it));
         const extras = ["::before", "::after"].filter(part => {

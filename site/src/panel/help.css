@@ -24,3 +24,7 @@ p { color: inherit }
 @media (min-width: 40rem) {
   .help :global(dl.shortcuts) { display: grid; grid-template-columns: 1fr 1fr; column-gap: 2rem }
 }
+
+@media (forced-colors: active) {
+  .bar { background: Highlight }
+}

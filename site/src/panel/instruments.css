@@ -42,3 +42,12 @@ h2:not([data-phase="hovering"])::before { background: var(--mint); box-shadow: 0
   .gauge small { order: 1; width: 100% }
   .feet { grid-template-columns: 1fr }
 }
+
+/* A high-contrast theme takes away every background that isn't one of its own colors. */
+@media (forced-colors: active) {
+  h2[data-phase]::before { background: CanvasText }
+  h2:not([data-phase="hovering"])::before { background: Highlight }
+  .track { outline: 1px solid CanvasText }
+  .bar { background: Highlight }
+  .mark { outline: 1px solid Canvas; background: CanvasText }
+}
