@@ -91,6 +91,15 @@ fn sweep_of(points: [Vector]) -> Frame {
 const deck_room = sweep_of([xy(-6.05, 0.0), xy(6.05, 0.0), xy(-6.05, -0.16), xy(6.05, -0.16)])
 const booster_room = sweep_of([xy(-4.45, 0.0), xy(4.45, 0.0), xy(-2.4, 6.8), xy(2.4, 6.8)])
 
+fn expect_card_clear(tab: BrowserTab) {
+  card = tab.bounding_box(css(".landing"))
+  expect holds(tab.bounding_box(css("#stage")), card)
+  expect tab.bounding_boxes(css(".landing *")).all(part => holds(card, part))
+  expect not card.overlaps(box_of(tab, deck_room))
+  expect not card.overlaps(box_of(tab, booster_room))
+  expect not tab.bounding_boxes(css("h1, .tools")).any(box => box.overlaps(card))
+}
+
 test "on every screen and any sea, the card is clear of the booster, the deck and the tools" {
   set_time_limit(120s)
 
@@ -102,12 +111,7 @@ test "on every screen and any sea, the card is clear of the booster, the deck an
   wait(500ms)
   for (width, height) in screens {
     tab.resize(width, height)
-    card = tab.bounding_box(css(".landing"))
-    expect holds(tab.bounding_box(css("#stage")), card)
-    expect tab.bounding_boxes(css(".landing *")).all(part => holds(card, part))
-    expect not card.overlaps(box_of(tab, deck_room))
-    expect not card.overlaps(box_of(tab, booster_room))
-    expect not tab.bounding_boxes(css("h1, .tools")).any(box => box.overlaps(card))
+    expect_card_clear(tab)
   }
 
   tab.resize(844, 390)
@@ -214,6 +218,24 @@ test "on every screen, the verdict and the card can be seen together" {
   tab.resize(1280, 800)
   expect tab.bounding_boxes(css("#verdict, #headline")).map(box => box.height.round_to(1))
     == [23.0, 23.0]
+}
+
+// A toy with the ghost's verdict and the tallest card.
+fn open_raced_toy(has_touch_screen: Bool) -> BrowserTab {
+  tab = open_paused_toy(has_touch_screen)
+  for key in ["g", "n"] { tab.press(key) }
+  expect comes_to_verdict(tab) == "Ghost wins by 12.1 s"
+  tab
+}
+
+test "an upright phone that's wide for its height shows the whole verdict, and a clear card" {
+  set_time_limit(120s)
+  tab = open_raced_toy(has_touch_screen: true)
+  for (width, height) in [(480, 800), (440, 780), (390, 750), (375, 740)] {
+    tab.resize(width, height)
+    expect_scoreboard_clear(tab, width, height)
+    expect_card_clear(tab)
+  }
 }
 
 const bubble_color = TestColor { r: 62, g: 230, b: 193, a: 255 }
