@@ -1,4 +1,5 @@
 // What the player has to be able to see and press, on screens of many sizes.
+import random
 import test_tabs { BoundingBox, BrowserTab, TestColor, css, wait }
 import ./barge
 import ./camera { Frame }
@@ -235,6 +236,34 @@ test "an upright phone that's wide for its height shows the whole verdict, and a
     tab.resize(width, height)
     expect_scoreboard_clear(tab, width, height)
     expect_card_clear(tab)
+  }
+}
+
+// README.md's table of sizes. Where that gives no upper limit, this has a large screen's.
+table Range      | narrowest: Int | widest: Int | shortest: Int | tallest: Int {
+  small_upright  | 360            | 390         | 740           | 1000
+  medium_upright | 391            | 440         | 780           | 1000
+  large_upright  | 441            | 480         | 800           | 1100
+  sideways       | 640            | 1920        | 360           | 480
+  window         | 481            | 879         | 630           | 1200
+  wide_window    | 880            | 1920        | 560           | 1200
+}
+
+test "at the limits that README.md gives, and between them, the first screen has all that it should" {
+  set_time_limit(240s)
+  (range, tab) = (each(Range.all), open_raced_toy(has_touch_screen: each(true, false)))
+  var dice = random.new(1)
+  corners =
+    [range.narrowest, range.widest].flat_map(it => [(it, range.shortest), (it, range.tallest)])
+  drawn = List.filled_by(4, index => {
+    extra_height = if index < 2 { 0 } else { dice.below(range.tallest - range.shortest) }
+    (range.narrowest + dice.below(range.widest - range.narrowest), range.shortest + extra_height)
+  })
+
+  for (width, height) in corners + drawn {
+    tab.resize(width, height)
+    expect_scoreboard_clear(tab, width, height)
+    if range.widest <= 480 { expect_card_clear(tab) }
   }
 }
 
