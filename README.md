@@ -77,6 +77,25 @@ stays just as it would have been, and the clock runs faster until every engine i
 - **A bounce doesn't end it.** Just after a poke, an engine can shut down and light again within a
   second. The button is greyed out for that moment, and the real landing still comes in time.
 
+## Screens
+
+At these sizes, the swivel, the thrust, the calm steps, Land now, the Ghost button and the whole
+scoreboard share the first screen with the booster and the buttons. The rest of the panel scrolls.
+The sizes are the page's own, in CSS pixels, without the browser's bars.
+
+| Screen | Width | Height |
+|-|-|-|
+| An upright phone | 360 to 390 | 740 or more |
+| | 391 to 440 | 780 or more |
+| | 441 to 480 | 800 or more |
+| A sideways phone | 640 or more | 360 to 480 |
+| A tablet or a window | 481 to 879 | 630 or more |
+| | 880 or more | 560 or more |
+
+Upright, Land now is beside the first two gauges, so it shows even at 360 by 640. On every screen
+in the table, all three labels show when the page opens, and each label and remark that's showing
+can be read whole.
+
 ## The rules, and what's proved
 
 A *step* is 1/120 of a second of flight. A *deed* is a poke, a pull on the elastic or letting it go,
@@ -213,16 +232,14 @@ sound. A test only shows that the browser accepts it.
 - There's one elastic, so a tug does nothing while the pointer is dragging.
 - The elastic's knob stays under the pointer, so if the view moves, the pull moves with it. During a
   drag the view widens only to keep the booster in sight, and doesn't narrow until it's let go.
-- On a phone, held either way, the swivel, the thrust, the calm steps, Land now, the Ghost button
-  and the scoreboard share the first screen with the booster and the buttons, and the rest of the
-  panel scrolls. That takes about 360 by 740 or 412 by 780 pixels upright, or 640 by 360 sideways.
-  Upright, Land now is beside the first two gauges, so it shows even at 360 by 640. The scoreboard
-  is always in the panel, so it covers nothing. Its verdict is as large as the headline in a window
-  that's over 896 by 480.
+- The scoreboard is always in the panel, so it covers nothing. Its verdict is as large as the
+  headline in a window that's over 896 by 480.
 - The landing card keeps clear of the deck and of a booster on the pad: on the water in a large
-  scene, at the side of a short one, and otherwise in the sky. A small window that's nearly square
-  can be short of room by a few pixels. "Stunt done" covers no button and never the card. It's at
-  the foot of the panel, or on a small screen on the water.
+  scene, at the side of a short one, and otherwise in the sky. Except on an upright phone, a scene
+  that's nearly square can be short of room by up to about 40 pixels. "Stunt done" covers no button
+  and never the card. It's at the foot of the panel, or on a small screen on the water.
+- A phone that's smaller than the sizes under "Screens" may need a scroll for Land now, and its card
+  may touch the booster.
 - The speech bubble goes to the booster's left when the card is at the side. It moves up or down to
   stay in the picture, and clear of the title, the tools, their tooltips, the card, "Stunt done" and
   the ghost's arrow. If one of those is in the way of its tail, that stops short, in line with the

@@ -54,6 +54,12 @@ button[aria-pressed="true"] { border-color: var(--gold); color: var(--night); ba
   .tools button { height: 2.1rem }
 }
 
+/* An upright phone's scene can't give up any sky, so the buttons close up for the scoreboard. */
+@media (max-width: 30rem) and (orientation: portrait) {
+  .dock { row-gap: 0.25rem; padding-block: 0.3rem 0.35rem }
+  legend { margin-bottom: 0.1rem }
+}
+
 /* On a phone that's held sideways, all of the buttons go in one row. */
 @media (min-width: 40rem) and (max-height: 30rem) {
   .dock { column-gap: 0.4rem; justify-content: space-evenly; padding: 0.45rem 0 0.6rem }

@@ -25,6 +25,11 @@ dt, p { margin: 0; font-size: 0.72rem; line-height: 1.25; color: var(--dim) }
 dd { margin: 0; font-size: 1.05rem; font-weight: 700; line-height: 1.2 }
 button { border: 0; font-weight: 700; color: var(--night); background: var(--gold) }
 
+/* An upright phone may have only just enough sky. */
+@media (max-width: 30rem) and (orientation: portrait) {
+  .landing { top: 3.7rem }
+}
+
 @media (max-width: 22rem) {
   .landing { column-gap: 0.3rem }
   dl { gap: 0.6rem }
