@@ -27,3 +27,17 @@ test "an arrow at the nearest edge points to whatever is out of the picture" {
   expect view.arrow_to(xy(0.0, -2.1)) == Arrow { pixel: xy(150.0, 282.0), degrees: 90.0 }
   expect view.arrow_to(xy(17.5, 23.0)) == Arrow { pixel: xy(282.0, 18.0), degrees: -45.0 }
 }
+
+test "boxes overlap only if they share both a column and a row" {
+  box = Frame.around([xy(4.0, 1.0), xy(2.0, 3.0), xy(3.0, 2.0)])
+  expect box == Frame { left: 2.0, right: 4.0, bottom: 1.0, top: 3.0 }
+  for across in -3..=3 {
+    for up in -3..=3 {
+      (x, y) = (F64(across), F64(up))
+      other = box + Frame { left: x, right: x, bottom: y, top: y }
+      expect box.overlaps(other) == (across.abs() < 2 and up.abs() < 2)
+      expect box.distance_across(other) == x.abs() - 2.0
+      expect box.has(xy(3.0 + x, 2.0 + y)) == (across == 0 and up == 0)
+    }
+  }
+}

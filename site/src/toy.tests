@@ -157,6 +157,15 @@ test "a bare tank that's still weaving waits for its calm, is seen to come down,
   expect comes_to(tab, "Landed", within: 400ms) and card(tab)[0] == "23.3 s"
 }
 
+test "from the opening, each tank is in the air for its own time" {
+  set_time_limit(120s)
+  tab = open_paused_toy()
+  baffles = each(0..=3)
+  tab.click(baffles.with_noun("baffle", "baffles"))
+  tab.press("n")
+  expect lands_in_time(tab) and card(tab)[0] == ["23.3 s", "14.9 s", "11.6 s", "11.2 s"][baffles]
+}
+
 test "it keeps to the watch on a slow device, and in a hidden tab" {
   set_time_limit(120s)
   tab = open_paused_toy()
