@@ -207,12 +207,21 @@ rule is left to a check at run time.
 
 **Also only tested:** that the booster recovers and lands within 90 seconds once it's left alone,
 which is tried on generated pestering; that after one poke it lands at its first try, with or
-without the weight, and then keeps its place; all that's said above of what baffles are worth;
-that each
-stunt can be done; that a held drag can't carry the booster away; the layout, at 25 sizes from 360
-by 740 and 640 by 360 up (layout.tests); and the gestures, keys, gauges and drawing, including the
-flame's angle and the knob's place, which the page's tests read back. Nobody has listened to the
-sound. A test only shows that the browser accepts it.
+without the weight, and then keeps its place; what baffles are worth (settling.tests); that each
+stunt can be done; that a held drag can't carry the booster away; and the gestures, keys, gauges and
+drawing, including the flame's angle and the knob's place, which the page's tests read back. Nobody
+has listened to the sound. A test only shows that the browser accepts it.
+
+**The layout is only tested,** and with one font.
+
+- The first screen is tried at 25 common sizes, at the corners of each range under "Screens", and at
+  some sizes within them (layout.tests).
+- The bubble and the labels are placed for about 1,500 drawn moments at each of those 25 sizes
+  (paint/notes.tests). They're also read back from the canvas beside the title, the tools, a tooltip
+  and the card (legibility.tests, layout.tests), but not beside "Stunt done" or the ghost's arrow.
+- test/forced_colors.py checks in screenshots that every bar, track and mark shows in Chromium's own
+  dark and light high-contrast themes, and checks the chart's key by its styles. No system's real
+  theme has been tried.
 
 ## Choices that the brief left open
 
@@ -222,6 +231,8 @@ sound. A test only shows that the browser accepts it.
   while the booster is dropping at 4 m/s.
 - The engine shuts down on both feet, and doesn't wait for the booster to be still. So it can shut
   down just after a poke, and it lights again when a foot lifts.
+- Any shutdown is a landing, however brief. A poke in its last instant can earn a landing's stunts
+  and Hot foot together, and start the card's figures again.
 - The barge is solid below what's drawn, so that nothing is trapped under it. A booster in the sea
   can therefore lean on a slope that isn't in the picture.
 - A landed booster slides a little as the deck rocks, but keeps its place unless it's pushed.
@@ -242,10 +253,10 @@ sound. A test only shows that the browser accepts it.
   may touch the booster.
 - The speech bubble goes to the booster's left when the card is at the side. It moves up or down to
   stay in the picture, and clear of the title, the tools, their tooltips, the card, "Stunt done" and
-  the ghost's arrow. If one of those is in the way of its tail, that stops short, in line with the
-  booster. A remark lasts 1.8 seconds, so it may be gone by the time of the verdict.
+  the ghost's arrow. If its tail can't reach the hull without passing under one of those, it stops
+  short, in line with the booster. A remark lasts 1.8 seconds, so it may be gone by the verdict.
 - The labels move down to keep clear of those same things, of the bubble and of each other. One that
-  has no room below waits until it has. On the left, the bubble and its tail go above the labels.
+  has no room below waits until it has. They all wait while the booster is tumbling or far aside.
 - Choosing the baffles or the weight that's already chosen is no change, so it restarts nothing.
   Nor does that, or choosing the same sea, call off Land now.
 - A ghost that's turned off forgets its baffles and its line in the chart, and Shift+G does nothing
@@ -258,7 +269,7 @@ sound. A test only shows that the browser accepts it.
 
 ## The code
 
-It's all in site/src. These files have no vars or views:
+The page is all in site/src. These files have no vars or views:
 
 | Files | What they hold |
 |-|-|
