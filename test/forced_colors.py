@@ -69,7 +69,8 @@ class Page:
           return { x: x - 2, y: y - 2, width: width + 4, height: height + 4, scale: 1 };
         }""", selector)
         values = base64.b64decode(self.run("""async png => {
-          const image = await createImageBitmap(new Blob([Uint8Array.from(atob(png), it => it.charCodeAt(0))]));
+          const file = new Blob([Uint8Array.from(atob(png), it => it.charCodeAt(0))]);
+          const image = await createImageBitmap(file);
           const pen = new OffscreenCanvas(image.width, image.height).getContext("2d");
           pen.drawImage(image, 0, 0);
           const bytes = pen.getImageData(0, 0, image.width, image.height).data;
@@ -83,7 +84,8 @@ class Page:
         shown = self.pixels(element)
         self.run("""selector => {
           const sheet = new CSSStyleSheet();
-          sheet.replaceSync(`${selector} { visibility: hidden } ${selector} * { visibility: visible }`);
+          sheet.replaceSync(`${selector} { visibility: hidden }
+            ${selector} * { visibility: visible }`);
           document.adoptedStyleSheets = [sheet];
         }""", selector)
         hidden = self.pixels(element)
@@ -153,15 +155,16 @@ def faults_in_shapes(page, scheme, within, at_least):
     """Whatever the usual look draws with no words, as a patch of color or a line, still shows."""
     page.set_theme(scheme, is_forced=False)
     shapes = page.run("""within => {
-      const path = it => it == document.body
-        ? "body"
-        : `${path(it.parentElement)} > :nth-child(${[...it.parentElement.children].indexOf(it) + 1})`;
+      const place = it => [...it.parentElement.children].indexOf(it) + 1;
+      const path = it =>
+        it == document.body ? "body" : `${path(it.parentElement)} > :nth-child(${place(it)})`;
       const is_filled = style => style.backgroundColor != "rgba(0, 0, 0, 0)";
       return [...document.querySelectorAll(`${within} *`)].flatMap(it => {
         // A bar whose reading is nearly zero has nothing to show.
         if (!it.checkVisibility() || parseFloat(it.style.width) < 5) return [];
         const name = `${it.localName}.${it.classList[0] ?? ""}`;
-        const is_shape = it.matches("line, polyline") || !it.textContent && is_filled(getComputedStyle(it));
+        const is_shape =
+          it.matches("line, polyline") || !it.textContent && is_filled(getComputedStyle(it));
         const extras = ["::before", "::after"].filter(part => {
           const style = getComputedStyle(it, part);
           return style.content == '""' && is_filled(style);

@@ -8,8 +8,8 @@ with test_tabs
 const bubble_color = TestColor { r: 62, g: 230, b: 193, a: 255 }
 const label_color = TestColor { r: 255, g: 244, b: 220, a: 255 }
 
-// Finds a pill of this color that's as wide as this text's, by the straight part of its top edge.
-// One that the picture's edge has cut isn't found.
+// Finds a pill of this color that's as wide as this text's, by its margins above and below the
+// letters. One that the picture's edge has cut isn't found.
 fn pill_of(tab: BrowserTab, text: Str, color: TestColor) -> BoundingBox? {
   stage = tab.bounding_box(css("#stage"))
   width = 8.0 * F64(text.char_count()) + 32.0
@@ -18,15 +18,18 @@ fn pill_of(tab: BrowserTab, text: Str, color: TestColor) -> BoundingBox? {
       found = xy(min(F64(column) * (width - 30.0), stage.width - 20.0), 6.0 * F64(row))
       if tab.color_at(css("#stage"), found.x, found.y) != color { continue }
       top = end_of(tab, color, found, xy(0.0, -1.0)).y
-      [left, right] = [-2.0, 2.0].map(way => {
-        end_of(tab, color, xy(found.x, top + 3.0), xy(way, 0.0)).x
-      }) else panic("there are two ways")
+      margins = [xy(found.x, top + 3.0), xy(found.x, top + 24.0)]
+      if top == 0.0 or margins.any(it => tab.color_at(css("#stage"), it.x, it.y) != color) {
+        continue
+      }
 
-      // Three pixels down, each round end is about six pixels in.
-      middle = (left + right) / 2.0
-      has_foot = tab.color_at(css("#stage"), middle, top + 25.0) == color
-      if top > 0.0 and has_foot and (right - left).is_near(width - 13.0, 3.5) {
-        return BoundingBox { x: middle - width / 2.0, y: top, width, height: 28.0 }
+      // In these two rows, each round end is about six pixels in. A tail may lengthen one of them.
+      for start in margins {
+        left = end_of(tab, color, start, xy(-2.0, 0.0)).x
+        right = end_of(tab, color, start, xy(2.0, 0.0)).x
+        if (right - left).is_near(width - 13.0, 3.5) {
+          return BoundingBox { x: (left + right - width) / 2.0, y: top, width, height: 28.0 }
+        }
       }
     }
   }
