@@ -1,5 +1,5 @@
 import test_tabs { BrowserTab, becomes_true, css, wait }
-import ./visitor { comes_to, headline, open_steady_toy, open_toy, reading }
+import ./visitor { comes_to, headline, is_pressed, open_steady_toy, open_toy, reading, remark }
 
 with test_tabs
 
@@ -58,11 +58,6 @@ test "left alone, the booster steadies, comes down and shuts off" {
   expect reading(tab, "thrust") == "Off" and bar_of(tab, "thrust") == (0.0, 0.0)
 }
 
-fn remark(tab: BrowserTab) -> Text? {
-  (_, text) = tab.name_of(css("#stage")).cut_text("It says: ")
-  text.map(words => Text(words))
-}
-
 test "the autopilot remarks on what's done to it, and then falls quiet" {
   tab = open_toy()
   expect remark(tab) is none
@@ -101,7 +96,7 @@ test "someone who asks for less motion gets a toy that waits for them" {
   tab.set_reduced_motion(true)
   tab.reload()
   wait(500ms)
-  expect tab.attribute("Pause", "aria-pressed") == "true" and reading(tab, "swivel") == "0°"
+  expect is_pressed(tab, "Pause") and reading(tab, "swivel") == "0°"
 }
 
 test "a tab that's been hidden carries on from where it was" {

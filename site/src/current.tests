@@ -1,6 +1,6 @@
 import test_tabs { wait }
 import ./vector { xy }
-import ./visitor { open_toy, reading, steps_taken }
+import ./visitor { open_toy, press_keys, reading, steps_taken }
 
 with test_tabs
 
@@ -18,7 +18,7 @@ test "the page flies just as a flight does that's given the same deeds and nothi
     ("None", :pester(:hang(none))),
   ] {
     // The ghost comes and goes and changes its tank, and the twin hears nothing of that.
-    for key in ghost_keys { tab.press(key) }
+    press_keys(tab, ghost_keys)
     tab.click(button)
     move.make(edit twin)
     wait(1s)

@@ -1,5 +1,7 @@
 import test_tabs { css, wait }
-import ./visitor { chosen, comes_to, headline, open_landed_toy, open_steady_toy, open_toy, reading }
+import ./visitor {
+  chosen, comes_to, headline, is_pressed, open_landed_toy, open_steady_toy, open_toy, reading,
+}
 
 with test_tabs
 
@@ -25,7 +27,7 @@ test "an arrow pokes the nose that way" {
 test "L launches a booster that has landed, even from a pause" {
   tab = open_landed_toy()
   tab.press("p")
-  expect tab.attribute("Pause", "aria-pressed") == "true"
+  expect is_pressed(tab, "Pause")
   tab.press("l")
   wait(300ms)
   expect headline(tab) != "Landed"

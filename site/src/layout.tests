@@ -1,19 +1,24 @@
 // What the player has to be able to see and press, on screens of many sizes.
 import random
-import test_tabs { BoundingBox, BrowserTab, TestColor, css, wait }
+import test_tabs { BoundingBox, BrowserTab, css, wait }
 import ./barge
 import ./camera { Frame }
+import ./canvas { bubble_of, color_at, label_of, mint, pixel_of }
 import ./sea { Sea }
 import ./vector { Vector, xy }
 import ./visitor {
-  comes_to, comes_to_verdict, holds, open_landed_toy, open_paused_toy, open_praised_toy, open_toy,
-  pixel_of, screens,
+  click_buttons, comes_to, comes_to_verdict, holds, open_landed_toy, open_paused_toy,
+  open_praised_toy, open_toy, press_keys, remark, screens,
 }
 
 with test_tabs
 
+fn window_of(width: Int, height: Int) -> BoundingBox {
+  BoundingBox { x: 0.0, y: 0.0, width: F64(width), height: F64(height) }
+}
+
 fn expect_all_in_view(tab: BrowserTab, width: Int, height: Int) {
-  window = BoundingBox { x: 0.0, y: 0.0, width: F64(width), height: F64(height) }
+  window = window_of(width, height)
   land_now = tab.bounding_box("Land now")
   for box in tab.bounding_boxes(css("#stage, .tools button, .dock button, .ghost-switch")) {
     expect holds(window, box) and not box.overlaps(land_now)
@@ -40,7 +45,7 @@ test "a short phone shows Land now, and on a narrow one it covers no reading" {
   for (width, height) in [(375, 667), (360, 640), (390, 664), (320, 740)] {
     tab.resize(width, height)
     button = tab.bounding_box("Land now")
-    expect holds(BoundingBox { x: 0.0, y: 0.0, width: F64(width), height: F64(height) }, button)
+    expect holds(window_of(width, height), button)
     expect not tab.bounding_boxes(css(".gauge *")).any(part => part.overlaps(button))
   }
 }
@@ -134,7 +139,7 @@ fn expect_notices_clear_everywhere(tab: BrowserTab, count: Int) {
   for (width, height) in screens {
     tab.resize(width, height)
     expect_notices_clear(tab, count)
-    window = BoundingBox { x: 0.0, y: 0.0, width: F64(width), height: F64(height) }
+    window = window_of(width, height)
     expect tab.bounding_boxes(css(".toast")).all(notice => holds(window, notice))
   }
 }
@@ -171,7 +176,7 @@ test "nor do they when a phone has been scrolled, with or without the help" {
 fn expect_scoreboard_clear(tab: BrowserTab, width: Int, height: Int) {
   expect_all_in_view(tab, width, height)
   board = tab.bounding_box(css("#scoreboard"))
-  window = BoundingBox { x: 0.0, y: 0.0, width: F64(width), height: F64(height) }
+  window = window_of(width, height)
   expect holds(window, board) and holds(tab.bounding_box(css("aside")), board)
   expect not tab.overflows_horizontally(css("#scoreboard, #verdict"))
   parts = tab.bounding_boxes(css(".racer > *, #verdict"))
@@ -193,7 +198,7 @@ test "on every screen, the scoreboard is in view and clear of the rest, and move
     tab.bounding_box(css("#stage"))
   })
 
-  for key in ["g", "right"] { tab.press(key) }
+  press_keys(tab, ["g", "right"])
   wait(500ms)
   expect_notices_clear_everywhere(tab, 3)
   for index, (width, height) in screens {
@@ -206,7 +211,7 @@ test "on every screen, the scoreboard is in view and clear of the rest, and move
 test "on every screen, the verdict and the card can be seen together" {
   set_time_limit(120s)
   tab = open_paused_toy()
-  for button in ["3 baffles", "Ghost", "1 baffle for the ghost", "Pause"] { tab.click(button) }
+  click_buttons(tab, ["3 baffles", "Ghost", "1 baffle for the ghost", "Pause"])
   expect comes_to_verdict(tab) == "Booster wins by 3.7 s"
   for (width, height) in screens {
     tab.resize(width, height)
@@ -224,7 +229,7 @@ test "on every screen, the verdict and the card can be seen together" {
 // A toy with the ghost's verdict and the tallest card.
 fn open_raced_toy(has_touch_screen: Bool) -> BrowserTab {
   tab = open_paused_toy(has_touch_screen)
-  for key in ["g", "n"] { tab.press(key) }
+  press_keys(tab, ["g", "n"])
   expect comes_to_verdict(tab) == "Ghost wins by 12.1 s"
   tab
 }
@@ -267,47 +272,29 @@ test "at the limits that README.md gives, and between them, the first screen has
   }
 }
 
-const bubble_color = TestColor { r: 62, g: 230, b: 193, a: 255 }
-
-// Finds the bubble in the picture, by following its color out from a point of its margin.
-fn bubble_of(tab: BrowserTab, text: Str) -> BoundingBox {
+// The bubble of a booster that's on the pad, which has to be beside its nose.
+fn bubble_on_pad(tab: BrowserTab, text: Str) -> BoundingBox {
   (middle, nose) = pixel_of(tab, 0.0, 7.8)
-  width = 8.0 * F64(text.char_count()) + 32.0
-  for column in [middle + 110.0, middle - 110.0] {
-    for row in -8..=8 {
-      y = nose + 6.0 * F64(row)
-      if not is_bubble(tab, column, y) { continue }
-      var top = y, left = column
-      while is_bubble(tab, column, top - 1.0) { top -= 1.0 }
-      while is_bubble(tab, left - 4.0, top + 3.0) { left -= 4.0 }
-
-      // Three pixels down, its round end is about six pixels in.
-      return BoundingBox { x: left - 8.0, y: top, width, height: 28.0 }
-    }
-  }
-
-  panic("there's no bubble")
-}
-
-fn is_bubble(tab: BrowserTab, x: F64, y: F64) -> Bool {
-  tab.color_at(css("#stage"), x, y) == bubble_color
+  bubble = bubble_of(tab, text, rows: (nose - 48.0, nose + 48.0))
+  expect [middle - 110.0, middle + 110.0].any(x => bubble.x <= x <= bubble.x + bubble.width)
+  bubble
 }
 
 test "on every screen, the card, the title and the tools leave the speech bubble whole" {
   set_time_limit(240s)
   tab = open_paused_toy(has_touch_screen: true)
-  for button in ["3 baffles", "Ghost", "1 baffle for the ghost", "Pause"] { tab.click(button) }
+  click_buttons(tab, ["3 baffles", "Ghost", "1 baffle for the ghost", "Pause"])
   expect comes_to(tab, "Landed")
   tab.press("p")
 
   // The second is the longest remark, and comes with the tallest card.
   for (baffles, text) in [("3 baffles", "Still upright."), ("0 baffles", "I needed those!")] {
     tab.click(baffles)
-    expect tab.name_of(css("#stage")).ends_with(text)
+    expect remark(tab) == text
     for (width, height) in screens {
       tab.resize(width, height)
       wait(100ms)
-      bubble = bubble_of(tab, text)
+      bubble = bubble_on_pad(tab, text)
       expect holds(tab.bounding_box(css("#stage")), bubble)
       covers = tab.bounding_boxes(css(".landing, .scene header, .tools, .toast"))
       expect not covers.any(cover => cover.overlaps(bubble))
@@ -315,29 +302,25 @@ test "on every screen, the card, the title and the tools leave the speech bubble
   }
 }
 
-const hint_color = TestColor { r: 255, g: 244, b: 220, a: 255 }
-
-test "on a phone, there's sky all along the top of the nose's hint while the bubble is up" {
+test "on a phone, there's sky all along the top of the nose's label while the bubble is up" {
   set_time_limit(240s)
   tab = open_paused_toy(has_touch_screen: true)
   (width, height) = each((844, 390), (390, 844))
   tab.resize(width, height)
-  for button in ["3 baffles", "Ghost", "Land now"] { tab.click(button) }
+  click_buttons(tab, ["3 baffles", "Ghost", "Land now"])
   expect comes_to(tab, "Landed")
   tab.press("p")
   wait(500ms)
   expect_scoreboard_clear(tab, width, height)
-  expect not tab.bounding_box(css(".landing")).overlaps(bubble_of(tab, "Still upright."))
+  expect not tab.bounding_box(css(".landing")).overlaps(bubble_on_pad(tab, "Still upright."))
 
-  // The hint is 128 pixels by 28, and ends about 2 meters to the left of the booster's middle.
+  // The label is 128 pixels by 28, and ends about 2 meters to the left of the booster's middle.
   (right, middle) = pixel_of(tab, -2.0, 6.6)
-  top = List
-      .filled_by(60, i => middle - 40.0 + F64(i))
-      .first_where(y => tab.color_at(css("#stage"), right - 64.0, y) == hint_color)
-    else panic("there's no hint")
+  label = label_of(tab, "Poke my nose", rows: (middle - 40.0, middle + 20.0))
+  expect label.x < right - 64.0 < label.x + label.width
   for column in 0..=33 {
-    for y in [top - 2.0, top + 3.0, top + 14.0] {
-      expect not is_bubble(tab, right - 130.0 + 4.0 * F64(column), y)
+    for y in [label.y - 2.0, label.y + 3.0, label.y + 14.0] {
+      expect color_at(tab, xy(right - 130.0 + 4.0 * F64(column), y)) != mint
     }
   }
 }

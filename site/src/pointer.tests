@@ -1,17 +1,12 @@
 import test_tabs { BrowserTab, TestColor, css, wait }
+import ./canvas { color_at, cream, pixel_of }
 import ./keys { commands }
 import ./vector { Vector, xy }
-import ./visitor { chosen, comes_to, headline, open_steady_toy, pixel_of, reading }
+import ./visitor { chosen, comes_to, earned, headline, is_pressed, open_steady_toy, point, reading }
 
 with test_tabs
 
-const elastic_knob = TestColor { r: 255, g: 244, b: 220, a: 255 }
 const sun = TestColor { r: 255, g: 240, b: 196, a: 255 }
-
-fn point(tab: BrowserTab, x: F64, y: F64) {
-  (across, down) = pixel_of(tab, x, y)
-  tab.point_at(css("#stage"), across, down)
-}
 
 fn tap(tab: BrowserTab, x: F64, y: F64) {
   point(tab, x, y)
@@ -93,7 +88,7 @@ test "a press isn't taken for a drag because the view has moved under it" {
   set_time_limit(120s)
   tab = open_steady_toy()
   (x, y) = pixel_of(tab, 0.0, 7.5)
-  tab.point_at(css("#stage"), x, y)
+  point(tab, 0.0, 7.5)
   tab.pointer_down()
   for _ in 0..4 {
     tab.press("shift+right")
@@ -103,7 +98,7 @@ test "a press isn't taken for a drag because the view has moved under it" {
   for (slip, is_drag) in [(1.0, false), (-60.0, true)] {
     tab.point_at(css("#stage"), x + slip, y)
     wait(100ms)
-    expect (tab.color_at(css("#stage"), x + slip, y) == elastic_knob) == is_drag
+    expect (color_at(tab, xy(x + slip, y)) == cream) == is_drag
   }
 }
 
@@ -141,7 +136,7 @@ test "no key ends a drag" {
 // How many pixels of the knob there are from this one on, going this way.
 fn knob_run(tab: BrowserTab, from: Vector, way: Vector) -> Int {
   var count = 0, at = from
-  while tab.color_at(css("#stage"), at.x, at.y) == elastic_knob {
+  while color_at(tab, at) == cream {
     count += 1
     at += way
   }
@@ -169,7 +164,7 @@ fn drag_to(tab: BrowserTab, x: F64, y: F64) -> Vector {
 fn sun_edge(tab: BrowserTab) -> Int {
   (_, y) = pixel_of(tab, 0.0, 2.9)
   var x = 300
-  while tab.color_at(css("#stage"), F64(x), y) != sun { x -= 1 }
+  while color_at(tab, xy(F64(x), y)) != sun { x -= 1 }
   x
 }
 
@@ -185,7 +180,7 @@ test "the knob stays under a pointer that keeps still, and the hold ends in a st
   expect_knob_centered_on(tab, pixel + xy(1.0, 0.0))
 
   expect comes_to(tab, "Steady, but off its mark", within: 20s)
-  expect tab.texts(css(".earned b")).has("Stalemate")
+  expect earned(tab).has("Stalemate")
   wait(5s)
   at_rest = sun_edge(tab)
   wait(2s)
@@ -218,7 +213,7 @@ test "a pause in the middle of a drag keeps the knob under the pointer, and the 
     tab.resize(1280, height)
     wait(1s)
     expect_knob_centered_on(tab, pixel)
-    expect tab.texts(css(".reading")) == before and tab.attribute("Pause", "aria-pressed") == "true"
+    expect tab.texts(css(".reading")) == before and is_pressed(tab, "Pause")
   }
 }
 

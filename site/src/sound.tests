@@ -1,5 +1,5 @@
 import test_tabs
-import ./visitor { comes_to, open_toy }
+import ./visitor { click_buttons, comes_to, is_pressed, open_toy }
 
 with test_tabs
 
@@ -7,10 +7,10 @@ with test_tabs
 test "the sound starts off, and a whole flight can be played with it on" {
   set_time_limit(120s)
   tab = open_toy()
-  expect tab.attribute("Sound", "aria-pressed") == "false"
-  for button in ["Sound", "3 baffles", "Left", "None", "Poke left"] { tab.click(button) }
-  expect tab.attribute("Sound", "aria-pressed") == "true"
+  expect not is_pressed(tab, "Sound")
+  click_buttons(tab, ["Sound", "3 baffles", "Left", "None", "Poke left"])
+  expect is_pressed(tab, "Sound")
   expect comes_to(tab, "Landed")
   tab.press("m")
-  expect tab.attribute("Sound", "aria-pressed") == "false"
+  expect not is_pressed(tab, "Sound")
 }

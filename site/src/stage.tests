@@ -2,29 +2,23 @@
 import test_tabs { BrowserTab, TestColor, css, wait }
 import ./body { Pose }
 import ./booster { Side }
+import ./canvas { color_of, cream, mint, pixel_of }
 import ./flight { Flight }
 import ./gesture { part_at }
 import ./mischief
 import ./race { Race, opening_with }
 import ./vector { Vector, xy }
 import ./visitor {
-  comes_to, open_paused_toy, open_steady_toy, open_toy, pixel_of, reading, steps_taken,
+  comes_to, open_paused_toy, open_steady_toy, open_toy, press_keys, reading, steps_taken,
 }
 import ./world { World }
 
 with test_tabs
 
-const fuel = TestColor { r: 62, g: 230, b: 193, a: 255 }
 const empty_tank = TestColor { r: 32, g: 31, b: 74, a: 255 }
-const cream = TestColor { r: 255, g: 244, b: 220, a: 255 }
 const left_fin = TestColor { r: 232, g: 72, b: 63, a: 255 }
 const right_fin = TestColor { r: 201, g: 55, b: 64, a: 255 }
 const iron = TestColor { r: 75, g: 72, b: 112, a: 255 }
-
-fn color_of(tab: BrowserTab, point: Vector) -> TestColor {
-  (x, y) = pixel_of(tab, point.x, point.y)
-  tab.color_at(css("#stage"), x, y)
-}
 
 // The colors along a level line, every 4 centimeters.
 fn colors_across(tab: BrowserTab, from: Vector, meters: F64) -> List<TestColor> {
@@ -48,7 +42,7 @@ test "just after a poke to the right, the fuel is heaped on the left and the fla
   tab = open_toy()
   wait(400ms)
   pose = opening_pose(steps_taken(tab))
-  expect color_of(tab, pose.to_world(xy(-0.35, 0.3))) == fuel
+  expect color_of(tab, pose.to_world(xy(-0.35, 0.3))) == mint
   expect color_of(tab, pose.to_world(xy(0.4, -0.1))) == empty_tank
   expect is_flame(color_of(tab, pose.to_world(xy(-0.65, -4.5))))
   expect not is_flame(color_of(tab, pose.to_world(xy(0.65, -4.5))))
@@ -91,21 +85,21 @@ test "once it's down, the flame is gone, the feet are lit and the weight is on i
   expect colors_across(tab, xy(2.0, 1.15), 1.0).has(iron)
   expect not colors_across(tab, xy(-3.0, 1.15), 1.0).has(iron)
 
-  // The weight's cord would hide a foot, and until it's been hung, so does its hint.
+  // The weight's cord would hide a foot, and until it's been hung, so does its label.
   tab.click("None")
   wait(200ms)
   expect not colors_across(tab, xy(-0.6, 1.2), 1.2).any(is_flame)
-  expect color_of(tab, xy(-1.7, 1.12)) == fuel and color_of(tab, xy(1.7, 1.12)) == fuel
+  expect color_of(tab, xy(-1.7, 1.12)) == mint and color_of(tab, xy(1.7, 1.12)) == mint
 }
 
-test "a tug draws its elastic on its own side, and clears the hint about dragging" {
+test "a tug draws its elastic on its own side, and clears the label about dragging" {
   tab = open_steady_toy()
-  (in_hint, way) = (xy(-2.51, 7.8), each(-1.0, 1.0))
-  expect color_of(tab, in_hint) == cream
+  (in_label, way) = (xy(-2.51, 7.8), each(-1.0, 1.0))
+  expect color_of(tab, in_label) == cream
   tab.press(if way < 0.0 { "shift+left" } else { "shift+right" })
   wait(100ms)
   expect color_of(tab, xy(4.0 * way, 7.8)) == cream and color_of(tab, xy(-4.0 * way, 7.8)) != cream
-  expect color_of(tab, in_hint) != cream
+  expect color_of(tab, in_label) != cream
 }
 
 test "wherever a leg is drawn it's a leg to the pointer, and wherever the tank is, the hull" {
@@ -123,7 +117,7 @@ test "wherever a leg is drawn it's a leg to the pointer, and wherever the tank i
       if colors[i] == fin and colors[i - 1] == fin {
         expect part_at(world, points[i]) == :leg(side)
         leg_points += 1
-      } else if colors[i] == fuel or colors[i] == empty_tank {
+      } else if colors[i] == mint or colors[i] == empty_tank {
         expect part_at(world, points[i]) is some(:hull(_))
         tank_points += 1
       }
@@ -159,7 +153,7 @@ test "a ghost that lies on the booster tints it, and the booster shows through" 
   wait(100ms)
   points = [xy(-1.3, -1.4), xy(0.17, -0.8), xy(0.0, -4.4)].map(it => opening_pose(0).to_world(it))
   (haunted, plain) = with_and_without_ghost(tab, points)
-  expect plain[..2] == [left_fin, fuel] and is_flame(plain[2])
+  expect plain[..2] == [left_fin, mint] and is_flame(plain[2])
   expect [0, 1, 2].all(i => is_bluer(haunted[i], plain[i]))
   expect haunted[0].r > 2 * haunted[0].g and haunted[1].g > 2 * haunted[1].r and haunted[2].r > 180
 }
@@ -167,7 +161,7 @@ test "a ghost that lies on the booster tints it, and the booster shows through" 
 test "the ghost has its own hull, flame, fuel and weight, each where its own flight has it" {
   set_time_limit(120s)
   tab = open_paused_toy()
-  for key in ["g", "w", "w"] { tab.press(key) }
+  press_keys(tab, ["g", "w", "w"])
   var twin = opening_with([:toggle_ghost, :both(:pester(:hang(:right)))])
   fly_both(tab, edit twin, 120)
   world = ghost_world(twin)
@@ -183,7 +177,7 @@ test "the ghost has its own hull, flame, fuel and weight, each where its own fli
 test "two elastics run to the one knob" {
   set_time_limit(120s)
   tab = open_paused_toy()
-  for key in ["g", "p"] { tab.press(key) }
+  press_keys(tab, ["g", "p"])
   var twin = opening_with([:toggle_ghost])
   fly_both(tab, edit twin, 130)
   tab.press("shift+right")
@@ -200,7 +194,7 @@ test "a press on the ghost, where it's clear of the booster, does nothing" {
   set_time_limit(120s)
   tab = open_paused_toy()
   tab.resize(390, 844)
-  for key in ["g", "p"] { tab.press(key) }
+  press_keys(tab, ["g", "p"])
   var twin = opening_with([:toggle_ghost])
   fly_both(tab, edit twin, 130)
   before = tab.screen()

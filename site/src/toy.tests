@@ -1,7 +1,8 @@
 // Land now, as the player meets it.
-import test_tabs { BrowserTab, becomes_true, css, wait }
+import test_tabs { BrowserTab, becomes_true, wait }
 import ./visitor {
-  calm_steps, comes_to, headline, is_pressed, open_paused_toy, pixel_of, racer, reading, verdict,
+  calm_steps, card_figures, click_buttons, comes_to, earned, headline, is_pressed, open_paused_toy,
+  point, press_keys, racer, reading, remark, verdict,
 }
 
 with test_tabs
@@ -17,29 +18,24 @@ fn look(tab: BrowserTab) -> Look {
   }
 }
 
-fn press_keys(tab: BrowserTab, keys: [Str]) {
-  for key in keys { tab.press(key) }
-}
-
 fn open_at_descent(buttons: [Str] = []) -> BrowserTab {
   tab = open_paused_toy()
   tab.click("3 baffles")
-  for button in buttons { tab.click(button) }
+  click_buttons(tab, buttons)
   tab.press("p")
   expect comes_to(tab, "Coming down")
   tab
 }
 
 fn lands_in_time(tab: BrowserTab) -> Bool { comes_to(tab, "Landed", within: 5s) }
-fn card(tab: BrowserTab) -> List<Text> { tab.texts(css(".landing dd")) }
 
 test "Land now ends in a landing like any other, and the keys still work after it" {
   set_time_limit(120s)
   tab = open_at_descent()
   tab.click("Land now")
   expect look(tab) == :pressed
-  expect lands_in_time(tab) and reading(tab, "thrust") == "Off" and card(tab)[0] == "11.2 s"
-  expect tab.texts(css(".earned b")) == ["Dignified"] and look(tab) == :greyed_out
+  expect lands_in_time(tab) and reading(tab, "thrust") == "Off" and card_figures(tab)[0] == "11.2 s"
+  expect earned(tab) == ["Dignified"] and look(tab) == :greyed_out
   tab.press("l")
   wait(100ms)
   expect look(tab) == :ready
@@ -48,7 +44,7 @@ test "Land now ends in a landing like any other, and the keys still work after i
 test "once the booster has landed by itself, N does nothing until it's launched" {
   set_time_limit(120s)
   tab = open_at_descent()
-  expect comes_to(tab, "Landed") and card(tab)[0] == "11.2 s" and look(tab) == :greyed_out
+  expect comes_to(tab, "Landed") and card_figures(tab)[0] == "11.2 s" and look(tab) == :greyed_out
   press_keys(tab, ["p", "n"])
   expect is_pressed(tab, "Pause") and look(tab) == :greyed_out
   tab.click("Launch again")
@@ -83,7 +79,7 @@ test "a poke calls it off, and the booster goes around at its usual pace" {
   press_keys(tab, ["n", "left"])
   expect look(tab) == :ready
   wait(8s)
-  expect reading(tab, "thrust") != "Off" and tab.texts(css(".earned b")) == ["Go around"]
+  expect reading(tab, "thrust") != "Off" and earned(tab) == ["Go around"]
   expect comes_to(tab, "Landed")
 }
 
@@ -93,11 +89,9 @@ test "it's greyed out while a drag or a tug has the elastic on" {
   tab.press("n")
   is_drag = each(true, false)
   if is_drag {
-    for (index, x) in [(0, 0.0), (1, 5.0)] {
-      (across, down) = pixel_of(tab, x, 7.3)
-      tab.point_at(css("#stage"), across, down)
-      if index == 0 { tab.pointer_down() }
-    }
+    point(tab, 0.0, 7.3)
+    tab.pointer_down()
+    point(tab, 5.0, 7.3)
   } else {
     tab.click("Tug left")
   }
@@ -154,7 +148,7 @@ test "a bare tank that's still weaving waits for its calm, is seen to come down,
     wait(100ms)
   }
 
-  expect comes_to(tab, "Landed", within: 400ms) and card(tab)[0] == "23.3 s"
+  expect comes_to(tab, "Landed", within: 400ms) and card_figures(tab)[0] == "23.3 s"
 }
 
 test "from the opening, each tank is in the air for its own time" {
@@ -163,7 +157,8 @@ test "from the opening, each tank is in the air for its own time" {
   baffles = each(0..=3)
   tab.click(baffles.with_noun("baffle", "baffles"))
   tab.press("n")
-  expect lands_in_time(tab) and card(tab)[0] == ["23.3 s", "14.9 s", "11.6 s", "11.2 s"][baffles]
+  expect lands_in_time(tab)
+    and card_figures(tab)[0] == ["23.3 s", "14.9 s", "11.6 s", "11.2 s"][baffles]
 }
 
 test "it keeps to the watch on a slow device, and in a hidden tab" {
@@ -189,7 +184,7 @@ test "it stays pressed for a ghost that's still up, while the booster has its sa
   expect comes_to(tab, "Landed", within: 2500ms)
   wait(1500ms)
   expect look(tab) == :pressed and racer(tab, "ghost")[1] == "landing"
-  expect tab.name_of(css("#stage")).ends_with("Still upright.")
+  expect remark(tab) == "Still upright."
   expect becomes_true(1s, () => verdict(tab) == "Booster wins by 12.1 s")
   expect look(tab) == :greyed_out
 }

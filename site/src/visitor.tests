@@ -1,5 +1,7 @@
-// Steps that the page's tests share.
+// What the page's tests share: ways to open the toy, to play it and to read it. canvas.tests has
+// those that read the picture.
 import test_tabs { BoundingBox, BrowserTab, becomes_true, css, open_blank_tab, wait }
+import ./canvas { pixel_of }
 
 // Phones held upright and sideways, then tablets, and then windows on a desktop.
 pub const screens: List<(Int, Int)> = [
@@ -18,12 +20,22 @@ pub fn open_toy(has_touch_screen: Bool = false) -> BrowserTab {
   tab
 }
 
-pub fn headline(tab: BrowserTab) -> Text { tab.texts(css("#headline")).join("") }
+// A first visit with reduced motion, which is paused at the opening poke.
+pub fn open_paused_toy(has_touch_screen: Bool = false) -> BrowserTab {
+  tab = open_blank_tab()
+  if has_touch_screen { tab.add_touch_screen() }
+  tab.set_reduced_motion(true)
+  tab.visit("/")
+  tab.set_frame_rate(10)
+  tab
+}
 
-pub fn reading(tab: BrowserTab, gauge: Str) -> Text { tab.texts(css("#{gauge} .reading")).join("") }
-
-pub fn comes_to(tab: BrowserTab, wanted: Str, within: Duration = 45s) -> Bool {
-  becomes_true(within, () => headline(tab) == wanted)
+// A toy whose booster is hovering still, with its center at (0, 7.3).
+pub fn open_steady_toy() -> BrowserTab {
+  tab = open_toy()
+  click_buttons(tab, ["3 baffles", "Glassy"])
+  expect comes_to(tab, "Coming down")
+  tab
 }
 
 // A toy with a calm tank, which has landed.
@@ -38,33 +50,47 @@ pub fn open_landed_toy(has_touch_screen: Bool = false) -> BrowserTab {
 // that show.
 pub fn open_praised_toy() -> BrowserTab {
   tab = open_toy(has_touch_screen: true)
-  for button in ["3 baffles", "Glassy", "Left"] { tab.click(button) }
+  click_buttons(tab, ["3 baffles", "Glassy", "Left"])
   expect comes_to(tab, "Landed")
   wait(500ms)
   tab
 }
 
-pub fn chosen(tab: BrowserTab) -> List<Text> { tab.texts(css(".dock [aria-pressed=true]")) }
+pub fn press_keys(tab: BrowserTab, keys: [Str]) {
+  for key in keys { tab.press(key) }
+}
+
+pub fn click_buttons(tab: BrowserTab, buttons: [Str]) {
+  for button in buttons { tab.click(button) }
+}
+
+// Moves the pointer to this point of the world, while the camera is at rest.
+pub fn point(tab: BrowserTab, x: F64, y: F64) {
+  (across, down) = pixel_of(tab, x, y)
+  tab.point_at(css("#stage"), across, down)
+}
+
+pub fn comes_to(tab: BrowserTab, wanted: Str, within: Duration = 45s) -> Bool {
+  becomes_true(within, () => headline(tab) == wanted)
+}
+
+pub fn comes_to_verdict(tab: BrowserTab) -> Text {
+  expect becomes_true(60s, () => verdict(tab) != "")
+  verdict(tab)
+}
+
+pub fn is_pressed(tab: BrowserTab, button: Str) -> Bool {
+  state = tab.attribute(button, "aria-pressed")
+  expect state == "true" or state == "false"
+  state == "true"
+}
+
+pub fn headline(tab: BrowserTab) -> Text { tab.texts(css("#headline")).join("") }
+
+pub fn reading(tab: BrowserTab, gauge: Str) -> Text { tab.texts(css("#{gauge} .reading")).join("") }
 
 pub fn calm_steps(tab: BrowserTab) -> Int {
   reading(tab, "calm").cut(' ').0.to_int() else panic("the gauge doesn't begin with a count")
-}
-
-// The pixel of the canvas that shows this point of the world, while the camera is at rest. It then
-// shows 15 meters from top to bottom, with sea level 2 meters up.
-pub fn pixel_of(tab: BrowserTab, x: F64, y: F64) -> (F64, F64) {
-  box = tab.bounding_box(css("#stage"))
-  scale = min(box.width, box.height) / 15.0
-  (box.width / 2.0 + scale * x, box.height - scale * (y + 2.0))
-}
-
-// A toy whose booster is hovering still, with its center at (0, 7.3).
-pub fn open_steady_toy() -> BrowserTab {
-  tab = open_toy()
-  tab.click("3 baffles")
-  tab.click("Glassy")
-  expect comes_to(tab, "Coming down")
-  tab
 }
 
 // The chart gains a point every six steps, for the first six seconds.
@@ -73,28 +99,21 @@ pub fn steps_taken(tab: BrowserTab) -> Int {
   6 * points.split(' ').list().size
 }
 
-// A first visit with reduced motion, which is paused at the opening poke.
-pub fn open_paused_toy(has_touch_screen: Bool = false) -> BrowserTab {
-  tab = open_blank_tab()
-  if has_touch_screen { tab.add_touch_screen() }
-  tab.set_reduced_motion(true)
-  tab.visit("/")
-  tab.set_frame_rate(10)
-  tab
-}
+pub fn chosen(tab: BrowserTab) -> List<Text> { tab.texts(css(".dock [aria-pressed=true]")) }
 
 // The baffles, the phase and the stopwatch that the scoreboard gives the "booster" or the "ghost".
 pub fn racer(tab: BrowserTab, id: Str) -> List<Text> { tab.texts(css("#{id} span")) }
 
-pub fn is_pressed(tab: BrowserTab, button: Str) -> Bool {
-  tab.attribute(button, "aria-pressed") == "true"
-}
-
 pub fn verdict(tab: BrowserTab) -> Text { tab.texts(css("#verdict")).join("") }
 
-pub fn comes_to_verdict(tab: BrowserTab) -> Text {
-  expect becomes_true(60s, () => verdict(tab) != "")
-  verdict(tab)
+pub fn card_figures(tab: BrowserTab) -> List<Text> { tab.texts(css(".landing dd")) }
+
+pub fn earned(tab: BrowserTab) -> List<Text> { tab.texts(css(".earned b")) }
+
+// What the booster is saying, as a screen reader is told it.
+pub fn remark(tab: BrowserTab) -> Text? {
+  (_, text) = tab.name_of(css("#stage")).cut_text("It says: ")
+  text.map(words => Text(words))
 }
 
 pub fn holds(outer: BoundingBox, inner: BoundingBox) -> Bool {

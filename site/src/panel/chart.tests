@@ -1,5 +1,5 @@
 import test_tabs { BrowserTab, css, wait }
-import ../visitor { open_paused_toy, open_toy }
+import ../visitor { click_buttons, open_paused_toy, open_toy, press_keys }
 
 with test_tabs
 
@@ -17,11 +17,11 @@ test "the chart draws the nozzle at its left stop, and the fuel still on its way
 
 test "the ghost's slosh has a line of its own, which goes when the ghost does" {
   tab = open_paused_toy()
-  for key in ["g", "p"] { tab.press(key) }
+  press_keys(tab, ["g", "p"])
 
   // The ghost's three baffles make it the twin of this one's booster.
   baffled = open_paused_toy()
-  for button in ["3 baffles", "Pause"] { baffled.click(button) }
+  click_buttons(baffled, ["3 baffles", "Pause"])
   wait(2s)
   expect heights(tab, "ghost-slosh") == heights(baffled, "slosh")
   expect heights(tab, "ghost-slosh") != heights(tab, "slosh")

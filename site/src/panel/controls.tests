@@ -1,12 +1,15 @@
 import test_tabs { css, wait }
-import ../visitor { calm_steps, chosen, comes_to, headline, open_landed_toy, open_toy, reading }
+import ../visitor {
+  calm_steps, chosen, click_buttons, comes_to, headline, is_pressed, open_landed_toy, open_toy,
+  reading,
+}
 
 with test_tabs
 
 test "the dock shows what's been chosen" {
   tab = open_toy()
   expect chosen(tab) == ["None", "0", "Rolling"]
-  for button in ["Left", "2 baffles", "Rough"] { tab.click(button) }
+  click_buttons(tab, ["Left", "2 baffles", "Rough"])
   expect chosen(tab) == ["Left", "2", "Rough"]
   tab.click("Right")
   expect chosen(tab) == ["Right", "2", "Rough"]
@@ -53,7 +56,7 @@ test "Pause holds everything still, until the booster is poked" {
   tab.click("Poke right")
   wait(300ms)
   expect tab.texts(css(".reading")) != before
-  expect tab.attribute("Pause", "aria-pressed") == "false"
+  expect not is_pressed(tab, "Pause")
 }
 
 test "slow motion takes 36 steps a second in place of 120" {

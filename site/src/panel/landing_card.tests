@@ -1,12 +1,12 @@
 import test_tabs { css, wait }
-import ../visitor { headline, open_landed_toy }
+import ../visitor { card_figures, headline, open_landed_toy }
 
 with test_tabs
 
 test "the card gives the figures of the flight that has just ended" {
   set_time_limit(120s)
   tab = open_landed_toy()
-  expect tab.texts(css(".landing dd"))[1..] == ["16°", "0"]
+  expect card_figures(tab)[1..] == ["16°", "0"]
 
   tab.click("Launch again")
   var tenths = 0, is_poked = false
@@ -20,7 +20,7 @@ test "the card gives the figures of the flight that has just ended" {
     tenths += 1
   }
 
-  [time, _, spoiled] = tab.texts(css(".landing dd")) else panic("there should be three figures")
+  [time, _, spoiled] = card_figures(tab) else panic("there should be three figures")
   expect time.strip_suffix(" s")?.to_float() is some(seconds)
     and seconds.is_near(F64(tenths) / 10.0, 0.2)
   expect spoiled == "1"

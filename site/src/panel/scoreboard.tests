@@ -1,26 +1,20 @@
 import test_tabs { BrowserTab, becomes_true, css, wait }
 import ../visitor {
-  chosen, comes_to, comes_to_verdict, headline, open_landed_toy, open_paused_toy, pixel_of, racer,
-  reading, verdict,
+  card_figures, chosen, comes_to, comes_to_verdict, earned, headline, is_pressed, open_landed_toy,
+  open_paused_toy, point, press_keys, racer, reading, remark, verdict,
 }
 
 with test_tabs
 
 fn stopwatches(tab: BrowserTab) -> List<Text> { tab.texts(css(".stopwatch")) }
-fn is_paused(tab: BrowserTab) -> Bool { tab.attribute("Pause", "aria-pressed") == "true" }
-
-fn point(tab: BrowserTab, x: F64, y: F64) {
-  (across, down) = pixel_of(tab, x, y)
-  tab.point_at(css("#stage"), across, down)
-}
 
 test "a baffled ghost lands first with no fuss, and the verdict waits for the booster" {
   set_time_limit(120s)
   tab = open_paused_toy()
-  expect tab.attribute("Ghost", "aria-pressed") == "false" and tab.count(css("#scoreboard")) == 0
+  expect not is_pressed(tab, "Ghost") and tab.count(css("#scoreboard")) == 0
   tab.press("g")
   wait(500ms)
-  expect is_paused(tab) and tab.attribute("Ghost", "aria-pressed") == "true"
+  expect is_pressed(tab, "Pause") and is_pressed(tab, "Ghost")
   expect racer(tab, "booster") == ["0 baffles", "hovering", "0.0 s"]
   expect racer(tab, "ghost") == ["3 baffles", "hovering", "0.0 s"]
 
@@ -30,17 +24,19 @@ test "a baffled ghost lands first with no fuss, and the verdict waits for the bo
   wait(2500ms)
   expect racer(tab, "ghost") == ["3 baffles", "landed", "11.2 s"] and verdict(tab) == ""
   expect tab.count(css(".landing, .toast, .earned")) == 0
-  expect not tab.name_of(css("#stage")).contains("It says")
+  expect remark(tab) is none
   expect headline(tab) == "Fighting for balance" and reading(tab, "thrust") != "Off"
 
   expect comes_to_verdict(tab) == "Ghost wins by 12.1 s"
   expect racer(tab, "booster") == ["0 baffles", "landed", "23.3 s"]
-  expect tab.texts(css(".landing dd"))[0] == "23.3 s"
+  expect card_figures(tab)[0] == "23.3 s"
 
   // A launch starts the race again, even from a pause.
   tab.press("p")
   tab.click("Launch again")
-  expect verdict(tab) == "" and stopwatches(tab) == ["0.0 s", "0.0 s"] and not is_paused(tab)
+  expect verdict(tab) == ""
+    and stopwatches(tab) == ["0.0 s", "0.0 s"]
+    and not is_pressed(tab, "Pause")
   wait(1s)
   expect racer(tab, "booster") == ["0 baffles", "hovering", "1.0 s"]
   expect racer(tab, "ghost") == ["3 baffles", "hovering", "1.0 s"]
@@ -56,9 +52,9 @@ test "a baffled booster has its card and its stunt while the ghost is still in t
   expect racer(tab, "ghost")[0] == "0 baffles"
   tab.click("1 baffle for the ghost")
   expect tab.texts(css("#race [aria-pressed=true]")) == ["Ghost", "1"] and chosen(tab)[1] == "3"
-  expect is_paused(tab)
+  expect is_pressed(tab, "Pause")
   tab.press("p")
-  expect comes_to(tab, "Landed") and tab.texts(css(".earned b")) == ["Dignified"]
+  expect comes_to(tab, "Landed") and earned(tab) == ["Dignified"]
   expect tab.is_visible("Launch again") and racer(tab, "ghost")[1] != "landed"
   expect verdict(tab) == ""
   expect comes_to_verdict(tab) == "Booster wins by 3.7 s"
@@ -68,7 +64,7 @@ test "a baffled booster has its card and its stunt while the ghost is still in t
 test "a poke that knocks the ghost off the deck is no Hot foot" {
   set_time_limit(120s)
   tab = open_paused_toy()
-  for key in ["g", "p"] { tab.press(key) }
+  press_keys(tab, ["g", "p"])
   expect becomes_true(16s, () => stopwatches(tab) == ["15.0 s", "11.2 s"])
   tab.press("left")
   expect stopwatches(tab) == ["0.0 s", "0.0 s"]
@@ -81,7 +77,7 @@ test "a poke that knocks the ghost off the deck is no Hot foot" {
 test "with the same baffles it's a dead heat, whatever is done to them" {
   set_time_limit(120s)
   tab = open_paused_toy()
-  for key in ["g", "shift+g", "p"] { tab.press(key) }
+  press_keys(tab, ["g", "shift+g", "p"])
   point(tab, 0.0, 7.3)
   tab.pointer_down()
   point(tab, -5.0, 8.0)
@@ -127,13 +123,13 @@ test "Shift+G goes round the ghost's baffles, and does nothing while it's off" {
   tab.press("g")
   for baffles in ["0 baffles", "1 baffle", "2 baffles", "3 baffles"] {
     tab.press("shift+g")
-    expect racer(tab, "ghost")[0] == baffles and chosen(tab)[1] == "0" and is_paused(tab)
+    expect racer(tab, "ghost")[0] == baffles and chosen(tab)[1] == "0" and is_pressed(tab, "Pause")
   }
 }
 
 test "slow motion slows both stopwatches" {
   tab = open_paused_toy()
-  for key in ["g", "s", "p"] { tab.press(key) }
+  press_keys(tab, ["g", "s", "p"])
   wait(2s)
   expect stopwatches(tab) == ["0.6 s", "0.6 s"]
 }

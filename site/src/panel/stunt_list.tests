@@ -1,16 +1,16 @@
 import test_tabs { css, wait }
-import ../visitor { open_landed_toy, open_steady_toy, open_toy }
+import ../visitor { earned, open_landed_toy, open_steady_toy, open_toy }
 
 with test_tabs
 
 test "stunts are ticked off, announced once, and kept after a reload" {
   tab = open_landed_toy()
-  expect tab.texts(css(".earned b")) == ["Dignified"]
+  expect earned(tab) == ["Dignified"]
   expect tab.count(css(".toast")) == 1 and tab.has_text(css(".toast"), "Stunt done: Dignified")
   tab.click("Poke left")
   wait(500ms)
   tab.reload()
-  expect tab.texts(css(".earned b")) == ["Hot foot", "Dignified"]
+  expect earned(tab) == ["Hot foot", "Dignified"]
   expect tab.texts(css("#stunt-count")) == ["2 of 8"]
 }
 
@@ -27,5 +27,5 @@ test "a stunt still counts when the browser's storage is full" {
   tab.set_storage_full(true)
   tab.click("Poke right")
   wait(200ms)
-  expect tab.texts(css(".earned b")) == ["Go around"]
+  expect earned(tab) == ["Go around"]
 }
