@@ -3,12 +3,12 @@ import random
 import test_tabs { BoundingBox, BrowserTab, css, wait }
 import ./barge
 import ./camera { Frame }
-import ./canvas { bubble_of, color_at, label_of, mint, pixel_of }
+import ./canvas { pixel_of }
 import ./sea { Sea }
 import ./vector { Vector, xy }
 import ./visitor {
-  click_buttons, comes_to, comes_to_verdict, holds, open_landed_toy, open_paused_toy,
-  open_praised_toy, open_toy, press_keys, remark, screens,
+  click_buttons, comes_to_verdict, holds, open_landed_toy, open_paused_toy, open_praised_toy,
+  open_toy, open_waiting_toy, press_keys, screens,
 }
 
 with test_tabs
@@ -33,6 +33,27 @@ fn expect_all_in_view(tab: BrowserTab, width: Int, height: Int) {
   for index, part in parts {
     expect holds(window, part) and holds(panel, part) and not part.overlaps(land_now)
     expect not parts[..index].any(other => other.overlaps(part))
+  }
+}
+
+test "the page fits a phone, with the booster and all of the buttons on the first screen" {
+  tab = open_toy()
+  tab.resize(each(360, 390), 740)
+  expect not tab.overflows_horizontally(css("html"))
+  dock = tab.bounding_box(css(".dock"))
+  expect dock.y + dock.height <= 740.0
+  (title, tools) = (tab.bounding_box(css("h1")), tab.bounding_box(css(".tools")))
+  expect title.x + title.width <= tools.x
+}
+
+test "from 320 pixels up, nothing sticks out and the tools don't cover the title" {
+  set_time_limit(120s)
+  tab = open_toy()
+  tab.click("Pause")
+  for width in 320..=1000 by 20 {
+    tab.resize(width, 568)
+    expect not tab.overflows_horizontally(css("html"))
+    expect not tab.bounding_box(css("h1")).overlaps(tab.bounding_box(css(".tools")))
   }
 }
 
@@ -226,6 +247,12 @@ test "on every screen, the verdict and the card can be seen together" {
     == [23.0, 23.0]
 }
 
+test "on a phone, the scoreboard is clear while the booster's card waits for the ghost" {
+  set_time_limit(120s)
+  (width, height) = each((844, 390), (390, 844))
+  expect_scoreboard_clear(open_waiting_toy(width, height), width, height)
+}
+
 // A toy with the ghost's verdict and the tallest card.
 fn open_raced_toy(has_touch_screen: Bool) -> BrowserTab {
   tab = open_paused_toy(has_touch_screen)
@@ -269,58 +296,5 @@ test "at the limits that README.md gives, and between them, the first screen has
     tab.resize(width, height)
     expect_scoreboard_clear(tab, width, height)
     if range.widest <= 480 { expect_card_clear(tab) }
-  }
-}
-
-// The bubble of a booster that's on the pad, which has to be beside its nose.
-fn bubble_on_pad(tab: BrowserTab, text: Str) -> BoundingBox {
-  (middle, nose) = pixel_of(tab, 0.0, 7.8)
-  bubble = bubble_of(tab, text, rows: (nose - 48.0, nose + 48.0))
-  expect [middle - 110.0, middle + 110.0].any(x => bubble.x <= x <= bubble.x + bubble.width)
-  bubble
-}
-
-test "on every screen, the card, the title and the tools leave the speech bubble whole" {
-  set_time_limit(240s)
-  tab = open_paused_toy(has_touch_screen: true)
-  click_buttons(tab, ["3 baffles", "Ghost", "1 baffle for the ghost", "Pause"])
-  expect comes_to(tab, "Landed")
-  tab.press("p")
-
-  // The second is the longest remark, and comes with the tallest card.
-  for (baffles, text) in [("3 baffles", "Still upright."), ("0 baffles", "I needed those!")] {
-    tab.click(baffles)
-    expect remark(tab) == text
-    for (width, height) in screens {
-      tab.resize(width, height)
-      wait(100ms)
-      bubble = bubble_on_pad(tab, text)
-      expect holds(tab.bounding_box(css("#stage")), bubble)
-      covers = tab.bounding_boxes(css(".landing, .scene header, .tools, .toast"))
-      expect not covers.any(cover => cover.overlaps(bubble))
-    }
-  }
-}
-
-test "on a phone, there's sky all along the top of the nose's label while the bubble is up" {
-  set_time_limit(240s)
-  tab = open_paused_toy(has_touch_screen: true)
-  (width, height) = each((844, 390), (390, 844))
-  tab.resize(width, height)
-  click_buttons(tab, ["3 baffles", "Ghost", "Land now"])
-  expect comes_to(tab, "Landed")
-  tab.press("p")
-  wait(500ms)
-  expect_scoreboard_clear(tab, width, height)
-  expect not tab.bounding_box(css(".landing")).overlaps(bubble_on_pad(tab, "Still upright."))
-
-  // The label is 128 pixels by 28, and ends about 2 meters to the left of the booster's middle.
-  (right, middle) = pixel_of(tab, -2.0, 6.6)
-  label = label_of(tab, "Poke my nose", rows: (middle - 40.0, middle + 20.0))
-  expect label.x < right - 64.0 < label.x + label.width
-  for column in 0..=33 {
-    for y in [label.y - 2.0, label.y + 3.0, label.y + 14.0] {
-      expect color_at(tab, xy(right - 130.0 + 4.0 * F64(column), y)) != mint
-    }
   }
 }

@@ -1,8 +1,10 @@
 // That every remark and label can be read. These find them in the canvas, as a reader would.
 import test_tabs { BoundingBox, BrowserTab, css, wait }
-import ./canvas { bubble_of, cream, end_of, label_of, pixel_of }
+import ./canvas { bubble_of, color_at, cream, end_of, label_of, mint, pixel_of }
 import ./vector { xy }
-import ./visitor { comes_to, holds, open_paused_toy, open_toy, remark }
+import ./visitor {
+  click_buttons, comes_to, holds, open_paused_toy, open_toy, open_waiting_toy, remark, screens,
+}
 
 with test_tabs
 
@@ -93,5 +95,52 @@ test "a label's pulsing ring stays behind its words" {
     label = label_of(tab, "Hang a weight")
     start = xy(label.x + 14.0, label.y + 24.0)
     expect end_of(tab, cream, start, xy(1.0, 0.0)).x > label.x + label.width - 14.0
+  }
+}
+
+// The bubble of a booster that's on the pad, which has to be beside its nose.
+fn bubble_on_pad(tab: BrowserTab, text: Str) -> BoundingBox {
+  (middle, nose) = pixel_of(tab, 0.0, 7.8)
+  bubble = bubble_of(tab, text, rows: (nose - 48.0, nose + 48.0))
+  expect [middle - 110.0, middle + 110.0].any(x => bubble.x <= x <= bubble.x + bubble.width)
+  bubble
+}
+
+test "on every screen, the card, the title and the tools leave the speech bubble whole" {
+  set_time_limit(240s)
+  tab = open_paused_toy(has_touch_screen: true)
+  click_buttons(tab, ["3 baffles", "Ghost", "1 baffle for the ghost", "Pause"])
+  expect comes_to(tab, "Landed")
+  tab.press("p")
+
+  // The second is the longest remark, and comes with the tallest card.
+  for (baffles, text) in [("3 baffles", "Still upright."), ("0 baffles", "I needed those!")] {
+    tab.click(baffles)
+    expect remark(tab) == text
+    for (width, height) in screens {
+      tab.resize(width, height)
+      wait(100ms)
+      bubble = bubble_on_pad(tab, text)
+      expect holds(tab.bounding_box(css("#stage")), bubble)
+      covers = tab.bounding_boxes(css(".landing, .scene header, .tools, .toast"))
+      expect not covers.any(cover => cover.overlaps(bubble))
+    }
+  }
+}
+
+test "on a phone, there's sky all along the top of the nose's label while the bubble is up" {
+  set_time_limit(240s)
+  (width, height) = each((844, 390), (390, 844))
+  tab = open_waiting_toy(width, height)
+  expect not tab.bounding_box(css(".landing")).overlaps(bubble_on_pad(tab, "Still upright."))
+
+  // The label is 128 pixels by 28, and ends about 2 meters to the left of the booster's middle.
+  (right, middle) = pixel_of(tab, -2.0, 6.6)
+  label = label_of(tab, "Poke my nose", rows: (middle - 40.0, middle + 20.0))
+  expect label.x < right - 64.0 < label.x + label.width
+  for column in 0..=33 {
+    for y in [label.y - 2.0, label.y + 3.0, label.y + 14.0] {
+      expect color_at(tab, xy(right - 130.0 + 4.0 * F64(column), y)) != mint
+    }
   }
 }

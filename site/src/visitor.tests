@@ -56,6 +56,17 @@ pub fn open_praised_toy() -> BrowserTab {
   tab
 }
 
+// A phone that's paused just after its booster has landed, while the ghost is still up.
+pub fn open_waiting_toy(width: Int, height: Int) -> BrowserTab {
+  tab = open_paused_toy(has_touch_screen: true)
+  tab.resize(width, height)
+  click_buttons(tab, ["3 baffles", "Ghost", "Land now"])
+  expect comes_to(tab, "Landed")
+  tab.press("p")
+  wait(500ms)
+  tab
+}
+
 pub fn press_keys(tab: BrowserTab, keys: [Str]) {
   for key in keys { tab.press(key) }
 }

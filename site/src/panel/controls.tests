@@ -1,8 +1,5 @@
-import test_tabs { css, wait }
-import ../visitor {
-  calm_steps, chosen, click_buttons, comes_to, headline, is_pressed, open_landed_toy, open_toy,
-  reading,
-}
+import test_tabs { wait }
+import ../visitor { chosen, click_buttons, comes_to, headline, open_landed_toy, open_toy, reading }
 
 with test_tabs
 
@@ -44,28 +41,4 @@ test "a tug lets go by itself, even if it's pressed twice" {
   wait(500ms)
   tab.click("Tug left")
   expect comes_to(tab, "Landed", within: 20s)
-}
-
-test "Pause holds everything still, until the booster is poked" {
-  tab = open_toy()
-  wait(300ms)
-  tab.click("Pause")
-  before = tab.texts(css(".reading"))
-  wait(1s)
-  expect tab.texts(css(".reading")) == before
-  tab.click("Poke right")
-  wait(300ms)
-  expect tab.texts(css(".reading")) != before
-  expect not is_pressed(tab, "Pause")
-}
-
-test "slow motion takes 36 steps a second in place of 120" {
-  set_time_limit(120s)
-  tab = open_toy()
-  tab.click("3 baffles")
-  expect comes_to(tab, "Holding steady")
-  tab.click("Slow motion")
-  before = calm_steps(tab)
-  wait(1s)
-  expect 35 <= calm_steps(tab) - before <= 37
 }

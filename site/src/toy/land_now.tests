@@ -1,6 +1,6 @@
 // Land now, as the player meets it.
 import test_tabs { BrowserTab, becomes_true, wait }
-import ./visitor {
+import ../visitor {
   calm_steps, card_figures, click_buttons, comes_to, earned, headline, is_pressed, open_paused_toy,
   point, press_keys, racer, reading, remark, verdict,
 }
