@@ -9,7 +9,8 @@ import ./mischief
 import ./race { Race, opening_with }
 import ./vector { Vector, xy }
 import ./visitor {
-  comes_to, open_paused_toy, open_steady_toy, open_toy, press_keys, reading, steps_taken,
+  click_buttons, comes_to, headline, open_paused_toy, open_steady_toy, open_toy, press_keys,
+  reading, steps_taken,
 }
 import ./world { World }
 
@@ -18,6 +19,8 @@ with test_tabs
 const empty_tank = TestColor { r: 32, g: 31, b: 74, a: 255 }
 const left_fin = TestColor { r: 232, g: 72, b: 63, a: 255 }
 const right_fin = TestColor { r: 201, g: 55, b: 64, a: 255 }
+const green_lamp = TestColor { r: 90, g: 255, b: 180, a: 255 }
+const amber_lamp = TestColor { r: 255, g: 170, b: 70, a: 255 }
 const iron = TestColor { r: 75, g: 72, b: 112, a: 255 }
 
 // The colors along a level line, every 4 centimeters.
@@ -90,6 +93,27 @@ test "once it's down, the flame is gone, the feet are lit and the weight is on i
   wait(200ms)
   expect not colors_across(tab, xy(-0.6, 1.2), 1.2).any(is_flame)
   expect color_of(tab, xy(-1.7, 1.12)) == mint and color_of(tab, xy(1.7, 1.12)) == mint
+}
+
+fn lamps_are(tab: BrowserTab, color: TestColor) -> Bool {
+  [-4.9, -4.1, 4.1, 4.9].all(x => color_of(tab, xy(x, 0.52)) == color)
+}
+
+test "the lamps are green for a landing, which a poke spoils and a right-click doesn't" {
+  set_time_limit(120s)
+  tab = open_paused_toy()
+  click_buttons(tab, ["3 baffles", "Glassy"])
+  tab.press("p")
+  expect comes_to(tab, "Coming down") and lamps_are(tab, green_lamp)
+
+  // The hull is in the middle of the stage.
+  tab.right_click(css("#stage"))
+  expect tab.attribute(css("#stage"), "data-cursor") == "over"
+  wait(200ms)
+  expect headline(tab) == "Coming down" and lamps_are(tab, green_lamp)
+  tab.press("left")
+  wait(100ms)
+  expect lamps_are(tab, amber_lamp)
 }
 
 test "a tug draws its elastic on its own side, and clears the label about dragging" {

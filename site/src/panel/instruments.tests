@@ -1,5 +1,5 @@
 import test_tabs { BrowserTab, becomes_true, css, wait }
-import ../visitor { comes_to, headline, open_steady_toy, open_toy, reading }
+import ../visitor { comes_to, headline, open_paused_toy, open_steady_toy, open_toy, reading }
 
 with test_tabs
 
@@ -56,4 +56,20 @@ test "left alone, the booster steadies, comes down and shuts off" {
   expect comes_to(tab, "Landed")
   expect tab.texts(css(".feet li")) == ["Left foot on deck", "Right foot on deck"]
   expect reading(tab, "thrust") == "Off" and bar_of(tab, "thrust") == (0.0, 0.0)
+}
+
+// The style sheet draws an alarm in red, a good reading in green and a plain one in gold.
+fn tones(tab: BrowserTab) -> List<Text?> {
+  ["sway", "swivel", "thrust"].map(gauge => tab.attribute(css("#{gauge}"), "data-tone"))
+}
+
+test "the gauges' colors follow the fight, the descent and the landing" {
+  set_time_limit(120s)
+  tab = open_paused_toy()
+  tab.click("3 baffles")
+  tab.press("p")
+  wait(200ms)
+  expect tones(tab) == ["alarm", "alarm", "plain"]
+  expect comes_to(tab, "Coming down") and tones(tab) == ["good", "plain", "plain"]
+  expect comes_to(tab, "Landed") and tones(tab) == ["plain", "plain", "plain"]
 }

@@ -1,6 +1,9 @@
 // Pauses, slow motion and hidden tabs.
 import test_tabs { css, wait }
-import ../visitor { calm_steps, comes_to, headline, is_pressed, open_toy, reading }
+import ../visitor {
+  calm_steps, click_buttons, comes_to, headline, is_pressed, open_paused_toy, open_toy, point,
+  reading,
+}
 
 with test_tabs
 
@@ -44,4 +47,43 @@ test "a tab that's been hidden carries on from where it was" {
   tab.show()
   wait(200ms)
   expect headline(tab) == "Fighting for balance"
+}
+
+test "the baffles, the sea, the tools and L leave a pause alone, and the weight ends it" {
+  tab = open_paused_toy()
+  click_buttons(tab, ["2 baffles", "Rough", "Slow motion", "Sound"])
+  tab.press("l")
+  wait(1s)
+  expect is_pressed(tab, "Pause") and reading(tab, "swivel") == "0°"
+  tab.press("w")
+  expect not is_pressed(tab, "Pause")
+}
+
+test "a tug ends a pause" {
+  tab = open_paused_toy()
+  expect is_pressed(tab, "Pause")
+  tab.press("shift+left")
+  expect not is_pressed(tab, "Pause")
+}
+
+test "choosing the weight that's already chosen ends a pause too" {
+  tab = open_paused_toy()
+  tab.click("None")
+  expect not is_pressed(tab, "Pause")
+}
+
+test "a drag ends a pause at each move of the pointer, but not by its press or its release" {
+  tab = open_paused_toy()
+  point(tab, 0.0, 7.3)
+  tab.pointer_down()
+  for across in [3.0, 4.0] {
+    expect is_pressed(tab, "Pause")
+    point(tab, across, 7.3)
+    expect not is_pressed(tab, "Pause")
+    wait(300ms)
+    tab.press("p")
+  }
+
+  tab.pointer_up()
+  expect is_pressed(tab, "Pause")
 }
