@@ -15,16 +15,6 @@ fn Flight.seconds_to_land(edit self) -> F64? {
   none
 }
 
-// A booster in a still hover, over a sea that has been running for this long.
-pub fn hovering_at(sea_seconds: F64, baffles: Baffles, weather: Weather) -> Flight {
-  var flight = Flight(baffles, weather)
-  flight.world.sea.seconds = sea_seconds
-  flight.world.barge.pose = barge.afloat_on(flight.world.sea)
-  flight.world.booster.pose.position.y = flight.world.barge.pose.position.y + 6.3
-  flight.world.tank = Tank(flight.world.booster, baffles)
-  flight
-}
-
 fn poked(baffles: Baffles, weather: Weather = :rolling, speed: F64 = 7.0) -> Flight {
   var flight = Flight(baffles, weather)
   flight.poke(booster.nose, xy(speed, 0.0))

@@ -1,11 +1,7 @@
 import ./booster { Side }
+import ./flying { Act, fly, opening_with }
 import ./mischief
-import ./race { Deed, Turn, opening_with }
 import ./vector { xy }
-
-fn fly(edit race: Race, steps: Int) {
-  for _ in 0..steps { race.play(:both(:step)) }
-}
 
 // What someone with a watch saw after a press.
 data Viewing { race: Race, ms: Int = 0, booster_descent_ms: Int = 0, ghost_descent_ms: Int = 0 }
@@ -64,11 +60,11 @@ test "a landing that's nearly over isn't slowed" {
   expect Hurry.of(race) is none
 }
 
-test "after any pestering, both are down in time" (script: List<(Deed, u8)>, is_slow: Bool) {
+test "after any pestering, both are down in time" (script: List<(Act, u8)>, is_slow: Bool) {
   set_time_limit(120s)
   var race = opening_with([:toggle_ghost])
-  for (deed, pause) in script {
-    race.play(deed.turn())
+  for (act, pause) in script {
+    race.play(act.turn())
     fly(edit race, Int(pause))
   }
 

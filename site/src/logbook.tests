@@ -1,16 +1,5 @@
+import ./flying { Story }
 import ./mischief
-
-data Story { flight: Flight, logbook: Logbook = Logbook {}, events: List<Event> = [] }
-
-fn Story.fly(edit self, steps: Int) {
-  for _ in 0..steps {
-    before = @flight.plan.phase
-    @flight.step()
-    event = event_of(before, @flight)
-    @logbook.record(@flight, event)
-    if event is some(news) { @events.push(news) }
-  }
-}
 
 test "a flight's events come in order, and its figures stop when it lands" {
   var story = Story { flight: Flight(3, :glassy) }

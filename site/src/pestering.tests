@@ -1,23 +1,11 @@
 // Whatever a player does, the rules hold at every step, and the booster lands once it's left alone.
 import ./booster { Side }
 import ./flight { Flight }
+import ./flying { Act, Deed }
 import ./ruler { footing, sway_of }
 import ./sea { Weather }
 import ./tank { Baffles }
 import ./vector { xy }
-
-type Speed = Int where -12 <= it <= 12
-type Place = Int where -20 <= it <= 20
-type Height = Int where -3 <= it <= 3
-
-type Mischief =
-  | poke(height: Height, across: Speed, up: Speed)
-  | fit(Baffles)
-  | blow(Weather)
-  | launch
-  | pull(height: Height, x: Place, y: Place)
-  | let_go
-  | hang(Side?)
 
 // The referee's measurements may differ from the program's by this much.
 const rounding = 1e-9
@@ -25,16 +13,9 @@ const rounding = 1e-9
 // This keeps its own count of the calm steps, and finds the sway and the feet by its own geometry.
 data Referee { flight: Flight, calm_steps: Int = 0 }
 
-fn Referee.allow(edit self, mischief: Mischief) {
-  match mischief {
-    :poke(height, across, up) => @flight.poke(xy(0.0, F64(height)), xy(F64(across), F64(up)))
-    :fit(baffles) => @flight.fit_baffles(baffles)
-    :blow(weather) => @flight.set_weather(weather)
-    :launch => @flight.ask_for_launch()
-    :pull(height, x, y) => @flight.pull(xy(0.0, F64(height)), xy(F64(x), F64(y)))
-    :let_go => @flight.let_go()
-    :hang(leg) => @flight.hang_weight(leg)
-  }
+fn Referee.allow(edit self, deed: Deed) {
+  :both(move) = deed.turn() else panic("a deed reaches the booster")
+  move.make(edit @flight)
 }
 
 fn Referee.watch_step(edit self) {
@@ -64,11 +45,11 @@ fn Referee.sees_landing(edit self) -> Bool {
   false
 }
 
-test "a pestered booster keeps the rules, and lands in the end" (script: List<(Mischief, u8)>) {
+test "a pestered booster keeps the rules, and lands in the end" (script: List<(Deed, u8)>) {
   set_time_limit(120s)
   var referee = Referee { flight: Flight(0, :rolling) }
-  for (mischief, pause) in script {
-    referee.allow(mischief)
+  for (deed, pause) in script {
+    referee.allow(deed)
     for _ in 0..Int(pause) { referee.watch_step() }
   }
 
@@ -126,8 +107,8 @@ test "a lopsided booster lands in any weather, with any tank" (baffles: Baffles,
 
 test "a booster that's stamped into a tilted deck keeps the rules" {
   var referee = Referee { flight: Flight(0, :rolling) }
-  for (mischief, pause) in [(Mischief.let_go, 441), (:blow(:rough), 146), (:pull(-2, 0, 0), 419)] {
-    referee.allow(mischief)
+  for (deed, pause) in [(Act.let_go, 441), (:blow(:rough), 146), (:pull(-2, 0, 0), 419)] {
+    referee.allow(deed)
     for _ in 0..pause { referee.watch_step() }
   }
 
@@ -139,7 +120,7 @@ test "a booster that's stamped into a tilted deck keeps the rules" {
 // A long search found this script. The weight met the heaving deck before the feet did, and the
 // autopilot went on leaning against it. So it spoiled its own landing five times, in step with the
 // swell.
-const long_struggle: List<(Mischief, Int)> = [
+const long_struggle: List<(Deed, Int)> = [
   (:let_go, 45),
   (:poke(0, 2, 0), 27),
   (:pull(0, 0, 0), 13),
@@ -177,8 +158,8 @@ const long_struggle: List<(Mischief, Int)> = [
 
 test "a lopsided booster on a rough sea doesn't keep waving itself off" {
   var referee = Referee { flight: Flight(0, :rolling) }
-  for (mischief, pause) in long_struggle {
-    referee.allow(mischief)
+  for (deed, pause) in long_struggle {
+    referee.allow(deed)
     for _ in 0..pause { referee.watch_step() }
   }
 

@@ -1,18 +1,6 @@
-import ./booster { Side }
+import ./flying { Act, fly, opening_with }
 import ./mischief
-import ./sea { Weather }
 import ./vector { xy }
-
-// The race that the page opens on, after these turns.
-pub fn opening_with(turns: [Turn]) -> Race {
-  var race = Race(moves.after(Flight(0, :rolling), :pester(mischief.nose_poke(:right))))
-  for turn in turns { race.play(turn) }
-  race
-}
-
-fn Race.fly(edit self, steps: Int) {
-  for _ in 0..steps { @play(:both(:step)) }
-}
 
 fn Race.rival(self) -> Ghost { @ghost else panic("the ghost is off") }
 
@@ -25,7 +13,7 @@ fn Race.is_fresh_with(self, baffles: Baffles) -> Bool {
 test "a ghost starts as a copy, in the air or on deck, with the other kind of tank" {
   (own, ghosts) = each((0, 3), (1, 0), (2, 0), (3, 0))
   var race = opening_with([:both(:fit_baffles(own)), :both(:pester(:hang(:left)))])
-  race.fly(each(0, 1100, 4000))
+  fly(edit race, each(0, 1100, 4000))
   expect race.ghost is none
   race.play(:toggle_ghost)
   expect race.is_fresh_with(ghosts)
@@ -39,7 +27,7 @@ test "a ghost starts as a copy, in the air or on deck, with the other kind of ta
 
 test "a change of either tank starts it afresh, and choosing the same number doesn't" {
   var race = opening_with([:toggle_ghost])
-  race.fly(300)
+  fly(edit race, 300)
   apart = race
   for turn in [Turn.fit_ghost(3), :both(:fit_baffles(0))] { race.play(turn) }
   expect race == apart and not race.is_fresh_with(3)
@@ -51,11 +39,11 @@ test "a change of either tank starts it afresh, and choosing the same number doe
 
 test "a launch brings back a ghost that's still in the air, and launches both" {
   var race = opening_with([:both(:fit_baffles(3)), :toggle_ghost])
-  race.fly(1400)
+  fly(edit race, 1400)
   expect (race.booster.plan.phase, race.rival().flight.plan.phase) == (:landed, :hovering)
   race.play(:both(:launch))
   expect race.is_fresh_with(0)
-  race.fly(1)
+  fly(edit race, 1)
   expect race.booster.engine.is_lit and race.rival().flight.engine.is_lit
 }
 
@@ -71,7 +59,7 @@ test "a poke misses whichever is out of reach, and strikes the other" {
     expect hits.all(((is_near, is_struck)) => is_near or not is_struck)
     expect race.rival().score == Score {}
     if hits.any(it => not it.0) and hits.any(it => it.1) { split_pokes += 1 }
-    race.fly(60)
+    fly(edit race, 60)
   }
 
   expect split_pokes > 0
@@ -80,7 +68,7 @@ test "a poke misses whichever is out of reach, and strikes the other" {
 // Flies until both engines are off, and returns the booster's reading and the ghost's.
 fn Race.finish(edit self) -> (Int, Int) {
   for _ in 0..120 * 90 {
-    @fly(1)
+    fly(edit self, 1)
     if not @booster.engine.is_lit and not @rival().flight.engine.is_lit { break }
     expect @verdict() is none
   }
@@ -97,7 +85,7 @@ test "after the opening poke, three baffles beat none by 12.1 seconds, and one b
 
 test "a poke after 15 seconds knocks the ghost off the deck, and it wins by 13.3" {
   var race = opening_with([:toggle_ghost])
-  race.fly(15 * 120)
+  fly(edit race, 15 * 120)
   expect race.booster.engine.is_lit and not race.rival().flight.engine.is_lit
   race.play(:both(:pester(mischief.nose_poke(:left))))
   expect race.rival().score == Score {}
@@ -116,61 +104,31 @@ test "a poke, a pull and a change of the weight reset the stopwatches, and the r
   )
 
   var race = opening_with([:both(:pester(:hang(:left))), :toggle_ghost])
-  race.fly(50)
+  fly(edit race, 50)
   race.play(:both(move))
   expect race.rival().score == Score { booster_steps: steps, ghost_steps: steps }
 }
 
-pub type Speed = Int where -12 <= it <= 12
-pub type Place = Int where -20 <= it <= 20
-pub type Height = Int where -3 <= it <= 3
-
-// A turn whose numbers are ones that a player can bring about.
-pub type Deed =
-  | poke(height: Height, across: Speed, up: Speed)
-  | pull(height: Height, x: Place, y: Place)
-  | let_go
-  | hang(Side?)
-  | blow(Weather)
-  | launch
-  | fit(Baffles)
-  | fit_ghost(Baffles)
-  | toggle_ghost
-
-pub fn Deed.turn(self) -> Turn {
-  match self {
-    :poke(height, x, y) => :both(:pester(:poke(xy(0.0, F64(height)), xy(F64(x), F64(y)))))
-    :pull(height, x, y) => :both(:pester(:pull(xy(0.0, F64(height)), xy(F64(x), F64(y)))))
-    :let_go => :both(:pester(:let_go))
-    :hang(leg) => :both(:pester(:hang(leg)))
-    :blow(weather) => :both(:set_weather(weather))
-    :launch => :both(:launch)
-    :fit(baffles) => :both(:fit_baffles(baffles))
-    :fit_ghost(baffles) => :fit_ghost(baffles)
-    :toggle_ghost => :toggle_ghost
-  }
-}
-
-test "the booster flies as it does alone, whatever the ghost does" (script: List<(Deed, u8)>) {
+test "the booster flies as it does alone, whatever the ghost does" (script: List<(Act, u8)>) {
   set_time_limit(120s)
   var race = opening_with([:toggle_ghost])
   var alone = copy race.booster
-  for (deed, pause) in script {
-    race.play(deed.turn())
-    if deed.turn() is :both(move) { move.make(edit alone) }
-    race.fly(Int(pause))
+  for (act, pause) in script {
+    race.play(act.turn())
+    if act.turn() is :both(move) { move.make(edit alone) }
+    fly(edit race, Int(pause))
     for _ in 0..Int(pause) { alone.step() }
     expect race.booster == alone
   }
 }
 
-test "with the same baffles, the two never part" (baffles: Baffles, script: List<(Deed, u8)>) {
+test "with the same baffles, the two never part" (baffles: Baffles, script: List<(Act, u8)>) {
   set_time_limit(120s)
   var race = opening_with([:both(:fit_baffles(baffles)), :toggle_ghost, :fit_ghost(baffles)])
-  for (deed, pause) in script {
-    if deed is :fit(_) | :fit_ghost(_) | :toggle_ghost { continue }
-    race.play(deed.turn())
-    race.fly(Int(pause))
+  for (act, pause) in script {
+    if act is :fit(_) | :fit_ghost(_) | :toggle_ghost { continue }
+    race.play(act.turn())
+    fly(edit race, Int(pause))
     expect race.rival().flight == race.booster
   }
 

@@ -3,7 +3,7 @@ import random
 import test_tabs { css }
 import ./booster { Side }
 import ./flight { hovering_at }
-import ./race { opening_with }
+import ./flying { opening_with }
 import ./sea { Weather }
 import ./visitor { open_toy }
 

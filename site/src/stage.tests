@@ -3,10 +3,10 @@ import test_tabs { BrowserTab, TestColor, css, wait }
 import ./body { Pose }
 import ./booster { Side }
 import ./canvas { color_of, cream, mint, pixel_of }
-import ./flight { Flight }
+import ./flying { fly, opening_with }
 import ./gesture { part_at }
 import ./mischief
-import ./race { Race, opening_with }
+import ./race { Race }
 import ./vector { Vector, xy }
 import ./visitor {
   click_buttons, comes_to, headline, open_paused_toy, open_steady_toy, open_toy, press_keys,
@@ -35,10 +35,9 @@ fn is_gold(color: TestColor) -> Bool { color.r > 220 and 160 < color.g < 210 and
 fn is_flame(color: TestColor) -> Bool { color.r == 255 and color.b < 80 }
 
 fn opening_pose(steps: Int) -> Pose {
-  var flight = Flight(0, :rolling)
-  mischief.nose_poke(:right).inflict_on(edit flight)
-  for _ in 0..steps { flight.step() }
-  flight.world.booster.pose
+  var twin = opening_with([])
+  fly(edit twin, steps)
+  twin.booster.world.booster.pose
 }
 
 test "just after a poke to the right, the fuel is heaped on the left and the flame points left" {
@@ -156,7 +155,7 @@ fn fly_both(tab: BrowserTab, edit twin: Race, tenths: Int) {
   wait(100ms * tenths)
   tab.press("p")
   wait(100ms)
-  for _ in 0..12 * tenths { twin.play(:both(:step)) }
+  fly(edit twin, 12 * tenths)
 }
 
 fn ghost_world(twin: Race) -> World { twin.ghost?.flight.world else panic("the ghost is off") }

@@ -2,8 +2,9 @@
 import test_tabs { BrowserTab, TestColor, css, wait }
 import ./booster
 import ./camera { Camera, Frame }
+import ./flying { fly, opening_with }
 import ./gesture { Touch }
-import ./race { Race, opening_with }
+import ./race { Race }
 import ./vector { Vector, xy }
 import ./visitor { open_paused_toy }
 
@@ -45,7 +46,7 @@ fn Trial.flick_nose(edit self) {
 
 fn Trial.next_frame(edit self) {
   wait(100ms)
-  for _ in 0..12 { @twin.play(:both(:step)) }
+  fly(edit @twin, 12)
   @frame = @frame.following(@twin.booster.world.booster.part(Vector {}), 0.1)
 }
 

@@ -1,22 +1,8 @@
 // Each stunt can be pulled off by what the page lets a player do, and none happens by itself.
-import ./logbook { event_of }
+import ./flying { Story }
 import ./mischief { Mischief, nose_poke }
 import ./sea { Weather }
 import ./vector { xy }
-
-data Attempt { flight: Flight, log: Logbook = Logbook {}, done: List<Stunt> = [] }
-
-fn Attempt.wait(edit self, seconds: F64) {
-  for _ in 0..(120.0 * seconds).to_int_clamped() {
-    before = @flight.plan.phase
-    @flight.step()
-    event = event_of(before, @flight)
-    @log.record(@flight, event)
-    for stunt in Stunt.all {
-      if stunt.is_done(@flight, @log, event) and not @done.has(stunt) { @done.push(stunt) }
-    }
-  }
-}
 
 // The stunts that come of a script, in which each deed is followed by a wait of some seconds.
 fn stunts_from(
@@ -24,13 +10,13 @@ fn stunts_from(
   script: [(Mischief, F64)],
   weather: Weather = :rolling,
 ) -> List<Stunt> {
-  var attempt = Attempt { flight: Flight(baffles, weather) }
+  var story = Story { flight: Flight(baffles, weather) }
   for (deed, seconds) in script {
-    deed.inflict_on(edit attempt.flight)
-    attempt.wait(seconds)
+    deed.inflict_on(edit story.flight)
+    story.fly((120.0 * seconds).to_int_clamped())
   }
 
-  attempt.done
+  story.stunts
 }
 
 const poke = nose_poke(:right)

@@ -3,7 +3,7 @@ import random
 import test_tabs { BoundingBox, BrowserTab, css }
 import ../body { Particle }
 import ../camera
-import ../race { opening_with }
+import ../flying { opening_with }
 import ../visitor { open_praised_toy, screens }
 
 // The first has its card at the side, and the second has it low in the sky.
