@@ -6,6 +6,10 @@ import ../plan { small_sway, wave_off_sway }
 import ../vector { Vector, xy }
 import ./strokes { Pen, circle, disc, gold, ink, line, mint, stroke }
 
+// These are in the booster's coordinates.
+pub const porthole_center = xy(0.0, 1.78)
+pub const porthole_radius = 0.52
+
 type Mood = serene | busy | alarmed | proud
 
 fn mood_of(flight: Flight) -> Mood {
@@ -15,7 +19,7 @@ fn mood_of(flight: Flight) -> Mood {
 }
 
 pub fn porthole(pen: Pen, flight: Flight) {
-  disc(pen, Vector {}, 0.52, gold)
+  disc(pen, Vector {}, porthole_radius, gold)
   stroke(pen, 0.05, ink)
   disc(pen, Vector {}, 0.42, ink)
 

@@ -15,6 +15,7 @@ pub const nozzle = [
   xy(-0.42, -nozzle_length),
 ]
 
+pub const outer_width = 0.44
 const full_flame = 4.6
 const fan_radius = 2.5
 
@@ -53,7 +54,7 @@ pub fn flicker_at(seconds: F64) -> F64 {
 fn flame(pen: Pen, length: F64, seconds: F64) {
   flicker = flicker_at(seconds)
   glow(pen, xy(0.0, -nozzle_length - 0.3 * length), 1.0 + 0.6 * length, "255 180 90", 0.45)
-  tongue(pen, 0.44, length * flicker, "#ff5f2e")
+  tongue(pen, outer_width, length * flicker, "#ff5f2e")
   tongue(pen, 0.33, 0.76 * length * flicker, "#ffc247")
   tongue(pen, 0.2, 0.48 * length * (2.0 - flicker), "#fffbea")
 }

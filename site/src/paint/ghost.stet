@@ -5,10 +5,11 @@ import ../booster { Side }
 import ../engine { Engine }
 import ../vector { xy }
 import ../world { World }
+import ./face
 import ./flame
 import ./props
-import ./rocket { window_center, window_size }
-import ./strokes { Pen, circle, fill, line, polygon, rounded_box, stroke, trace, within }
+import ./rocket
+import ./strokes { Pen, circle, fill, line, polygon, stroke, trace, within }
 
 const wash = "rgb(90 170 255 / 0.22)"
 const deep_wash = "rgb(40 110 255 / 0.36)"
@@ -34,7 +35,7 @@ pub fn body(pen: Pen, ghost: Apparition) {
     for side in Side.all { leg(pen, side) }
     rocket.trace_hull(pen)
     haunt(pen)
-    circle(pen, xy(0.0, 1.78), 0.52)
+    circle(pen, face.porthole_center, face.porthole_radius)
     edge(pen)
     tank(pen, ghost.world)
   })
@@ -44,7 +45,7 @@ fn engine(pen: Pen, ghost: Apparition) {
   if ghost.engine.is_lit {
     room = max(0.0, ghost.world.exhaust_room(ghost.engine) - flame.nozzle_length)
     length = flame.length_of(ghost.engine, room) * flame.flicker_at(ghost.world.sea.seconds)
-    flame.tongue(pen, 0.44, length, deep_wash)
+    flame.tongue(pen, flame.outer_width, length, deep_wash)
     edge(pen)
     flame.tongue(pen, 0.22, 0.55 * length, "rgb(225 245 255 / 0.55)")
   }
@@ -58,22 +59,22 @@ fn leg(pen: Pen, side: Side) {
   pen.scale(side.sign, 1)
   rocket.trace_right_fin(pen)
   haunt(pen)
-  rounded_box(pen, booster.foot(:right) + xy(0.0, 0.15), xy(0.66, 0.22), 0.1)
+  rocket.trace_right_foot(pen)
   haunt(pen)
   pen.restore()
 }
 
 fn tank(pen: Pen, world: World) {
   pen.save()
-  rounded_box(pen, window_center, window_size, 0.45)
+  rocket.trace_window(pen)
   edge(pen)
   pen.clip()
   surface = rocket.fuel_surface(world.slosh().offset, world.sea.seconds)
-  polygon(pen, surface + [xy(0.7, -1.4), xy(-0.7, -1.4)], deep_wash)
+  polygon(pen, rocket.fuel_outline(surface), deep_wash)
   trace(pen, surface)
   edge(pen)
   for x in rocket.baffle_places(world.tank.baffles) {
-    line(pen, [xy(x, -1.4), xy(x, 0.85)], 0.06, edge_color)
+    line(pen, [xy(x, rocket.tank_floor), xy(x, 0.85)], 0.06, edge_color)
   }
 
   pen.restore()
@@ -96,7 +97,7 @@ pub fn tether(pen: Pen, world: World) {
   hook = world.booster.pose.to_world(elastic.point)
   line(pen, [hook, elastic.hand], 0.3, deep_wash)
   stroke(pen, 0.08, edge_color)
-  circle(pen, hook, 0.16)
+  circle(pen, hook, props.hook_radius)
   haunt(pen)
 }
 

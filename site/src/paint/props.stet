@@ -7,6 +7,7 @@ import ../vector { Vector, xy }
 import ../weight { Weight, cord_length, radius }
 import ./strokes { Pen, circle, cream, disc, gold, ink, label, line, polygon, stroke, within }
 
+pub const hook_radius = 0.16
 pub const weight_outline = [xy(-0.3, 0.3), xy(0.3, 0.3), xy(0.5, -radius), xy(-0.5, -radius)]
 
 // The two ends of the weight's cord, and how the weight hangs from it.
@@ -38,7 +39,7 @@ pub fn tether(pen: Pen, elastic: Tether, rocket: Pose) {
   width = 0.05 + 0.2 / (1.0 + (elastic.hand - hook).length())
   line(pen, [hook, elastic.hand], width + 0.07, ink)
   line(pen, [hook, elastic.hand], width, gold)
-  knob(pen, hook, 0.16, gold)
+  knob(pen, hook, hook_radius, gold)
   knob(pen, elastic.hand, 0.3, cream)
 }
 

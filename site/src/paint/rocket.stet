@@ -1,4 +1,4 @@
-// The booster's hull, fins and tank, in its own coordinates.
+// The booster's hull, fins and tank, in its own coordinates. The ghost has the same outlines.
 import browser
 import math { pi }
 import ../booster { Side }
@@ -9,8 +9,12 @@ import ./strokes {
 }
 
 const outline_width = 0.06
-pub const window_center = xy(0.0, -0.15)
-pub const window_size = xy(1.36, 2.4)
+const window_center = xy(0.0, -0.15)
+const window_size = xy(1.36, 2.4)
+
+// The fuel is drawn a little past the window's sides and bottom, and clipped to it.
+const fuel_reach = 0.7
+pub const tank_floor = -1.4
 
 pub fn leg(pen: Pen, side: Side, is_down: Bool) {
   pen.save()
@@ -20,8 +24,8 @@ pub fn leg(pen: Pen, side: Side, is_down: Bool) {
   stroke(pen, outline_width, ink)
 
   // A foot lights up while it's on the deck.
-  sole = booster.foot(:right)
-  slab(pen, sole + xy(0.0, 0.15), xy(0.66, 0.22), 0.1, if is_down { mint } else { cream })
+  trace_right_foot(pen)
+  fill(pen, if is_down { mint } else { cream })
   stroke(pen, outline_width, ink)
   pen.restore()
 }
@@ -33,6 +37,10 @@ pub fn trace_right_fin(pen: Pen) {
   pen.line_to(1.6, -2.95)
   pen.bezier_curve_to(1.45, -2.3, 1.1, -1.95, 0.6, -1.9)
   pen.close_path()
+}
+
+pub fn trace_right_foot(pen: Pen) {
+  rounded_box(pen, booster.foot(:right) + xy(0.0, 0.15), xy(0.66, 0.22), 0.1)
 }
 
 pub fn hull(pen: Pen) {
@@ -68,19 +76,22 @@ pub fn trace_hull(pen: Pen) {
 // The tank is glass, so that the player can watch the fuel.
 pub fn tank(pen: Pen, slosh: F64, baffles: Baffles, seconds: F64) {
   pen.save()
-  slab(pen, window_center, window_size, 0.45, "#201f4a")
+  trace_window(pen)
+  fill(pen, "#201f4a")
   pen.clip()
   surface = fuel_surface(slosh, seconds)
-  polygon(pen, surface + [xy(0.7, -1.4), xy(-0.7, -1.4)], mint)
+  polygon(pen, fuel_outline(surface), mint)
   line(pen, surface, 0.07, "#d9fff4")
   for index in 0..5 { bubble(pen, index, slosh, seconds) }
   for x in baffle_places(baffles) { baffle(pen, x) }
   line(pen, [xy(-0.52, -0.7), xy(-0.52, 0.6)], 0.07, "rgb(255 255 255 / 0.3)")
   pen.restore()
 
-  rounded_box(pen, window_center, window_size, 0.45)
+  trace_window(pen)
   stroke(pen, 0.08, ink)
 }
+
+pub fn trace_window(pen: Pen) { rounded_box(pen, window_center, window_size, 0.45) }
 
 // The fuel heaps up on the side that it has moved to, and ripples more the further it has gone.
 pub fn fuel_surface(slosh: F64, seconds: F64) -> List<Vector> {
@@ -88,8 +99,12 @@ pub fn fuel_surface(slosh: F64, seconds: F64) -> List<Vector> {
   List.filled_by(17, index => {
     across = F64(index) / 8.0 - 1.0
     ripple = (0.015 + 0.06 * heap.abs()) * (5.0 * across + 9.0 * seconds).sin()
-    xy(0.7 * across, 0.1 + heap * (across * pi / 2.4).sin() + ripple)
+    xy(fuel_reach * across, 0.1 + heap * (across * pi / 2.4).sin() + ripple)
   })
+}
+
+pub fn fuel_outline(surface: [Vector]) -> List<Vector> {
+  surface + [xy(fuel_reach, tank_floor), xy(-fuel_reach, tank_floor)]
 }
 
 fn bubble(pen: Pen, index: Int, slosh: F64, seconds: F64) {

@@ -5,7 +5,6 @@ import ../booster { Side }
 import ../camera { Camera, Frame }
 import ../effects { Speck }
 import ../flight { Flight }
-import ../vector { xy }
 import ../world { World }
 import ./deck
 import ./face
@@ -61,5 +60,5 @@ fn paint_booster(pen: Pen, flight: Flight, world: World) {
   for side in Side.all { rocket.leg(pen, side, flight.world.is_foot_down(side)) }
   rocket.hull(pen)
   rocket.tank(pen, world.slosh().offset, world.tank.baffles, seconds)
-  within(pen, Pose { position: xy(0.0, 1.78) }, () => face.porthole(pen, flight))
+  within(pen, Pose { position: face.porthole_center }, () => face.porthole(pen, flight))
 }
