@@ -4,7 +4,7 @@ stet 56 sha384:658c0ceddce032c2ec93ad0d6c2df790ca35b82e3f3ce2910de0543e517042ed5
 limits site
   may connect to self
 
-  // A fourth function in current.stet could put back an earlier flight, so nobody may call one.
+  // A fourth function in current.stet could put back an earlier race, so nobody may call one.
   only site/src/current may use site/src/current.stet except site/src/current.race, site/src/current.flight, site/src/current.step, site/src/current.allow, site/src/current.choose
 
 ui site/

@@ -110,7 +110,7 @@ pub fn Race.verdict(self) -> Verdict? {
   }
 
   ghost = try @ghost
-  if @booster.engine.is_lit or ghost.flight.engine.is_lit { none } else { ghost.score.verdict() }
+  if @is_down() { ghost.score.verdict() } else { none }
 }
 
 // Whether every engine is off.
