@@ -1,4 +1,5 @@
 // When to hover, when to land and when to shut down. How to fly is left to guidance.stet.
+// The claims here are about one step, and moves.stet has the landing rule for a whole flight.
 
 // The sway is small while it's at most this many meters a second.
 pub const small_sway = 0.35
@@ -92,31 +93,3 @@ fn Plan.next_in_landing(self, signs: Signs) -> Plan {
 }
 
 fn Signs.is_standing(self) -> Bool { @is_left_foot_down and @is_right_foot_down }
-
-// The plan after a whole flight's signs, from the first step on.
-spec fn plan_after(history: [Signs]) -> Plan {
-  last = history.last() else return Plan()
-  plan_after(history[..history.size - 1]).next(last)
-}
-
-// The landing rule as someone watching would put it, with no mention of a counter: whatever came
-// earlier, the last `calm_steps_needed` steps before a landing begins all had small sway.
-pub proof fn lands_only_after_calm(history: [Signs]) {
-  require history.size > 0
-  require plan_after(history[..history.size - 1]).phase != :landing
-  require plan_after(history).phase == :landing
-  claim history.size >= calm_steps_needed
-  claim every i in history.size - calm_steps_needed..history.size { history[i].sway <= small_sway }
-
-  count_is_honest(history[..history.size - 1])
-}
-
-proof fn count_is_honest(history: [Signs]) {
-  spec plan = plan_after(history)
-  claim if plan.phase == :hovering {
-    plan.calm_steps <= history.size
-      and every i in history.size - plan.calm_steps..history.size { history[i].sway <= small_sway }
-  }
-
-  if history.size > 0 { count_is_honest(history[..history.size - 1]) }
-}
