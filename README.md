@@ -278,7 +278,7 @@ The page is all in site/src. These files have no vars or views:
 | hurry | Land now's forecast and timetable, and what calls it off, with their claims |
 | readings, guidance | What the autopilot knows, and how it steers |
 | world, body, vector, booster, tank, weight, tether, barge, sea | The physics, with its claims in world |
-| gesture, mischief, camera, effects, trace, logbook, stunts, settling, remarks, words | The rest of the toy's logic |
+| gesture, mischief, bounds, camera, effects, trace, logbook, stunts, settling, remarks, words | The rest of the toy's logic |
 
 current.stet holds the page's race. toy.stet has the clock and most of the other state, and
 pointer, keys, sound and trophies each have a little more. stage.stet and paint/ draw the canvas,

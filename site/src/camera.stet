@@ -1,32 +1,12 @@
 // Which part of the world is on the screen.
 import ./body { Particle }
+import ./bounds { Bounds }
 import ./vector { Vector, xy }
 
-// A box in the world, in meters.
-pub data Frame { left: F64, right: F64, bottom: F64, top: F64 }
-pub Frame is vector
+// The part of the world that has to be in sight, whatever the shape of the screen.
+pub data View { bounds: Bounds }
 
-// The smallest box that holds these points.
-pub fn Frame.around(points: [Vector]) -> Frame {
-  ([left, .., right], [bottom, .., top]) =
-    (points.map(it => it.x).sorted(), points.map(it => it.y).sorted()) else panic("too few points")
-  Frame { left, right, bottom, top }
-}
-
-pub fn Frame.has(self, point: Vector) -> Bool {
-  @left < point.x < @right and @bottom < point.y < @top
-}
-
-// The room between the two from left to right, which is negative if they share a column.
-pub fn Frame.distance_across(self, other: Frame) -> F64 {
-  max(@left - other.right, other.left - @right)
-}
-
-pub fn Frame.overlaps(self, other: Frame) -> Bool {
-  @distance_across(other) < 0.0 and @bottom < other.top and other.bottom < @top
-}
-
-pub const home = Frame { left: -7.5, right: 7.5, bottom: -2.0, top: 13.0 }
+pub const home = View { bounds: Bounds { left: -7.5, right: 7.5, bottom: -2.0, top: 13.0 } }
 
 // This leaves room around the booster's center for the whole of it, whichever way it points.
 const margin = 4.8
@@ -34,31 +14,32 @@ const margin = 4.8
 // This is just enough to the side of one that's leaning against the elastic.
 const dragged_margin = 3.3
 
-// Widens or narrows the frame a little, toward one that holds both the barge and the booster.
-pub fn Frame.following(self, booster: Particle, seconds: F64, is_dragged: Bool = false) -> Frame {
+// Widens or narrows the view a little, toward one that holds both the barge and the booster.
+pub fn View.following(self, booster: Particle, seconds: F64, is_dragged: Bool = false) -> View {
   // In a drag, a move of the view moves the hand, which moves the booster, which moves the view. So
-  // that this comes to rest, the frame then gives no more than it must, and never narrows.
-  (least, side_margin) = if is_dragged { (self, dragged_margin) } else { (home, margin) }
+  // that this comes to rest, the view then gives no more than it must, and never narrows.
+  (least, side_margin) = if is_dragged { (@bounds, dragged_margin) } else { (home.bounds, margin) }
 
-  // The frame takes a moment to catch up, so it aims at where the booster is going.
+  // The view takes a moment to catch up, so it aims at where the booster is going.
   ahead = booster.position + booster.velocity * 0.33
-  wanted = Frame {
+  wanted = Bounds {
     left: min(least.left, ahead.x - side_margin),
     right: max(least.right, ahead.x + side_margin),
     bottom: min(least.bottom, ahead.y - margin / 2.0),
     top: max(least.top, ahead.y + margin),
   }
 
-  self + (wanted - self) * (1.0 - (-3.0 * seconds).exp())
+  View { bounds: @bounds + (wanted - @bounds) * (1.0 - (-3.0 * seconds).exp()) }
 }
 
-// A frame that's been fitted to a screen. `origin` is the pixel at which the world's origin falls.
+// A view that's been fitted to a screen. `origin` is the pixel at which the world's origin falls.
 pub data Camera { origin: Vector, pixels_per_meter: F64, width: F64, height: F64 }
 
 // Room that's left over goes to the sides or to the sky, so the sea stays at the bottom.
-pub fn Camera.new(frame: Frame, width: F64, height: F64) -> Camera {
-  scale = max(1.0, min(width / (frame.right - frame.left), height / (frame.top - frame.bottom)))
-  origin = xy(width / 2.0 - scale * (frame.left + frame.right) / 2.0, height + scale * frame.bottom)
+pub fn Camera.new(view: View, width: F64, height: F64) -> Camera {
+  Bounds { left, right, bottom, top } = view.bounds
+  scale = max(1.0, min(width / (right - left), height / (top - bottom)))
+  origin = xy(width / 2.0 - scale * (left + right) / 2.0, height + scale * bottom)
   Camera { origin, pixels_per_meter: scale, width, height }
 }
 
@@ -66,9 +47,10 @@ pub fn Camera.to_world(self, pixel: Vector) -> Vector {
   xy(pixel.x - @origin.x, @origin.y - pixel.y) / @pixels_per_meter
 }
 
-pub fn Camera.visible(self) -> Frame {
+// All that the canvas shows, which is the view and whatever room was left over.
+pub fn Camera.picture(self) -> Bounds {
   (top_left, bottom_right) = (@to_world(Vector {}), @to_world(xy(@width, @height)))
-  Frame { left: top_left.x, right: bottom_right.x, bottom: bottom_right.y, top: top_left.y }
+  Bounds { left: top_left.x, right: bottom_right.x, bottom: bottom_right.y, top: top_left.y }
 }
 
 // `degrees` run clockwise from pointing right, as they do in CSS.

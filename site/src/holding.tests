@@ -1,6 +1,6 @@
 // A pointer holds the booster and keeps still, while the view and the hand move each other.
 import ./booster
-import ./camera { Camera, Frame }
+import ./camera { Camera, View, home }
 import ./flight { Flight }
 import ./logbook { Logbook }
 import ./stunts { Stunt }
@@ -12,21 +12,21 @@ data Hold {
   size: Vector,
   pixel: Vector,
   height: F64,
-  frame: Frame = camera.home,
+  view: View = home,
   has_had_stalemate: Bool = false,
 }
 
-fn Hold.view(self) -> Camera { Camera(@frame, @size.x, @size.y) }
+fn Hold.camera(self) -> Camera { Camera(@view, @size.x, @size.y) }
 
 // This does what the page does, at 60 frames a second.
 fn Hold.wait(edit self, seconds: Int) {
   for _ in 0..60 * seconds {
-    @flight.pull(xy(0.0, @height), @view().to_world(@pixel))
+    @flight.pull(xy(0.0, @height), @camera().to_world(@pixel))
     for _ in 0..2 { @flight.step() }
     if Stunt.stalemate.is_done(@flight, Logbook {}, none) { @has_had_stalemate = true }
     center = @flight.world.booster.part(Vector {})
-    @frame = @frame.following(center, 1.0 / 60.0, is_dragged: true)
-    shown = @view().visible()
+    @view = @view.following(center, 1.0 / 60.0, is_dragged: true)
+    shown = @camera().picture()
     for corner in booster.corners {
       place = @flight.world.booster.pose.to_world(corner)
       expect shown.left < place.x < shown.right and shown.bottom < place.y < shown.top
@@ -64,7 +64,7 @@ test "a hold about 8 meters aside ends in a stalemate, with the view at rest" {
 
   hold.wait(20)
   expect hold.has_had_stalemate
-  at_rest = hold.view().origin
+  at_rest = hold.camera().origin
   hold.wait(20)
-  expect (hold.view().origin - at_rest).length() < 1.0
+  expect (hold.camera().origin - at_rest).length() < 1.0
 }

@@ -2,7 +2,7 @@
 import random
 import test_tabs { BoundingBox, BrowserTab, css, wait }
 import ./barge
-import ./camera { Frame }
+import ./bounds { Bounds }
 import ./canvas { pixel_of }
 import ./sea { Sea }
 import ./vector { Vector, xy }
@@ -96,14 +96,14 @@ test "every screen shows the booster, the buttons and the limits together" {
 }
 
 // Where the window shows this part of the world, while the camera is at rest.
-fn box_of(tab: BrowserTab, part: Frame) -> BoundingBox {
+fn box_of(tab: BrowserTab, part: Bounds) -> BoundingBox {
   (left, top) = pixel_of(tab, part.left, part.top)
   (right, bottom) = pixel_of(tab, part.right, part.bottom)
   BoundingBox { x: left, y: top, width: right - left, height: bottom - top }
 }
 
 // All that these points of the barge's own pass through, in a whole round of the roughest sea.
-fn sweep_of(points: [Vector]) -> Frame {
+fn sweep_of(points: [Vector]) -> Bounds {
   places = List
     .filled_by(630, tenths => {
       deck = barge.afloat_on(Sea { ..Sea(:rough), seconds: F64(tenths) / 10.0 })
@@ -111,7 +111,7 @@ fn sweep_of(points: [Vector]) -> Frame {
     })
     .flat_map(some_places => some_places)
 
-  Frame.around(places)
+  Bounds.around(places)
 }
 
 // The deck as it's drawn, and a booster's feet and nose when it stands at either edge of the pad.

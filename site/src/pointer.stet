@@ -92,6 +92,6 @@ fn gesture_of(event: PointerEvent) -> Gesture? {
 }
 
 fn touch_of(event: PointerEvent) -> Touch {
-  camera = Camera(toy.frame, event.width, event.height)
+  camera = Camera(toy.view, event.width, event.height)
   Touch { pixel: xy(event.x, event.y), camera, seconds: event.time_stamp / 1000.0 }
 }

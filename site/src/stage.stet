@@ -1,7 +1,8 @@
 // The canvas, and the loop that keeps it moving.
 import browser
 import page
-import ./camera { Arrow, Camera, Frame }
+import ./bounds { Bounds }
+import ./camera { Arrow, Camera }
 import ./current
 import ./paint/covers { Covers }
 import ./paint/ghost { Apparition }
@@ -51,7 +52,7 @@ fn animate(canvas: HTMLCanvasElement) {
   pen = canvas.get_context("2d") else return
   var last_frame = await Window.next_frame()
   loop {
-    camera = Camera(toy.frame, F64(canvas.client_width), F64(canvas.client_height))
+    camera = Camera(toy.view, F64(canvas.client_width), F64(canvas.client_height))
     pointer.follow_view(camera)
     paint(canvas, pen, camera)
     now = await Window.next_frame()
@@ -80,7 +81,7 @@ fn paint(canvas: HTMLCanvasElement, pen: CanvasRenderingContext2D, camera: Camer
   }
 
   scene.aim(pen, camera, sharpness)
-  scene.paint(pen, camera.visible(), current.flight, world, toy.air.specks, rival)
+  scene.paint(pen, camera.picture(), current.flight, world, toy.air.specks, rival)
   has_words = toy.remark is not none or not toy.untried.is_empty()
   hidden = if has_words { covers_of(camera) } else { Covers {} }
   seconds = toy.unhurried_seconds + toy.spare_seconds
@@ -96,10 +97,10 @@ fn covers_of(camera: Camera) -> Covers {
   }
 }
 
-fn hidden_by(selector: Str, camera: Camera) -> Frame? {
+fn hidden_by(selector: Str, camera: Camera) -> Bounds? {
   (cover, stage) = (try page.rect(selector), try page.rect("#stage"))
   corner = xy(cover.x - stage.x, cover.y - stage.y)
-  Frame.around([corner, corner + xy(cover.width, cover.height)].map(it => camera.to_world(it)))
+  Bounds.around([corner, corner + xy(cover.width, cover.height)].map(it => camera.to_world(it)))
 }
 
 // Setting a canvas's size is slow, even if it's the size that it had.

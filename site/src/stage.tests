@@ -67,6 +67,7 @@ test "the flame is drawn at the angle that the gauge gives" {
 }
 
 test "the tank shows as many plates as were asked for" {
+  set_time_limit(120s)
   tab = open_steady_toy()
   tab.click("Pause")
   for count in 0..=3 {

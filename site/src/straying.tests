@@ -1,7 +1,7 @@
 // Hard flicks on a phone, which can send the ghost out of the picture.
 import test_tabs { BrowserTab, TestColor, css, wait }
 import ./booster
-import ./camera { Camera, Frame }
+import ./camera { Camera, View, home }
 import ./flying { fly, opening_with }
 import ./gesture { Touch }
 import ./race { Race }
@@ -11,26 +11,20 @@ import ./visitor { open_paused_toy }
 with test_tabs
 
 // One tab has the ghost and one hasn't. A twin of the race and the view says what they should show.
-data Trial {
-  haunted: BrowserTab,
-  plain: BrowserTab,
-  twin: Race,
-  size: Vector,
-  frame: Frame = camera.home,
-}
+data Trial { haunted: BrowserTab, plain: BrowserTab, twin: Race, size: Vector, view: View = home }
 
-fn Trial.view(self) -> Camera { Camera(@frame, @size.x, @size.y) }
+fn Trial.camera(self) -> Camera { Camera(@view, @size.x, @size.y) }
 
 fn Trial.pixel_of(self, place: Vector) -> Vector {
-  view = @view()
-  view.origin + xy(place.x, -place.y) * view.pixels_per_meter
+  camera = @camera()
+  camera.origin + xy(place.x, -place.y) * camera.pixels_per_meter
 }
 
 // The swipe takes no time, so it's as hard as a flick can be.
 fn Trial.flick_nose(edit self) {
   world = @twin.booster.world
   nose = @pixel_of(world.booster.pose.to_world(booster.nose))
-  from = Touch { pixel: xy(nose.x.round() - 50.0, nose.y.round()), camera: @view(), seconds: 0.0 }
+  from = Touch { pixel: xy(nose.x.round() - 50.0, nose.y.round()), camera: @camera(), seconds: 0.0 }
   to = Touch { ..from, pixel: from.pixel + xy(60.0, 0.0) }
   for tab in [@haunted, @plain] {
     tab.point_at(css("#stage"), from.pixel.x, from.pixel.y)
@@ -47,7 +41,7 @@ fn Trial.flick_nose(edit self) {
 fn Trial.next_frame(edit self) {
   wait(100ms)
   fly(edit @twin, 12)
-  @frame = @frame.following(@twin.booster.world.booster.part(Vector {}), 0.1)
+  @view = @view.following(@twin.booster.world.booster.part(Vector {}), 0.1)
 }
 
 // The sky's colors at the left edge show both how high the view reaches and where the sun is.

@@ -28,7 +28,7 @@ pub var history = Trace()
 pub var log = Logbook {}
 pub var air = Effects()
 var last_remark: Remark? = none
-pub var frame = camera.home
+pub var view = camera.home
 pub var untried: List<Kind> = [:poke, :drag, :weight]
 pub var is_paused = Window.matches_media("(prefers-reduced-motion: reduce)")
 pub var is_slow = false
@@ -76,7 +76,7 @@ pub fn advance(frame_ms: F64) {
 
   sound.rumble(current.flight.engine.throttle / 100.0)
   center = current.flight.world.booster.part(Vector {})
-  @frame = @frame.following(center, seconds, is_dragged: pointer.is_dragging)
+  @view = @view.following(center, seconds, is_dragged: pointer.is_dragging)
 }
 
 fn step(is_extra: Bool) {

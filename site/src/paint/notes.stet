@@ -2,7 +2,8 @@
 import browser
 import ../body { Pose }
 import ../booster
-import ../camera { Camera, Frame }
+import ../bounds { Bounds }
+import ../camera { Camera }
 import ../mischief { Kind }
 import ../vector { Vector, xy }
 import ./covers { Covers, gap_pixels }
@@ -39,11 +40,14 @@ fn arranged(
   wanted = hints(camera, untried, rocket)
   speech = remark.map(text => bubble(camera, text, rocket, covers, wanted))
   var taken = covers, shown = List<Hint>()
-  if speech is some(said) { taken.others += [said.pill.box(), Frame.around(said.tail())] }
+  if speech is some(said) {
+    taken.others += [said.pill.bounds(), Bounds.around(said.tail())]
+  }
+
   for hint in wanted {
-    lift = taken.lifts_for(camera, hint.pill.box()).filter(it => it <= 0.0).max() else continue
+    lift = taken.lifts_for(camera, hint.pill.bounds()).filter(it => it <= 0.0).max() else continue
     pill = Pill { ..hint.pill, center: hint.pill.center + xy(0.0, lift) }
-    taken.others.push(pill.box())
+    taken.others.push(pill.bounds())
     shown.push(Hint { ..hint, pill })
   }
 
@@ -101,7 +105,7 @@ fn bubble(camera: Camera, text: Str, rocket: Pose, covers: Covers, wanted: [Hint
   }
 
   // It moves up or down to a row that's free as far as the booster, which only a tiny window lacks.
-  row = Frame.around(pill.corners() + [xy(rocket.position.x, pill.center.y)])
+  row = Bounds.around(pill.corners() + [xy(rocket.position.x, pill.center.y)])
   pill.center.y += (covers.lifts_for(camera, row).min_by(lift => lift.abs()) else 0.0)
 
   Bubble { pill, way, tip }.aimed(camera, rocket, covers)
@@ -112,13 +116,13 @@ fn bubble(camera: Camera, text: Str, rocket: Pose, covers: Covers, wanted: [Hint
 fn Bubble.aimed(self, camera: Camera, rocket: Pose, covers: Covers) -> Bubble {
   heights = List.filled_by(37, tenths => 1.9 - F64(tenths) / 10.0) + [3.0]
   flanks = [@way, -@way].flat_map(side => heights.map(y => rocket.to_world(xy(0.75 * side, y))))
-  halo = Pill { ..@pill, size: @pill.size + xy(20.0, 20.0) / camera.pixels_per_meter }.box()
+  halo = Pill { ..@pill, size: @pill.size + xy(20.0, 20.0) / camera.pixels_per_meter }.bounds()
   open = ([@tip] + flanks).first_where(tip => {
-    tail = Frame.around(Bubble { ..self, tip }.tail())
+    tail = Bounds.around(Bubble { ..self, tip }.tail())
     not halo.has(tip) and not covers.all().any(cover => cover.overlaps(tail))
   })
 
-  level = xy(rocket.position.x, rocket.position.y.clamp(@pill.box().bottom, @pill.box().top))
+  level = xy(rocket.position.x, rocket.position.y.clamp(@pill.bounds().bottom, @pill.bounds().top))
   Bubble { ..self, tip: open else level }
 }
 
@@ -137,13 +141,13 @@ data Pill { text: Str, center: Vector, size: Vector }
 // It runs this way from `start`, and is moved if that would take it off the screen.
 fn Pill.new(camera: Camera, text: Str, start: Vector, way: F64) -> Pill {
   size = xy(8.0 * F64(text.char_count()) + 32.0, 28.0) / camera.pixels_per_meter
-  (frame, room) = (camera.visible(), size.x / 2.0 + 0.1)
-  x = (start.x + way * size.x / 2.0).clamp(frame.left + room, frame.right - room)
+  (picture, room) = (camera.picture(), size.x / 2.0 + 0.1)
+  x = (start.x + way * size.x / 2.0).clamp(picture.left + room, picture.right - room)
   Pill { text, center: xy(x, start.y), size }
 }
 
 fn Pill.corners(self) -> List<Vector> { [@center - @size / 2.0, @center + @size / 2.0] }
-fn Pill.box(self) -> Frame { Frame.around(@corners()) }
+fn Pill.bounds(self) -> Bounds { Bounds.around(@corners()) }
 
 fn Pill.paint(self, pen: Pen, color: Str) {
   slab(pen, @center, @size, @size.y / 2.0, color)

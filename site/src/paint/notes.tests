@@ -2,7 +2,7 @@ import math { pi }
 import random
 import test_tabs { BoundingBox, BrowserTab, css }
 import ../body { Particle }
-import ../camera
+import ../camera { home }
 import ../flying { opening_with }
 import ../visitor { open_praised_toy, screens }
 
@@ -13,15 +13,15 @@ test "the bubble keeps off the card, wherever on the deck the booster stands" {
     (xy(360.0, 412.0), xy(12.0, 64.0), xy(348.0, 175.0)),
   )
 
-  view = Camera(camera.home, size.x, size.y)
-  (near, far) = (view.to_world(corner), view.to_world(far_corner))
-  card = Frame { left: near.x, right: far.x, bottom: far.y, top: near.y }
+  camera = Camera(home, size.x, size.y)
+  (near, far) = (camera.to_world(corner), camera.to_world(far_corner))
+  card = Bounds { left: near.x, right: far.x, bottom: far.y, top: near.y }
   rocket = Pose { position: xy(each(-4.3, 0.0, 3.4, 4.3), each(3.3, 4.1, 5.2)) }
   pill =
-    bubble(view, "I needed those!", rocket, Covers { card }, hints(view, Kind.all, rocket)).pill
+    bubble(camera, "I needed those!", rocket, Covers { card }, hints(camera, Kind.all, rocket)).pill
   (low, high) = (pill.center - pill.size / 2.0, pill.center + pill.size / 2.0)
   expect high.x < card.left or high.y < card.bottom
-  expect view.visible().left < low.x and high.x < view.visible().right
+  expect camera.picture().left < low.x and high.x < camera.picture().right
 }
 
 // Points all round the bubble's pill and its tail.
@@ -48,14 +48,14 @@ test "the bubble and its tail keep off the hints, which all stay for a landing o
     (xy(920.0, 717.0), xy(143.0, 646.0), xy(777.0, 707.0)),
   )
 
-  view = Camera(camera.home, size.x, size.y)
-  (near, far) = (view.to_world(corner), view.to_world(far_corner))
-  card = Frame { left: near.x, right: far.x, bottom: far.y, top: near.y }
+  camera = Camera(home, size.x, size.y)
+  (near, far) = (camera.to_world(corner), camera.to_world(far_corner))
+  card = Bounds { left: near.x, right: far.x, bottom: far.y, top: near.y }
   for across in -9..=9 {
     for (height, angle) in [(3.3, 0.1), (4.1, 0.0), (4.9, -0.1), (7.3, 0.65), (7.3, -0.65)] {
       rocket = Pose { position: xy(0.5 * F64(across), height), angle }
       is_landed = height < 5.0
-      (shown, speech) = arranged(view, Kind.all, "Still upright.", rocket, Covers {
+      (shown, speech) = arranged(camera, Kind.all, "Still upright.", rocket, Covers {
         card: if is_landed { card } else { none },
       })
 
@@ -71,19 +71,25 @@ test "the bubble and its tail keep off the hints, which all stay for a landing o
 }
 
 // One moment of the toy, with what the page has over the picture then.
-data Sight { view: Camera, rocket: Pose, overhead: List<Frame>, card: Frame?, others: List<Frame> }
+data Sight {
+  camera: Camera,
+  rocket: Pose,
+  overhead: List<Bounds>,
+  card: Bounds?,
+  others: List<Bounds>,
+}
 
-fn Sight.covers(self) -> List<Frame> { @overhead + @others + [@card].filter_map(it => it) }
+fn Sight.covers(self) -> List<Bounds> { @overhead + @others + [@card].filter_map(it => it) }
 
 fn Sight.notes(self, remark: Text?) -> (List<Hint>, Bubble?) {
   covers = Covers { overhead: @overhead, card: @card, others: @others }
-  arranged(@view, Kind.all, remark, @rocket, covers)
+  arranged(@camera, Kind.all, remark, @rocket, covers)
 }
 
-fn under(view: Camera, box: BoundingBox) -> Frame {
-  near = view.to_world(xy(box.x, box.y))
-  far = view.to_world(xy(box.x + box.width, box.y + box.height))
-  Frame { left: near.x, right: far.x, bottom: far.y, top: near.y }
+fn under(camera: Camera, box: BoundingBox) -> Bounds {
+  near = camera.to_world(xy(box.x, box.y))
+  far = camera.to_world(xy(box.x + box.width, box.y + box.height))
+  Bounds { left: near.x, right: far.x, bottom: far.y, top: near.y }
 }
 
 fn between(edit dice: random.Rng, low: F64, high: F64) -> F64 { low + (high - low) * dice.float() }
@@ -100,10 +106,9 @@ fn sights_of(tab: BrowserTab, edit dice: random.Rng) -> List<Sight> {
       (across, lowest, highest, lean) =
         [(4.3, 3.3, 5.2, 0.15), (5.0, 3.0, 18.0, 0.7), (25.0, -1.0, 25.0, pi)][index % 3]
       position = xy(between(edit dice, -across, across), between(edit dice, lowest, highest))
-      frame =
-        camera.home.following(Particle { position, velocity: xy(0.0, 0.0) }, 2.0 * dice.float())
-      view = Camera(frame, stage.width, stage.height)
-      arrow = view.arrow_to(xy(between(edit dice, -30.0, 30.0), between(edit dice, 0.0, 25.0)))
+      view = home.following(Particle { position, velocity: xy(0.0, 0.0) }, 2.0 * dice.float())
+      camera = Camera(view, stage.width, stage.height)
+      arrow = camera.arrow_to(xy(between(edit dice, -30.0, 30.0), between(edit dice, 0.0, 25.0)))
       others = [arrow].filter_map(it => it).map(it => BoundingBox {
         x: it.pixel.x - 16.0,
         y: it.pixel.y - 16.0,
@@ -112,20 +117,20 @@ fn sights_of(tab: BrowserTab, edit dice: random.Rng) -> List<Sight> {
       })
 
       Sight {
-        view,
+        camera,
         rocket: Pose { position, angle: between(edit dice, -lean, lean) },
-        overhead: overhead.map(box => under(view, box)),
-        card: if is_landed { under(view, card) } else { none },
+        overhead: overhead.map(box => under(camera, box)),
+        card: if is_landed { under(camera, card) } else { none },
         others: (if dice.below(2) == 0 { others } else { others + [notices] }).map(
-          box => under(view, box)
+          box => under(camera, box)
         ),
       }
     })
-    .filter(sight => is_in(sight.rocket.position, sight.view.visible()))
+    .filter(sight => is_in(sight.rocket.position, sight.camera.picture()))
 }
 
-fn is_in(point: Vector, frame: Frame) -> Bool {
-  frame.left < point.x < frame.right and frame.bottom < point.y < frame.top
+fn is_in(point: Vector, bounds: Bounds) -> Bool {
+  bounds.left < point.x < bounds.right and bounds.bottom < point.y < bounds.top
 }
 
 fn corners_of(pill: Pill) -> List<Vector> {
@@ -136,7 +141,7 @@ fn corners_of(pill: Pill) -> List<Vector> {
 fn Sight.pixels_off_hull(self, point: Vector) -> F64 {
   spot = @rocket.to_local(point)
   meters = (spot - xy(0.0, spot.y.clamp(-2.2, 3.3))).length() - booster.hull_radius
-  meters * @view.pixels_per_meter
+  meters * @camera.pixels_per_meter
 }
 
 test "on every screen, wherever the booster is, its bubble is whole and points at it"
@@ -149,30 +154,30 @@ test "on every screen, wherever the booster is, its bubble is whole and points a
     for sight in sights_of(tab, edit dice) {
       text = ["Oof.", "Ahh, better.", "I needed those!"][dice.below(3)]
       speech = sight.notes(text).1 else panic("there's no bubble")
-      expect corners_of(speech.pill).all(corner => is_in(corner, sight.view.visible()))
+      expect corners_of(speech.pill).all(corner => is_in(corner, sight.camera.picture()))
       covers = sight.covers()
       expect not outline_of(speech).any(point => covers.any(cover => is_in(point, cover)))
 
       // If there's something in the way, the tail may stop short, right above or below the booster.
-      way = Frame.around(corners_of(speech.pill) + [sight.rocket.position])
+      way = Bounds.around(corners_of(speech.pill) + [sight.rocket.position])
       is_blocked = covers.any(cover => cover.overlaps(way))
       if is_blocked and speech.tip.x == sight.rocket.position.x { continue }
 
       // Otherwise it reaches the hull, and sticks out of the pill far enough to be seen.
       expect sight.pixels_off_hull(speech.tip) < 20.0
       (offset, half) = (speech.tip - speech.pill.center, speech.pill.size / 2.0)
-      expect max(offset.x.abs() - half.x, offset.y.abs() - half.y) * sight.view.pixels_per_meter
+      expect max(offset.x.abs() - half.x, offset.y.abs() - half.y) * sight.camera.pixels_per_meter
         > 8.0
     }
   }
 }
 
 test "the bubble glides under the tools as the booster weaves" {
-  view = Camera(camera.home, 644.0, 310.0)
-  tools = under(view, BoundingBox { x: 457.0, y: 13.0, width: 174.0, height: 44.0 })
+  camera = Camera(home, 644.0, 310.0)
+  tools = under(camera, BoundingBox { x: 457.0, y: 13.0, width: 174.0, height: 44.0 })
   heights = List.filled_by(121, i => {
     rocket = Pose { position: xy(F64(i - 80) / 20.0, 7.3) }
-    bubble(view, "Ahh, better.", rocket, Covers { overhead: [tools] }, []).pill.center.y
+    bubble(camera, "Ahh, better.", rocket, Covers { overhead: [tools] }, []).pill.center.y
   })
 
   expect heights[0] == 11.0 and heights[120] < tools.bottom
@@ -187,11 +192,11 @@ test "on every screen, all three labels show at the opening, and any that shows 
   for (width, height) in screens {
     tab.resize(width, height)
     stage = tab.bounding_box(css("#stage"))
-    view = Camera(camera.home, stage.width, stage.height)
+    camera = Camera(home, stage.width, stage.height)
     opening = Sight {
-      view,
+      camera,
       rocket: opening_with([]).booster.world.booster.pose,
-      overhead: tab.bounding_boxes(css(".scene header, .tools")).map(box => under(view, box)),
+      overhead: tab.bounding_boxes(css(".scene header, .tools")).map(box => under(camera, box)),
       card: none,
       others: [],
     }
@@ -199,10 +204,10 @@ test "on every screen, all three labels show at the opening, and any that shows 
     expect opening.notes(none).0.size == 3 and opening.notes("Oof.").0.size == 3
     for sight in [opening] + sights_of(tab, edit dice) {
       (shown, speech) = sight.notes(if dice.below(2) == 0 { none } else { "I needed those!" })
-      boxes = shown.map(hint => Frame.around(corners_of(hint.pill)))
+      boxes = shown.map(hint => Bounds.around(corners_of(hint.pill)))
       for index, box in boxes {
         expect not (sight.covers() + boxes[..index]).any(other => other.overlaps(box))
-        expect corners_of(shown[index].pill).all(corner => is_in(corner, sight.view.visible()))
+        expect corners_of(shown[index].pill).all(corner => is_in(corner, sight.camera.picture()))
         if speech is some(said) { expect not outline_of(said).any(point => is_in(point, box)) }
       }
     }

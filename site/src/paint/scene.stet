@@ -2,7 +2,8 @@
 import browser
 import ../body { Pose }
 import ../booster { Side }
-import ../camera { Camera, Frame }
+import ../bounds { Bounds }
+import ../camera { Camera }
 import ../effects { Speck }
 import ../flight { Flight }
 import ../world { World }
@@ -27,14 +28,14 @@ pub fn aim(pen: Pen, camera: Camera, sharpness: F64) {
 // `world` is the flight's, moved on to the very moment of this frame.
 pub fn paint(
   pen: Pen,
-  frame: Frame,
+  picture: Bounds,
   flight: Flight,
   world: World,
   air: [Speck],
   rival: Apparition?,
 ) {
-  scenery.sky(pen, frame, world.sea.seconds)
-  scenery.far_sea(pen, frame, world.sea)
+  scenery.sky(pen, picture, world.sea.seconds)
+  scenery.far_sea(pen, picture, world.sea)
   within(pen, world.barge.pose, () => deck.cargo(pen, world.sea.seconds))
   specks.smoke(pen, air)
   if rival is some(seen) { ghost.body(pen, seen) }
@@ -44,7 +45,7 @@ pub fn paint(
   if rival is some(seen) { ghost.weight(pen, seen.world) }
   if world.weight is some(weight) { props.weight(pen, weight, world.booster.pose) }
   if rival is some(seen) { ghost.faintly(pen, () => ghost.weight(pen, seen.world)) }
-  scenery.near_sea(pen, frame, world.sea)
+  scenery.near_sea(pen, picture, world.sea)
   specks.others(pen, air)
   if rival is some(seen) { ghost.tether(pen, seen.world) }
   if world.tether is some(tether) { props.tether(pen, tether, world.booster.pose) }

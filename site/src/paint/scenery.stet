@@ -1,6 +1,6 @@
 // The sunset and the sea.
 import browser
-import ../camera { Frame }
+import ../bounds { Bounds }
 import ../sea { Sea }
 import ../vector { Vector, xy }
 import ./strokes { Pen, disc, glow, scatter, slab, trace }
@@ -8,7 +8,7 @@ import ./strokes { Pen, disc, glow, scatter, slab, trace }
 const horizon = 2.7
 const sun = xy(-6.2, 3.5)
 
-pub fn sky(pen: Pen, frame: Frame, seconds: F64) {
+pub fn sky(pen: Pen, picture: Bounds, seconds: F64) {
   wash = pen.create_linear_gradient(0, horizon, 0, 17)
   wash.add_color_stop(0, "#ffc98a")
   wash.add_color_stop(0.14, "#f58f7c")
@@ -16,7 +16,12 @@ pub fn sky(pen: Pen, frame: Frame, seconds: F64) {
   wash.add_color_stop(0.62, "#40346f")
   wash.add_color_stop(1, "#171636")
   pen.fill_style = wash
-  pen.fill_rect(frame.left, frame.bottom, frame.right - frame.left, frame.top - frame.bottom)
+  pen.fill_rect(
+    picture.left,
+    picture.bottom,
+    picture.right - picture.left,
+    picture.top - picture.bottom,
+  )
 
   stars(pen, seconds)
   glow(pen, sun, 7.0, "255 214 150", 0.55)
@@ -45,12 +50,12 @@ fn cloud(pen: Pen, index: Int, seconds: F64) {
 }
 
 // The water behind the barge, in bands that get darker and rougher as they come nearer.
-pub fn far_sea(pen: Pen, frame: Frame, sea: Sea) {
+pub fn far_sea(pen: Pen, picture: Bounds, sea: Sea) {
   for index, color in ["#b8739a", "#80609b", "#545192", "#374583"] {
     nearness = F64(index)
     level = horizon - 0.2 * nearness * (nearness + 1.0) / 1.2
     stretch = 4.0 - 0.8 * nearness
-    water(pen, frame, x => level + 0.2 * nearness * sea.height_at(x * stretch + 9.0 * nearness))
+    water(pen, picture, x => level + 0.2 * nearness * sea.height_at(x * stretch + 9.0 * nearness))
     pen.fill_style = color
     pen.fill()
   }
@@ -67,31 +72,31 @@ fn glitter(pen: Pen, index: Int, seconds: F64) {
 }
 
 // The water that the barge floats in. Whatever is under it shows through.
-pub fn near_sea(pen: Pen, frame: Frame, sea: Sea) {
+pub fn near_sea(pen: Pen, picture: Bounds, sea: Sea) {
   depths = pen.create_linear_gradient(0, 0.6, 0, -3)
   depths.add_color_stop(0, "rgb(32 92 140 / 0.84)")
   depths.add_color_stop(1, "rgb(16 28 68 / 0.9)")
-  water(pen, frame, x => sea.height_at(x) + 0.04 * (2.3 * x - 2.0 * sea.seconds).sin())
+  water(pen, picture, x => sea.height_at(x) + 0.04 * (2.3 * x - 2.0 * sea.seconds).sin())
   pen.fill_style = depths
   pen.fill()
   pen.line_width = 0.06
   pen.stroke_style = "rgb(190 235 245 / 0.75)"
   pen.stroke()
 
-  water(pen, frame, x => -1.2 + 0.6 * sea.height_at(1.5 * x + 14.0))
+  water(pen, picture, x => -1.2 + 0.6 * sea.height_at(1.5 * x + 14.0))
   pen.fill_style = "rgb(16 22 58 / 0.45)"
   pen.fill()
 }
 
 // Traces all that's under a surface, out to a little past the edges of the screen.
-fn water(pen: Pen, frame: Frame, height_at: fn(F64) -> F64) {
-  (left, right) = (frame.left - 1.0, frame.right + 1.0)
-  var points: List<Vector> = [xy(left, frame.bottom - 1.0)]
+fn water(pen: Pen, picture: Bounds, height_at: fn(F64) -> F64) {
+  (left, right) = (picture.left - 1.0, picture.right + 1.0)
+  var points: List<Vector> = [xy(left, picture.bottom - 1.0)]
   for index in 0..=96 {
     x = left + (right - left) * F64(index) / 96.0
     points.push(xy(x, height_at(x)))
   }
 
-  points.push(xy(right, frame.bottom - 1.0))
+  points.push(xy(right, picture.bottom - 1.0))
   trace(pen, points)
 }
