@@ -217,7 +217,7 @@ has listened to the sound. A test only shows that the browser accepts it.
 - The first screen is tried at 25 common sizes, at the corners of each range under "Screens", and at
   some sizes within them (layout.tests).
 - The bubble and the labels are placed for about 1,500 drawn moments at each of those 25 sizes
-  (paint/notes.tests). They're also read back from the canvas beside the title, the tools, a tooltip
+  (notes/placing.tests). They're also read back from the canvas beside the title, the tools, a tooltip
   and the card (legibility.tests, layout.tests), but not beside "Stunt done" or the ghost's arrow.
 - test/forced_colors.py checks in screenshots that every bar, track and mark shows in Chromium's own
   dark and light high-contrast themes, and checks the chart's key by its styles. No system's real
@@ -278,6 +278,7 @@ The page is all in site/src. These files have no vars or views:
 | hurry | Land now's forecast and timetable, and what calls it off, with their claims |
 | readings, guidance | What the autopilot knows, and how it steers |
 | world, body, vector, booster, tank, weight, tether, barge, sea | The physics, with its claims in world |
+| notes/ | Where the labels and the speech bubble go |
 | gesture, mischief, bounds, camera, effects, trace, logbook, stunts, settling, remarks, words | The rest of the toy's logic |
 
 current.stet holds the page's race. toy.stet has the clock and most of the other state, and

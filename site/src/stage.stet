@@ -4,7 +4,8 @@ import page
 import ./bounds { Bounds }
 import ./camera { Arrow, Camera }
 import ./current
-import ./paint/covers { Covers }
+import ./notes/covers { Covers }
+import ./notes/placing { Notes }
 import ./paint/ghost { Apparition }
 import ./paint/notes
 import ./paint/scene
@@ -59,7 +60,7 @@ fn animate(canvas: HTMLCanvasElement) {
     toy.advance(now - last_frame)
     last_frame = now
 
-    // The bubble and the hints keep clear of the card, which may have only just appeared.
+    // The bubble and the labels keep clear of the card, which may have only just appeared.
     await next_draw()
   }
 }
@@ -84,8 +85,8 @@ fn paint(canvas: HTMLCanvasElement, pen: CanvasRenderingContext2D, camera: Camer
   scene.paint(pen, camera.picture(), current.flight, world, toy.air.specks, rival)
   has_words = toy.remark is not none or not toy.untried.is_empty()
   hidden = if has_words { covers_of(camera) } else { Covers {} }
-  seconds = toy.unhurried_seconds + toy.spare_seconds
-  notes.paint(pen, camera, toy.untried, toy.remark, world.booster.pose, hidden, seconds)
+  placed = Notes(camera, toy.untried, toy.remark, world.booster.pose, hidden)
+  notes.paint(pen, camera, placed, toy.unhurried_seconds + toy.spare_seconds)
 }
 
 // The style sheet places these, so this asks the page where they are.

@@ -3,7 +3,7 @@ import browser
 import ../barge { half_width }
 import ../flight { pad_radius }
 import ../vector { xy }
-import ./strokes { Pen, cream, disc, glow, gold, ink, label, line, polygon, red, slab }
+import ./strokes { Pen, cream, disc, glow, gold, ink, lettering, line, polygon, red, slab }
 
 // The cargo and the mast stand on the far side of the deck, where the booster can't hit them.
 pub fn cargo(pen: Pen, seconds: F64) {
@@ -36,7 +36,7 @@ pub fn hull(pen: Pen, is_cleared_to_land: Bool) {
 
   slab(pen, xy(0.0, -0.08), xy(2.0 * half_width + 0.1, 0.16), 0.05, "#8c8aa8")
   slab(pen, xy(0.0, -0.08), xy(2.0 * pad_radius, 0.16), 0.0, gold)
-  label(pen, "O F   C O U R S E   I ’ M   U P R I G H T", xy(0.0, -0.5), 0.3, cream)
+  lettering(pen, "O F   C O U R S E   I ’ M   U P R I G H T", xy(0.0, -0.5), 0.3, cream)
 
   lamp = if is_cleared_to_land { "90 255 180" } else { "255 170 70" }
   for x in [-4.9, -4.1, 4.1, 4.9] {

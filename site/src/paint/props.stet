@@ -5,7 +5,7 @@ import ../booster
 import ../tether { Tether }
 import ../vector { Vector, xy }
 import ../weight { Weight, cord_length, radius }
-import ./strokes { Pen, circle, cream, disc, gold, ink, label, line, polygon, stroke, within }
+import ./strokes { Pen, circle, cream, disc, gold, ink, lettering, line, polygon, stroke, within }
 
 pub const hook_radius = 0.16
 pub const weight_outline = [xy(-0.3, 0.3), xy(0.3, 0.3), xy(0.5, -radius), xy(-0.5, -radius)]
@@ -29,7 +29,7 @@ pub fn weight(pen: Pen, hanging: Weight, rocket: Pose) {
     stroke(pen, 0.08, ink)
     polygon(pen, weight_outline, "#4b4870")
     stroke(pen, 0.06, ink)
-    label(pen, "OOF", xy(0.0, -0.07), 0.28, cream)
+    lettering(pen, "OOF", xy(0.0, -0.07), 0.28, cream)
   })
 }
 

@@ -82,7 +82,7 @@ pub fn tank(pen: Pen, slosh: F64, baffles: Baffles, seconds: F64) {
   surface = fuel_surface(slosh, seconds)
   polygon(pen, fuel_outline(surface), mint)
   line(pen, surface, 0.07, "#d9fff4")
-  for index in 0..5 { bubble(pen, index, slosh, seconds) }
+  for index in 0..5 { fizz(pen, index, slosh, seconds) }
   for x in baffle_places(baffles) { baffle(pen, x) }
   line(pen, [xy(-0.52, -0.7), xy(-0.52, 0.6)], 0.07, "rgb(255 255 255 / 0.3)")
   pen.restore()
@@ -107,7 +107,7 @@ pub fn fuel_outline(surface: [Vector]) -> List<Vector> {
   surface + [xy(fuel_reach, tank_floor), xy(-fuel_reach, tank_floor)]
 }
 
-fn bubble(pen: Pen, index: Int, slosh: F64, seconds: F64) {
+fn fizz(pen: Pen, index: Int, slosh: F64, seconds: F64) {
   rise = (seconds * 0.3 + F64(index) * 0.37).floor_mod(1.0)
   at = xy(0.22 * F64(index - 2) + 0.5 * slosh * rise, -1.35 + 0.8 * rise)
   disc(pen, at, 0.055 * (rise * pi).sin().abs(), "#d9fff4")

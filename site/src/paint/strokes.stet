@@ -79,7 +79,7 @@ pub fn glow(pen: Pen, center: Vector, radius: F64, rgb: Str, strength: F64) {
 }
 
 // A browser may refuse a font that's under a pixel high, so this scales down a large one.
-pub fn label(pen: Pen, text: Str, center: Vector, height: F64, color: Str) {
+pub fn lettering(pen: Pen, text: Str, center: Vector, height: F64, color: Str) {
   pen.save()
   pen.translate(center.x, center.y)
   pen.scale(height / 32.0, -height / 32.0)

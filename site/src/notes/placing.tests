@@ -2,9 +2,12 @@ import math { pi }
 import random
 import test_tabs { BoundingBox, BrowserTab, css }
 import ../body { Particle }
+import ../booster
 import ../camera { home }
 import ../flying { opening_with }
+import ../vector { Vector, xy }
 import ../visitor { open_praised_toy, screens }
+import ./pill { Pill }
 
 // The first has its card at the side, and the second has it low in the sky.
 test "the bubble keeps off the card, wherever on the deck the booster stands" {
@@ -17,17 +20,22 @@ test "the bubble keeps off the card, wherever on the deck the booster stands" {
   (near, far) = (camera.to_world(corner), camera.to_world(far_corner))
   card = Bounds { left: near.x, right: far.x, bottom: far.y, top: near.y }
   rocket = Pose { position: xy(each(-4.3, 0.0, 3.4, 4.3), each(3.3, 4.1, 5.2)) }
-  pill =
-    bubble(camera, "I needed those!", rocket, Covers { card }, hints(camera, Kind.all, rocket)).pill
+  pill = Bubble(
+    camera,
+    "I needed those!",
+    rocket,
+    Covers { card },
+    label.wanted(camera, Kind.all, rocket),
+  ).pill
   (low, high) = (pill.center - pill.size / 2.0, pill.center + pill.size / 2.0)
   expect high.x < card.left or high.y < card.bottom
   expect camera.picture().left < low.x and high.x < camera.picture().right
 }
 
 // Points all round the bubble's pill and its tail.
-fn outline_of(speech: Bubble) -> List<Vector> {
-  [tip, one, other] = speech.tail() else panic("a tail has three corners")
-  (center, half) = (speech.pill.center, speech.pill.size / 2.0)
+fn outline_of(bubble: Bubble) -> List<Vector> {
+  [tip, one, other] = bubble.tail() else panic("a tail has three corners")
+  (center, half) = (bubble.pill.center, bubble.pill.size / 2.0)
   List.filled_by(41, i => F64(i) / 40.0).flat_map(along => {
     across = 2.0 * along - 1.0
     [
@@ -39,7 +47,7 @@ fn outline_of(speech: Bubble) -> List<Vector> {
   })
 }
 
-test "the bubble and its tail keep off the hints, which all stay for a landing on the pad" {
+test "the bubble and its tail keep off the labels, which all stay for a landing on the pad" {
   (size, corner, far_corner) = each(
     (xy(644.0, 310.0), xy(478.0, 59.0), xy(638.0, 174.0)),
     (xy(440.0, 280.0), xy(306.0, 59.0), xy(434.0, 174.0)),
@@ -55,14 +63,14 @@ test "the bubble and its tail keep off the hints, which all stay for a landing o
     for (height, angle) in [(3.3, 0.1), (4.1, 0.0), (4.9, -0.1), (7.3, 0.65), (7.3, -0.65)] {
       rocket = Pose { position: xy(0.5 * F64(across), height), angle }
       is_landed = height < 5.0
-      (shown, speech) = arranged(camera, Kind.all, "Still upright.", rocket, Covers {
+      Notes { labels, bubble } = Notes(camera, Kind.all, "Still upright.", rocket, Covers {
         card: if is_landed { card } else { none },
       })
 
-      if is_landed and across.abs() <= 4 { expect shown.size == 3 }
-      for point in outline_of(speech else panic("there's no bubble")) {
-        for hint in shown {
-          (offset, half) = (point - hint.pill.center, hint.pill.size / 2.0)
+      if is_landed and across.abs() <= 4 { expect labels.size == 3 }
+      for point in outline_of(bubble else panic("there's no bubble")) {
+        for label in labels {
+          (offset, half) = (point - label.pill.center, label.pill.size / 2.0)
           expect offset.x.abs() > half.x or offset.y.abs() > half.y
         }
       }
@@ -81,9 +89,9 @@ data Sight {
 
 fn Sight.covers(self) -> List<Bounds> { @overhead + @others + [@card].filter_map(it => it) }
 
-fn Sight.notes(self, remark: Text?) -> (List<Hint>, Bubble?) {
+fn Sight.notes(self, remark: Text?) -> Notes {
   covers = Covers { overhead: @overhead, card: @card, others: @others }
-  arranged(@camera, Kind.all, remark, @rocket, covers)
+  Notes(@camera, Kind.all, remark, @rocket, covers)
 }
 
 fn under(camera: Camera, box: BoundingBox) -> Bounds {
@@ -153,19 +161,19 @@ test "on every screen, wherever the booster is, its bubble is whole and points a
     tab.resize(width, height)
     for sight in sights_of(tab, edit dice) {
       text = ["Oof.", "Ahh, better.", "I needed those!"][dice.below(3)]
-      speech = sight.notes(text).1 else panic("there's no bubble")
-      expect corners_of(speech.pill).all(corner => is_in(corner, sight.camera.picture()))
+      bubble = sight.notes(text).bubble else panic("there's no bubble")
+      expect corners_of(bubble.pill).all(corner => is_in(corner, sight.camera.picture()))
       covers = sight.covers()
-      expect not outline_of(speech).any(point => covers.any(cover => is_in(point, cover)))
+      expect not outline_of(bubble).any(point => covers.any(cover => is_in(point, cover)))
 
       // If there's something in the way, the tail may stop short, right above or below the booster.
-      way = Bounds.around(corners_of(speech.pill) + [sight.rocket.position])
+      way = Bounds.around(corners_of(bubble.pill) + [sight.rocket.position])
       is_blocked = covers.any(cover => cover.overlaps(way))
-      if is_blocked and speech.tip.x == sight.rocket.position.x { continue }
+      if is_blocked and bubble.tip.x == sight.rocket.position.x { continue }
 
       // Otherwise it reaches the hull, and sticks out of the pill far enough to be seen.
-      expect sight.pixels_off_hull(speech.tip) < 20.0
-      (offset, half) = (speech.tip - speech.pill.center, speech.pill.size / 2.0)
+      expect sight.pixels_off_hull(bubble.tip) < 20.0
+      (offset, half) = (bubble.tip - bubble.pill.center, bubble.pill.size / 2.0)
       expect max(offset.x.abs() - half.x, offset.y.abs() - half.y) * sight.camera.pixels_per_meter
         > 8.0
     }
@@ -177,7 +185,7 @@ test "the bubble glides under the tools as the booster weaves" {
   tools = under(camera, BoundingBox { x: 457.0, y: 13.0, width: 174.0, height: 44.0 })
   heights = List.filled_by(121, i => {
     rocket = Pose { position: xy(F64(i - 80) / 20.0, 7.3) }
-    bubble(camera, "Ahh, better.", rocket, Covers { overhead: [tools] }, []).pill.center.y
+    Bubble(camera, "Ahh, better.", rocket, Covers { overhead: [tools] }, []).pill.center.y
   })
 
   expect heights[0] == 11.0 and heights[120] < tools.bottom
@@ -201,14 +209,15 @@ test "on every screen, all three labels show at the opening, and any that shows 
       others: [],
     }
 
-    expect opening.notes(none).0.size == 3 and opening.notes("Oof.").0.size == 3
+    expect opening.notes(none).labels.size == 3 and opening.notes("Oof.").labels.size == 3
     for sight in [opening] + sights_of(tab, edit dice) {
-      (shown, speech) = sight.notes(if dice.below(2) == 0 { none } else { "I needed those!" })
-      boxes = shown.map(hint => Bounds.around(corners_of(hint.pill)))
+      Notes { labels, bubble } =
+        sight.notes(if dice.below(2) == 0 { none } else { "I needed those!" })
+      boxes = labels.map(label => Bounds.around(corners_of(label.pill)))
       for index, box in boxes {
         expect not (sight.covers() + boxes[..index]).any(other => other.overlaps(box))
-        expect corners_of(shown[index].pill).all(corner => is_in(corner, sight.camera.picture()))
-        if speech is some(said) { expect not outline_of(said).any(point => is_in(point, box)) }
+        expect corners_of(labels[index].pill).all(corner => is_in(corner, sight.camera.picture()))
+        if bubble is some(said) { expect not outline_of(said).any(point => is_in(point, box)) }
       }
     }
   }
