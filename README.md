@@ -166,7 +166,7 @@ The three rules are proved to hold in a hurry. The five seconds are only partly 
 
 - *Proved of the press:* it does nothing to the race or to slow motion. It ends a pause and starts a
   hurry, unless one is under way, every engine is off or the elastic is on. Then it does neither
-  (toy.stet).
+  (toy/land_now.stet).
 - *Proved of a hurry:* it has only ordinary steps. If the race would end by itself within 299
   seconds, they run just to a shutdown after which every engine stays off for a second. They're all
   due once the hurry has been told that 4.5 seconds have passed. Its rule for being called off is
@@ -195,7 +195,7 @@ The three rules are proved to hold in a hurry. The five seconds are only partly 
 - *Checked by the compiler:* no other file can change that race or call a fourth function that does,
   the page never starts a second race or a flight of its own, only its clock takes steps, the clock
   does no deeds, the drawing does none but that aiming, and neither makes a choice about the ghost
-  (package.stet, app.stet, toy.stet, stage.stet).
+  (package.stet, app.stet, toy/clock.stet, stage.stet).
 - *Where that stops:* nothing would stop a task in current.stet itself from putting back an earlier
   race, so keep that file as it is. That the page does just the deeds that the player asks for is
   only tested, in part by flying a twin beside it (current.tests).
@@ -281,7 +281,7 @@ The page is all in site/src. These files have no vars or views:
 | notes/ | Where the labels and the speech bubble go |
 | gesture, mischief, bounds, camera, effects, trace, logbook, stunts, settling, remarks, words | The rest of the toy's logic |
 
-current.stet holds the page's race. toy.stet has the clock and most of the other state, and
+current.stet holds the page's race. toy/ has the clock and most of the other state, and
 pointer, keys, sound and trophies each have a little more. stage.stet and paint/ draw the canvas,
 and panel/ has the gauges, the scoreboard and the buttons.
 

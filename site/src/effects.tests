@@ -1,4 +1,4 @@
-test "a lit engine smokes, and the air clears after it has shut down" {
+test "a lit engine smokes, and the smoke clears after it has shut down" {
   var flight = Flight(3, :rolling), effects = Effects()
   while flight.engine.is_lit {
     flight.step()

@@ -6,7 +6,9 @@ import ./mischief
 import ./panel/help
 import ./sound
 import ./tank { Baffles, max_baffles }
-import ./toy
+import ./toy/clock
+import ./toy/land_now
+import ./toy/player
 
 pub type Shortcut =
   | poke(Side)
@@ -46,18 +48,18 @@ pub fn press(event: KeyEvent) {
   shortcut = @listener.press(event, commands) else return
   if event.repeat { return }
   match shortcut {
-    :poke(toward) => toy.pester(mischief.nose_poke(toward))
-    :tug(toward) => toy.tug(toward)
-    :weight => toy.pester(:hang(next_leg(current.flight.world.weighted_leg())))
-    :baffles => toy.fit_baffles(next_baffles(current.flight.world.tank.baffles))
-    :ghost => toy.toggle_ghost()
+    :poke(toward) => player.pester(mischief.nose_poke(toward))
+    :tug(toward) => player.tug(toward)
+    :weight => player.pester(:hang(next_leg(current.flight.world.weighted_leg())))
+    :baffles => player.fit_baffles(next_baffles(current.flight.world.tank.baffles))
+    :ghost => player.toggle_ghost()
     :ghost_baffles => if current.race.ghost is some(ghost) {
-      toy.fit_ghost(next_baffles(ghost.baffles()))
+      player.fit_ghost(next_baffles(ghost.baffles()))
     }
-    :land_now => toy.land_now()
-    :launch => toy.launch()
-    :slow => toy.toggle_slow()
-    :pause => toy.toggle_pause()
+    :land_now => land_now.press()
+    :launch => player.launch()
+    :slow => clock.toggle_slow()
+    :pause => clock.toggle_pause()
     :sound => sound.toggle()
     :help => help.open()
   }

@@ -3,7 +3,8 @@ import ./camera { Camera }
 import ./current
 import ./gesture { Gesture, Touch }
 import ./race
-import ./toy
+import ./toy/player
+import ./toy/viewpoint
 import ./vector { Vector, xy }
 
 data Grip { pointer_id: Int, gesture: Gesture, pixel: Vector }
@@ -27,7 +28,7 @@ pub fn press(event: PointerEvent) {
   interrupt()
   (begun, outcome) = gesture.begin(current.flight.world, touch_of(event))
   @grip = Grip { pointer_id: event.id, gesture: begun, pixel: xy(event.x, event.y) }
-  if outcome is some(deed) { toy.pester(deed) }
+  if outcome is some(deed) { player.pester(deed) }
 }
 
 pub fn move(event: PointerEvent) {
@@ -35,7 +36,7 @@ pub fn move(event: PointerEvent) {
   held = gesture_of(event) else return
   (next, outcome) = held.moved(current.flight.world, touch_of(event))
   @grip = Grip { pointer_id: event.id, gesture: next, pixel: xy(event.x, event.y) }
-  if outcome is some(deed) { toy.pester(deed) }
+  if outcome is some(deed) { player.pester(deed) }
 }
 
 // The view can move under a pointer that keeps still, which then points somewhere new.
@@ -66,7 +67,7 @@ pub fn follow_view(camera: Camera) {
 pub fn release(event: PointerEvent) {
   held = gesture_of(event) else return
   @grip = none
-  for deed in held.released(current.flight.world, touch_of(event)) { toy.pester(deed) }
+  for deed in held.released(current.flight.world, touch_of(event)) { player.pester(deed) }
 }
 
 pub fn cancel(event: PointerEvent) {
@@ -83,7 +84,7 @@ task let_go_on_blur {
 
 fn interrupt() {
   held = @grip.take() else return
-  for deed in held.gesture.interrupted() { toy.pester(deed) }
+  for deed in held.gesture.interrupted() { player.pester(deed) }
 }
 
 fn gesture_of(event: PointerEvent) -> Gesture? {
@@ -92,6 +93,6 @@ fn gesture_of(event: PointerEvent) -> Gesture? {
 }
 
 fn touch_of(event: PointerEvent) -> Touch {
-  camera = Camera(toy.view, event.width, event.height)
+  camera = Camera(viewpoint.view, event.width, event.height)
   Touch { pixel: xy(event.x, event.y), camera, seconds: event.time_stamp / 1000.0 }
 }

@@ -10,13 +10,17 @@ import ./paint/ghost { Apparition }
 import ./paint/notes
 import ./paint/scene
 import ./pointer
-import ./toy
+import ./toy/clock
+import ./toy/labels
+import ./toy/smoke
+import ./toy/speech
+import ./toy/viewpoint
 import ./vector { xy }
 
 var ghost_arrow: Arrow? = none
 
 pub view Stage() {
-  live quote = if toy.remark is some(text) { " It says: {text}" } else { "" }
+  live quote = if speech.remark is some(text) { " It says: {text}" } else { "" }
 
   <canvas
     id="stage"
@@ -53,11 +57,11 @@ fn animate(canvas: HTMLCanvasElement) {
   pen = canvas.get_context("2d") else return
   var last_frame = await Window.next_frame()
   loop {
-    camera = Camera(toy.view, F64(canvas.client_width), F64(canvas.client_height))
+    camera = Camera(viewpoint.view, F64(canvas.client_width), F64(canvas.client_height))
     pointer.follow_view(camera)
     paint(canvas, pen, camera)
     now = await Window.next_frame()
-    toy.advance(now - last_frame)
+    clock.advance(now - last_frame)
     last_frame = now
 
     // The bubble and the labels keep clear of the card, which may have only just appeared.
@@ -69,9 +73,9 @@ fn paint(canvas: HTMLCanvasElement, pen: CanvasRenderingContext2D, camera: Camer
   sharpness = min(window.device_pixel_ratio, 2.0)
   resize(canvas, camera.width * sharpness, camera.height * sharpness)
 
-  world = current.flight.world.glimpse(toy.spare_seconds)
+  world = current.flight.world.glimpse(clock.spare_seconds)
   rival = current.race.ghost.map(it => Apparition {
-    world: it.flight.world.glimpse(toy.spare_seconds),
+    world: it.flight.world.glimpse(clock.spare_seconds),
     engine: it.flight.engine,
   })
 
@@ -82,11 +86,11 @@ fn paint(canvas: HTMLCanvasElement, pen: CanvasRenderingContext2D, camera: Camer
   }
 
   scene.aim(pen, camera, sharpness)
-  scene.paint(pen, camera.picture(), current.flight, world, toy.air.specks, rival)
-  has_words = toy.remark is not none or not toy.untried.is_empty()
+  scene.paint(pen, camera.picture(), current.flight, world, smoke.effects.specks, rival)
+  has_words = speech.remark is not none or not labels.untried.is_empty()
   hidden = if has_words { covers_of(camera) } else { Covers {} }
-  placed = Notes(camera, toy.untried, toy.remark, world.booster.pose, hidden)
-  notes.paint(pen, camera, placed, toy.unhurried_seconds + toy.spare_seconds)
+  placed = Notes(camera, labels.untried, speech.remark, world.booster.pose, hidden)
+  notes.paint(pen, camera, placed, clock.unhurried_seconds + clock.spare_seconds)
 }
 
 // The style sheet places these, so this asks the page where they are.

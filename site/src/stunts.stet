@@ -16,7 +16,7 @@ pub table Stunt | title: Str    | task: Str {
 }
 
 // Whether the step that has just been taken pulls off this stunt.
-pub fn Stunt.is_done(self, flight: Flight, log: Logbook, event: Event?) -> Bool {
+pub fn Stunt.is_done(self, flight: Flight, logbook: Logbook, event: Event?) -> Bool {
   match self {
     :go_around => event == :waved_off
     :hot_foot => event == :knocked_off_deck
@@ -25,8 +25,8 @@ pub fn Stunt.is_done(self, flight: Flight, log: Logbook, event: Event?) -> Bool 
     :stalemate => flight.world.tether is not none
       and flight.plan.phase == :hovering
       and flight.plan.calm_steps == calm_steps_needed
-    :keeled_over => log.steepest_lean > 60.0
+    :keeled_over => logbook.steepest_lean > 60.0
     :splashdown => flight.world.has_wet_foot()
-    :filibuster => log.seconds() >= 60.0
+    :filibuster => logbook.seconds() >= 60.0
   }
 }

@@ -31,13 +31,13 @@ pub fn paint(
   picture: Bounds,
   flight: Flight,
   world: World,
-  air: [Speck],
+  drifting: [Speck],
   rival: Apparition?,
 ) {
   scenery.sky(pen, picture, world.sea.seconds)
   scenery.far_sea(pen, picture, world.sea)
   within(pen, world.barge.pose, () => deck.cargo(pen, world.sea.seconds))
-  specks.smoke(pen, air)
+  specks.smoke(pen, drifting)
   if rival is some(seen) { ghost.body(pen, seen) }
   within(pen, world.booster.pose, () => paint_booster(pen, flight, world))
   if rival is some(seen) { ghost.faintly(pen, () => ghost.body(pen, seen)) }
@@ -46,7 +46,7 @@ pub fn paint(
   if world.weight is some(weight) { props.weight(pen, weight, world.booster.pose) }
   if rival is some(seen) { ghost.faintly(pen, () => ghost.weight(pen, seen.world)) }
   scenery.near_sea(pen, picture, world.sea)
-  specks.others(pen, air)
+  specks.others(pen, drifting)
   if rival is some(seen) { ghost.tether(pen, seen.world) }
   if world.tether is some(tether) { props.tether(pen, tether, world.booster.pose) }
 }

@@ -1,6 +1,6 @@
 // A strip chart of the nozzle and the fuel, which shows one chasing the other.
 import ../current
-import ../toy
+import ../toy/records
 import ../trace { samples_kept, seconds_kept }
 
 pub view Chart() {
@@ -14,10 +14,10 @@ pub view Chart() {
       aria-label="The swivel and the slosh over the last {seconds_kept} seconds, with right as up"
     >
       for y in [-20, 0, 20] { <line x1="0" x2={samples_kept} y1={y} y2={y}/> }
-      <polyline class="swivel" points={toy.history.line(sample => sample.swivel)}/>
-      <polyline class="slosh" points={toy.history.line(sample => sample.slosh)}/>
+      <polyline class="swivel" points={records.trace.line(sample => sample.swivel)}/>
+      <polyline class="slosh" points={records.trace.line(sample => sample.slosh)}/>
       if @has_ghost {
-        <polyline class="ghost-slosh" points={toy.history.line(sample => sample.ghost_slosh)}/>
+        <polyline class="ghost-slosh" points={records.trace.line(sample => sample.ghost_slosh)}/>
       }
     </svg>
     <figcaption>

@@ -6,7 +6,9 @@ import ../mischief
 import ../sea { Weather }
 import ../sound
 import ../tank { Baffles, max_baffles }
-import ../toy
+import ../toy/clock
+import ../toy/land_now
+import ../toy/player
 import ./help
 
 pub view Dock() {
@@ -14,20 +16,20 @@ pub view Dock() {
 
   <div class="dock">
     <Group title="Poke">
-      <Arrows verb="Poke" on.press={toy.pester(mischief.nose_poke(value))}/>
+      <Arrows verb="Poke" on.press={player.pester(mischief.nose_poke(value))}/>
     </Group>
-    <Group title="Tug"><Arrows verb="Tug" on.press={toy.tug(value)}/></Group>
+    <Group title="Tug"><Arrows verb="Tug" on.press={player.tug(value)}/></Group>
     <Group title="Weight">
       <WeightButton leg={:left}/>
       <WeightButton leg={none}/>
       <WeightButton leg={:right}/>
     </Group>
     <Group title="Baffles">
-      <BaffleButtons chosen={@world.tank.baffles} on.press={toy.fit_baffles(value)}/>
+      <BaffleButtons chosen={@world.tank.baffles} on.press={player.fit_baffles(value)}/>
     </Group>
     <Group title="Sea">
       for weather in Weather.all {
-        <button aria-pressed={@world.sea.weather == weather} on.click={toy.set_weather(weather)}>
+        <button aria-pressed={@world.sea.weather == weather} on.click={player.set_weather(weather)}>
           {weather.label}
         </button>
       }
@@ -51,7 +53,7 @@ view Arrows(verb: Str, on.press: Side) {
 view WeightButton(leg: Side?) {
   <button
     aria-pressed={current.flight.world.weighted_leg() == leg}
-    on.click={toy.pester(:hang(leg))}
+    on.click={player.pester(:hang(leg))}
   >
     {leg?.label else "None"}
   </button>
@@ -73,7 +75,7 @@ pub view GhostButton() {
   <button
     class="ghost-switch"
     aria-pressed={current.race.ghost is not none}
-    on.click={toy.toggle_ghost()}
+    on.click={player.toggle_ghost()}
   >
     <Icon name={icons.ghost}/>"Ghost"
   </button>
@@ -82,9 +84,9 @@ pub view GhostButton() {
 pub view LandNowButton() {
   <button
     class="land-now"
-    aria-pressed={toy.is_landing_now}
-    disabled={not toy.can_land_now}
-    on.click={toy.land_now()}
+    aria-pressed={land_now.is_under_way}
+    disabled={not land_now.is_available}
+    on.click={land_now.press()}
   >
     <Icon name={icons.fast_forward}/>"Land now"
   </button>
@@ -93,14 +95,19 @@ pub view LandNowButton() {
 pub view GhostBaffles(chosen: Baffles) {
   <div class="ghost-baffles">
     <span>"Ghost’s baffles"</span>
-    <BaffleButtons chosen={chosen} whose=" for the ghost" on.press={toy.fit_ghost(value)}/>
+    <BaffleButtons chosen={chosen} whose=" for the ghost" on.press={player.fit_ghost(value)}/>
   </div>
 }
 
 pub view Toolbar() {
   <div class="tools">
-    <Tool label="Slow motion" icon={icons.snail} is_on={toy.is_slow} on.press={toy.toggle_slow()}/>
-    <Tool label="Pause" icon={icons.pause} is_on={toy.is_paused} on.press={toy.toggle_pause()}/>
+    <Tool
+      label="Slow motion"
+      icon={icons.snail}
+      is_on={clock.is_slow}
+      on.press={clock.toggle_slow()}
+    />
+    <Tool label="Pause" icon={icons.pause} is_on={clock.is_paused} on.press={clock.toggle_pause()}/>
     <Tool
       label="Sound"
       icon={if sound.is_on { icons.volume_2 } else { icons.volume_x }}
