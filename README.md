@@ -283,7 +283,7 @@ The page is all in site/src. These files have no vars or views:
 
 current.stet holds the page's race. toy/ has the clock and most of the other state, and
 pointer, keys, sound and trophies each have a little more. stage.stet and paint/ draw the canvas,
-and panel/ has the gauges, the scoreboard and the buttons.
+and panel/ has the gauges, the scoreboard and the buttons. site/layouts.css has the layouts.
 
 The page uses Stet's look, icons, dialog, toasts, tooltips and shortcuts. It leaves out
 extra/gestures, which is for panning and pinching a picture: here a press means a poke, a drag or a

@@ -93,7 +93,7 @@ fn paint(canvas: HTMLCanvasElement, pen: CanvasRenderingContext2D, camera: Camer
   notes.paint(pen, camera, placed, clock.unhurried_seconds + clock.spare_seconds)
 }
 
-// The style sheet places these, so this asks the page where they are.
+// The style sheets place these, so this asks the page where they are.
 fn covers_of(camera: Camera) -> Covers {
   Covers {
     overhead: [".scene header", ".tools"].filter_map(it => hidden_by(it, camera)),

@@ -47,34 +47,3 @@ button[aria-pressed="true"] { border-color: var(--gold); color: var(--night); ba
 
 .tools { position: absolute; top: 0.8rem; right: 0.8rem; display: flex; gap: 0.3rem }
 .tools button { border-radius: 50% }
-
-@media (max-width: 30rem), (max-width: 50rem) and (max-height: 30rem) {
-  .dock { column-gap: 0.7rem; padding-inline: 0.25rem }
-  button { min-width: 2.1rem; padding: 0 0.4rem; font-size: 0.78rem }
-  .tools button { height: 2.1rem }
-}
-
-/* An upright phone's scene can't give up any sky, so the buttons close up for the scoreboard. */
-@media (max-width: 30rem) and (orientation: portrait) {
-  .dock { row-gap: 0.25rem; padding-block: 0.3rem 0.35rem }
-  legend { margin-bottom: 0.1rem }
-}
-
-/* On a phone that's held sideways, all of the buttons go in one row. */
-@media (min-width: 40rem) and (max-height: 30rem) {
-  .dock { column-gap: 0.4rem; justify-content: space-evenly; padding: 0.45rem 0 0.6rem }
-  .dock button { min-width: min(2.5rem, 4.7vw) }
-}
-
-/* With the panel under the dock, Land now goes beside the first two gauges, where it takes no height
-   and even a short phone shows it. */
-@media (max-width: 56rem) and (height > 30rem), (width < 40rem) {
-  .ghost-switch, .land-now { flex-direction: column; gap: 0; height: 3.3rem }
-  .land-now { position: absolute; top: 0.6rem; right: 0.75rem; width: var(--land-now-width); padding: 0; line-height: 1.1; white-space: normal }
-}
-
-@media (min-width: 40rem) and (max-height: 30rem) {
-  .ghost-switch, .land-now { gap: 0.25rem; font-size: 0.78rem }
-  .ghost-switch, .land-now, .ghost-baffles button { min-width: 1.6rem; height: 2rem; min-height: 0; padding: 0 }
-  .ghost-baffles span { font-size: 0.65rem; letter-spacing: 0; text-transform: none }
-}

@@ -28,21 +28,6 @@ h2:not([data-phase="hovering"])::before { background: var(--mint); box-shadow: 0
 }
 .feet .down { color: var(--night); background: var(--mint) }
 
-@media (max-width: 56rem), (max-height: 30rem) {
-  h2 { margin-top: 0.3rem; font-size: 1rem }
-  .gauge p { margin: 0; font-size: 0.8rem; line-height: 1.25 }
-  .track { margin-top: 0.15rem }
-}
-
-/* The panel is narrow here, so a gauge's limits get a line of their own. */
-@media (min-width: 40rem) and (max-height: 30rem) {
-  h2 { font-size: 0.85rem }
-  h2::before { flex: none }
-  .gauge p { flex-wrap: wrap; gap: 0 0.2rem }
-  .gauge small { order: 1; width: 100% }
-  .feet { grid-template-columns: 1fr }
-}
-
 /* A high-contrast theme takes away every background that isn't one of its own colors. */
 @media (forced-colors: active) {
   h2[data-phase]::before { background: CanvasText }

@@ -23,26 +23,3 @@ p { margin: 0 }
 
 /* Its line is kept for it, so that nothing moves when it comes. */
 #verdict { height: 1lh; font-weight: 800; text-align: center; color: var(--gold) }
-
-/* Where there's room, it's as large as the headline. */
-@media (width > 56rem) and (height > 30rem) {
-  #verdict { font-size: var(--headline-size); line-height: 1.25 }
-}
-
-@media (max-width: 56rem), (max-height: 30rem) {
-  #race { padding: 0 }
-}
-
-/* Land now is beside the gauges here, which leaves the Ghost button's row to the scoreboard. */
-@media (max-width: 56rem) and (height > 30rem), (width < 40rem) {
-  #race { grid-template-columns: auto minmax(0, 1fr) }
-  #scoreboard, .invitation { grid-column: auto }
-}
-
-/* The panel is narrow here, so each racer takes two lines. */
-@media (min-width: 40rem) and (max-height: 30rem) {
-  #race { grid-template-columns: auto auto; gap: 0.2rem }
-  #scoreboard { grid-template-columns: auto 1fr; padding-inline: 0.3rem; font-size: 0.72rem; line-height: 0.875rem }
-  .racer span:not(.stopwatch) { order: 1 }
-  .racer .phase { text-align: right }
-}

@@ -15,7 +15,3 @@ b { display: flex; align-items: center; justify-content: space-between; font-siz
 small { display: block; font-size: 0.7rem; color: var(--dim) }
 
 .earned { border: 1px solid var(--mint); color: var(--mint); background: rgb(62 230 193 / 0.1) }
-
-@media (min-width: 40rem) and (max-height: 30rem) {
-  ul { grid-template-columns: 1fr }
-}

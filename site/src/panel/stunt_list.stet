@@ -6,7 +6,7 @@ import ../trophies
 pub view StuntList() {
   <section aria-label="Stunts">
     <h2>"Stunts" <span id="stunt-count">"{trophies.earned.size} of {Stunt.all.size}"</span></h2>
-    <ul>
+    <ul class="stunts">
       for stunt in Stunt.all {
         is_earned = trophies.earned.has(stunt)
         <li class.earned={is_earned}>
