@@ -72,8 +72,9 @@
     translate: 0 -100%;
   }
 
-  /* The help doesn't scroll with the page, so while it's open, nor do they. */
-  :root:has(:modal) .toasts { position: fixed !important }
+  /* The help doesn't scroll with the page, so while it's open, nor do they. Their widget moves them
+     into it. */
+  .toy :modal .toasts { position: fixed !important }
   .toy .toast { gap: 0.2rem; margin: 0; padding: 0 0.2rem 0 0.5rem; font-size: 0.75rem; white-space: nowrap }
 
   /* The gauges leave their sections, so that three of them can come first. */
