@@ -1,3 +1,4 @@
+// settling.tests flies the help's promise about baffles, with its other tests of them.
 import test_tabs { css, wait }
 import ../visitor { chosen, comes_to, headline, open_toy }
 
